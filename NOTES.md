@@ -1,0 +1,21 @@
+# Notes
+
+## Open questions about the spec
+- **Do the limits apply to each axis, or to the distance through the air?** They're the winch's
+  limits, so they apply to each of x, y and z by itself. On a diagonal the prop can cross the air up
+  to 1.73 times as fast as any one axis moves. Cable lengths on a multi-line rig aren't worked out.
+- **Is the prop at rest before and after a cue?** Yes. The first step and the last are within the
+  acceleration limit too, so cues can be played back to back. Without that, the acceleration limit
+  could never make a cue too short.
+- **What are the units of time?** Frames, as the spec gives no frame rate. A duration of N runs from
+  frame 0 to frame N, which is N + 1 positions.
+
+## Rules that must always hold
+1. No winch is asked to move further in one frame than its speed limit.
+2. No winch is asked to change speed by more than its acceleration limit, even as it starts and stops.
+3. The first frame is exactly the start, and the last is exactly the end, on time.
+4. A cue is refused only if no motion could fly it, and the duration that I'm told is the shortest
+   that works.
+5. A refused cue writes nothing.
+6. On no axis does the prop go past the start or the end by more than the drift that I asked for.
+7. Every frame that came near a limit is marked in the picture.
