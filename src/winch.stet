@@ -1,4 +1,6 @@
 // What one winch can do, in whole millimetres and frames.
+must only panic explicitly
+
 part proofs/winch
 
 // The spec sets no bounds. These keep the arithmetic within 64 bits, and leave room for the longest
@@ -19,12 +21,14 @@ pub spec fn step_into(track: [Int], frame: Int) -> Int {
   if 1 <= frame < track.size { track[frame] - track[frame - 1] } else { 0 }
 }
 
-// Whether a winch can follow `track`, which has a position for each frame.
+pub spec fn Limits.allow_frame(self, track: [Int], frame: Int) -> Bool {
+  step_into(track, frame).abs() <= @speed
+    and (step_into(track, frame) - step_into(track, frame - 1)).abs() <= @acceleration
+}
+
+// Whether a winch can follow `track`, which has a position for each frame, and then stop.
 pub spec fn Limits.allow(self, track: [Int]) -> Bool {
-  every frame in 1..=track.size {
-    step_into(track, frame).abs() <= @speed
-      and (step_into(track, frame) - step_into(track, frame - 1)).abs() <= @acceleration
-  }
+  every frame in 1..=track.size { @allow_frame(track, frame) }
 }
 
 // How far a winch that's moving at `speed` gets if it takes the longest step that it can in each of
@@ -54,6 +58,25 @@ pub fn Limits.reach(self, speed: Speed, frames: Frames) -> Int {
   before_braking = min(frames, ((frames + 1) * @acceleration - speed) / (2 * @acceleration))
   proof farthest_is_two_run_ups(self, speed, frames, before_braking)
   @run_up(speed, before_braking) + @run_up(0, frames - before_braking)
+}
+
+// How far a winch that's moving at `speed` goes on forwards if it brakes as hard as it can.
+pub spec fn Limits.overrun(self, speed: Int) -> Int {
+  decreases speed
+  claim result >= 0
+
+  if speed <= @acceleration { return 0 }
+  speed - @acceleration + @overrun(speed - @acceleration)
+}
+
+// Works out `overrun` without a loop.
+pub fn Limits.braking_distance(self, speed: Speed) -> Int {
+  claim result == @overrun(speed)
+
+  if speed <= 0 { return 0 }
+  frames = speed / @acceleration
+  proof overrun_has_closed_form(self, speed, frames)
+  frames * speed - @acceleration * frames * (frames + 1) / 2
 }
 
 // The fewest frames in which a winch can get from rest at `start` to rest at `end`.

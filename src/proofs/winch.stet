@@ -89,3 +89,13 @@ proof fn stays_within_farthest(limits: Limits, track: [Int], frame: Int) {
     farthest_grows(limits, -step, min(cap, limits.acceleration - speed), left - 1, left - 1)
   }
 }
+
+proof fn overrun_has_closed_form(limits: Limits, speed: Int, frames: Int) {
+  require frames >= 0 and 0 <= speed - frames * limits.acceleration < limits.acceleration
+  claim 2 * limits.overrun(speed)
+    == 2 * frames * speed - limits.acceleration * frames * (frames + 1)
+
+  if frames > 0 {
+    overrun_has_closed_form(limits, speed - limits.acceleration, frames - 1)
+  }
+}

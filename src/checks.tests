@@ -1,0 +1,19 @@
+// The spec's rules, written out plainly for the tests of several modules.
+
+// The differences between neighbors, with a rest before the first and after the last.
+pub fn steps_of(track: [Int]) -> List<Int> {
+  var steps: List<Int> = [0]
+  for frame in 1..track.size { steps.push(track[frame] - track[frame - 1]) }
+  steps.push(0)
+  steps
+}
+
+pub fn keeps_to_limits(track: [Int], speed: Int, acceleration: Int) -> Bool {
+  steps = steps_of(track)
+  for frame in 1..steps.size {
+    if steps[frame].abs() > speed { return false }
+    if (steps[frame] - steps[frame - 1]).abs() > acceleration { return false }
+  }
+
+  true
+}
