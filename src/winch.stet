@@ -110,3 +110,11 @@ pub proof fn nothing_is_quicker(limits: Limits, start: Position, end: Position, 
     farthest_grows(limits, 0, 0, track.size - 1, limits.shortest_duration(start, end) - 1)
   }
 }
+
+// Any duration from the shortest up is long enough.
+pub proof fn more_time_is_enough(limits: Limits, start: Position, end: Position, duration: Frames) {
+  require duration >= limits.shortest_duration(start, end)
+  claim limits.farthest(0, duration) >= (end - start).abs()
+
+  farthest_grows(limits, 0, 0, limits.shortest_duration(start, end), duration)
+}

@@ -1,0 +1,77 @@
+// Plans a whole cue, on all three axes.
+import ./cue { Cue }
+import ./governor { Move }
+import ./space { Axis, Vec3 }
+import ./straight
+import ./winch { Frames }
+
+// Each axis's position at every frame.
+pub type Flight { pub readonly x: List<Int>, pub readonly y: List<Int>, pub readonly z: List<Int> }
+
+pub fn Flight.track(self, axis: Axis) -> [Int] {
+  match axis {
+    :x => @x
+    :y => @y
+    :z => @z
+  }
+}
+
+pub data TooShort { shortest: Frames }
+
+// Whether these tracks take the prop from the cue's start to its end, on time and within its
+// limits.
+pub spec fn meets_cue(cue: Cue, x: [Int], y: [Int], z: [Int]) -> Bool {
+  frames = cue.duration + 1
+  x.size == frames
+    and y.size == frames
+    and z.size == frames
+    and x[0] == cue.start.x
+    and y[0] == cue.start.y
+    and z[0] == cue.start.z
+    and x[frames - 1] == cue.end.x
+    and y[frames - 1] == cue.end.y
+    and z[frames - 1] == cue.end.z
+    and cue.limits.allow(x)
+    and cue.limits.allow(y)
+    and cue.limits.allow(z)
+}
+
+fn fly_axis(cue: Cue, axis: Axis, route: [Vec3]) -> List<Int> {
+  proved require cue.duration >= cue.limits.shortest_duration(cue.start.on(axis), cue.end.on(axis))
+
+  move = Move {
+    start: cue.start.on(axis),
+    end: cue.end.on(axis),
+    duration: cue.duration,
+    drift: 0,
+    limits: cue.limits,
+  }
+
+  proof winch.more_time_is_enough(cue.limits, move.start, move.end, cue.duration)
+  move.follow(route.map(position => position.on(axis)))
+}
+
+pub fn plan(cue: Cue) -> Flight {
+  claim if succeeds { meets_cue(cue, result.x, result.y, result.z) }
+  claim if cue.duration >= cue.shortest_duration() {
+    succeeds
+  } else {
+    fails TooShort { shortest } and shortest == cue.shortest_duration()
+  }
+
+  shortest = cue.shortest_duration()
+  if cue.duration < shortest { fail TooShort { shortest } }
+
+  route = straight.route(cue)
+  Flight { x: fly_axis(cue, :x, route), y: fly_axis(cue, :y, route), z: fly_axis(cue, :z, route) }
+}
+
+// A cue that any tracks at all could meet is never refused.
+pub proof fn only_impossible_cues_are_refused(cue: Cue, x: [Int], y: [Int], z: [Int]) {
+  require meets_cue(cue, x, y, z)
+  claim cue.duration >= cue.shortest_duration()
+
+  winch.nothing_is_quicker(cue.limits, cue.start.x, cue.end.x, x)
+  winch.nothing_is_quicker(cue.limits, cue.start.y, cue.end.y, y)
+  winch.nothing_is_quicker(cue.limits, cue.start.z, cue.end.z, z)
+}

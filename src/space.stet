@@ -1,0 +1,29 @@
+// Positions on the stage: x is across it, y is upstage and z is up.
+import ./winch { Position }
+
+pub type Axis = x | y | z
+
+// A position as the console knows it, in whole millimetres.
+pub data Point { x: Position, y: Position, z: Position }
+
+pub fn Point.on(self, axis: Axis) -> Position {
+  match axis {
+    :x => @x
+    :y => @y
+    :z => @z
+  }
+}
+
+// A position or an offset while the route is being shaped, before it's rounded.
+pub data Vec3 { x: F64, y: F64, z: F64 }
+pub Vec3 is vector
+
+pub fn Point.vector(self) -> Vec3 { Vec3 { x: F64(@x), y: F64(@y), z: F64(@z) } }
+
+pub fn Vec3.on(self, axis: Axis) -> F64 {
+  match axis {
+    :x => @x
+    :y => @y
+    :z => @z
+  }
+}
