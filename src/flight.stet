@@ -18,6 +18,12 @@ pub fn Flight.track(self, axis: Axis) -> [Int] {
 
 pub data TooShort { shortest: Frames }
 
+pub TooShort is Shown {
+  fn text(self) -> LogLine {
+    "the cue is too short for these limits: the shortest that would work is --duration {@shortest}"
+  }
+}
+
 // Whether these tracks take the prop from the cue's start to its end, on time and within its
 // limits.
 pub spec fn meets_cue(cue: Cue, x: [Int], y: [Int], z: [Int]) -> Bool {

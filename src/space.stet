@@ -6,6 +6,21 @@ pub type Axis = x | y | z
 // A position as the console knows it, in whole millimetres.
 pub data Point { x: Position, y: Position, z: Position }
 
+pub Point is Shown {
+  fn text(self) -> Text { "{@x},{@y},{@z}" }
+}
+
+pub Point is FromText {
+  misfit = "must be X,Y,Z in whole millimetres, each within a billion of 0"
+
+  fn read(text: Str) -> Point? {
+    [x, y, z] = text.split(',').list() else return none
+    Point { x: try read_position(x), y: try read_position(y), z: try read_position(z) }
+  }
+}
+
+fn read_position(text: Str) -> Position? { Position.of(try text.trim().to_int()) }
+
 pub fn Point.on(self, axis: Axis) -> Position {
   match axis {
     :x => @x

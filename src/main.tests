@@ -1,0 +1,62 @@
+// These tests run the real main on a simulated machine.
+import server/scenarios { CommandResult, read_file, run_command }
+
+fn with_tool(scene: fn()) {
+  scenarios.run(main, autostart: false, files: [("old.csv", "last night's cue\n")], scene)
+}
+
+// A move that takes at least 5 frames.
+const hop = "--from -4,0,100 --to 5,0,91 --speed 3 --accel 1"
+const hop_csv = "frame,x,y,z\n0,-4,0,100\n1,-3,0,99\n2,-1,0,97\n3,2,0,94\n4,4,0,92\n5,5,0,91\n"
+
+test "the positions are printed, or saved" with scenarios {
+  with_tool(() => {
+    expect run_command("{hop} --duration 5") == CommandResult { stdout: hop_csv }
+    expect run_command("{hop} --duration 5 --csv old.csv") == CommandResult {}
+    expect read_file("old.csv") == hop_csv
+  })
+}
+
+test "a cue that's too short is refused, and nothing is written" with scenarios {
+  refusal = CommandResult {
+    exit_code: 1,
+    stderr: "cloud-drift: the cue is too short for these limits: "
+      + "the shortest that would work is --duration 5\n",
+  }
+
+  with_tool(() => {
+    expect run_command("{hop} --duration 4") == refusal
+    expect run_command("{hop} --duration 0 --csv new.csv") == refusal
+    expect run_command("{hop} --duration 4 --csv old.csv") == refusal
+    expect read_file("new.csv") is none
+    expect read_file("old.csv") == "last night's cue\n"
+  })
+}
+
+test "a bad value is refused by its option's name" with scenarios {
+  (option, value) = each(
+    ("--from", "1,2"),
+    ("--from", "1,2,3,4"),
+    ("--to", "1.5,0,0"),
+    ("--to", "0,0,1000000001"),
+    ("--speed", "0"),
+    ("--accel", "-1"),
+    ("--duration", "-1"),
+    ("--duration", "20s"),
+  )
+
+  with_tool(() => {
+    refused = run_command("{hop} --duration 5 {option} {value}")
+    expect refused.exit_code == 2 and refused.stdout == ""
+    expect refused.stderr.starts_with("cloud-drift: {option} ")
+  })
+}
+
+test "a file that can't be written is reported" with scenarios {
+  with_tool(() => {
+    expect run_command("{hop} --duration 5 --csv missing/cue.csv") == CommandResult {
+      exit_code: 3,
+      stderr: "cloud-drift: can't write \"missing/cue.csv\": no such file or folder\n",
+    }
+  })
+}
