@@ -19,3 +19,12 @@
 5. A refused cue writes nothing.
 6. On no axis does the prop go past the start or the end by more than the drift that I asked for.
 7. Every frame that came near a limit is marked in the picture.
+
+## Other rules
+- The move is a straight line, eased in and out. The less time there is to spare, the closer it comes
+  to full acceleration, a steady speed and full braking.
+- The drift fades in over the first period and out over the last, so a cue that's shorter than two
+  periods gets less of it. Sideways it wanders more slowly than it bobs.
+- Whole millimetres can't always match the planned curve. In a cue that needs nearly all of a very
+  small acceleration limit, an axis can run a few centimetres ahead of the others or behind them.
+  The rules above still hold.

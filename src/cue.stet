@@ -1,9 +1,51 @@
 // What the designer asks for.
-import ./space { Axis, Point }
-import ./winch { Frames, Limits }
+import ./governor { Drift }
+import ./space { Axis, Point, Vec3 }
+import ./winch { Frames, Limits, max_frames }
+
+// How far the prop may drift from the straight move, on each axis.
+pub data DriftSize { x: Drift, y: Drift, z: Drift }
+
+pub DriftSize is Shown {
+  fn text(self) -> Text { "{@x},{@y},{@z}" }
+}
+
+pub DriftSize is FromText {
+  misfit = "must be MM or X,Y,Z in whole millimetres, each from 0 to a billion"
+
+  fn read(text: Str) -> DriftSize? {
+    if Point.read(text) is some(Point { x, y, z }) {
+      return DriftSize { x: try Drift.of(x), y: try Drift.of(y), z: try Drift.of(z) }
+    }
+
+    height = try Drift.of(try text.trim().to_int())
+    DriftSize { x: height / 2, y: height / 2, z: height }
+  }
+}
+
+pub fn DriftSize.on(self, axis: Axis) -> Drift {
+  match axis {
+    :x => @x
+    :y => @y
+    :z => @z
+  }
+}
+
+pub fn DriftSize.vector(self) -> Vec3 { Vec3 { x: F64(@x), y: F64(@y), z: F64(@z) } }
+
+// Roughly how many frames one bob takes, up and down.
+pub type Period = Int where 1 <= it <= max_frames
 
 // Each axis has a winch of its own, and they all have the same limits.
-pub data Cue { start: Point, end: Point, duration: Frames, limits: Limits }
+pub data Cue {
+  start: Point,
+  end: Point,
+  duration: Frames,
+  limits: Limits,
+  drift: DriftSize,
+  period: Period,
+  seed: u64,
+}
 
 pub fn Cue.distance(self, axis: Axis) -> Int { (@end.on(axis) - @start.on(axis)).abs() }
 

@@ -1,12 +1,18 @@
 // Plans a whole cue, on all three axes.
+import ./bob
 import ./cue { Cue }
 import ./governor { Move }
 import ./space { Axis, Vec3 }
 import ./straight
 import ./winch { Frames }
 
-// Each axis's position at every frame.
-pub type Flight { pub readonly x: List<Int>, pub readonly y: List<Int>, pub readonly z: List<Int> }
+// Each axis's position at every frame, and the share of the drift that it had room for.
+pub type Flight {
+  pub readonly x: List<Int>,
+  pub readonly y: List<Int>,
+  pub readonly z: List<Int>,
+  pub readonly drift_share: Vec3,
+}
 
 pub fn Flight.track(self, axis: Axis) -> [Int] {
   match axis {
@@ -42,6 +48,12 @@ pub spec fn meets_cue(cue: Cue, x: [Int], y: [Int], z: [Int]) -> Bool {
     and cue.limits.allow(z)
 }
 
+spec fn stays_near(track: [Int], start: Int, end: Int, drift: Int) -> Bool {
+  every position in track {
+    min(start, end) - drift <= position <= max(start, end) + drift
+  }
+}
+
 fn fly_axis(cue: Cue, axis: Axis, route: [Vec3]) -> List<Int> {
   proved require cue.duration >= cue.limits.shortest_duration(cue.start.on(axis), cue.end.on(axis))
 
@@ -49,7 +61,7 @@ fn fly_axis(cue: Cue, axis: Axis, route: [Vec3]) -> List<Int> {
     start: cue.start.on(axis),
     end: cue.end.on(axis),
     duration: cue.duration,
-    drift: 0,
+    drift: cue.drift.on(axis),
     limits: cue.limits,
   }
 
@@ -59,6 +71,12 @@ fn fly_axis(cue: Cue, axis: Axis, route: [Vec3]) -> List<Int> {
 
 pub fn plan(cue: Cue) -> Flight {
   claim if succeeds { meets_cue(cue, result.x, result.y, result.z) }
+  claim if succeeds {
+    stays_near(result.x, cue.start.x, cue.end.x, cue.drift.x)
+      and stays_near(result.y, cue.start.y, cue.end.y, cue.drift.y)
+      and stays_near(result.z, cue.start.z, cue.end.z, cue.drift.z)
+  }
+
   claim if cue.duration >= cue.shortest_duration() {
     succeeds
   } else {
@@ -68,8 +86,17 @@ pub fn plan(cue: Cue) -> Flight {
   shortest = cue.shortest_duration()
   if cue.duration < shortest { fail TooShort { shortest } }
 
-  route = straight.route(cue)
-  Flight { x: fly_axis(cue, :x, route), y: fly_axis(cue, :y, route), z: fly_axis(cue, :z, route) }
+  var route = straight.route(cue)
+  offsets = bob.offsets(cue)
+  drift_share = bob.gain(cue, route, offsets)
+  for frame, offset in offsets { route[frame] += offset * drift_share }
+
+  Flight {
+    x: fly_axis(cue, :x, route),
+    y: fly_axis(cue, :y, route),
+    z: fly_axis(cue, :z, route),
+    drift_share,
+  }
 }
 
 // A cue that any tracks at all could meet is never refused.

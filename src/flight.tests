@@ -1,10 +1,13 @@
 import ./checks
+import ./cue { DriftSize }
 import ./space { Point }
 import ./winch { Limits }
 
 type Coordinate = Int where -3000 <= it <= 3000
 type SpeedLimit = Int where 1 <= it <= 80
 type AccelerationLimit = Int where 1 <= it <= 12
+type SampleDrift = Int where 0 <= it <= 1000
+type SamplePeriod = Int where 1 <= it <= 300
 
 // A cue that can be flown, with some frames to spare.
 data Sample {
@@ -13,6 +16,9 @@ data Sample {
   speed: SpeedLimit,
   acceleration: AccelerationLimit,
   spare_frames: u8,
+  drift: [SampleDrift; 3],
+  period: SamplePeriod,
+  seed: u64,
 }
 
 fn Sample.cue(self) -> Cue {
@@ -21,6 +27,9 @@ fn Sample.cue(self) -> Cue {
     end: Point { x: @end[0], y: @end[1], z: @end[2] },
     duration: 0,
     limits: Limits { speed: @speed, acceleration: @acceleration },
+    drift: DriftSize { x: @drift[0], y: @drift[1], z: @drift[2] },
+    period: @period,
+    seed: @seed,
   }
 
   Cue { ..untimed, duration: untimed.shortest_duration() + @spare_frames }
@@ -32,6 +41,9 @@ fn crossing(duration: Frames) -> Cue {
     end: Point { x: 3000, y: 1500, z: 4000 },
     duration,
     limits: Limits { speed: 40, acceleration: 2 },
+    drift: DriftSize { x: 0, y: 0, z: 0 },
+    period: 150,
+    seed: 0,
   }
 }
 
@@ -82,4 +94,53 @@ test "a cue with time to spare eases in and out" {
 test "a cue that goes nowhere can take no time" {
   cue = crossing(0)
   expect plan(Cue { ..cue, end: cue.start }).z == [6000]
+}
+
+fn hover(duration: Frames, seed: u64) -> Cue {
+  cue = crossing(duration)
+  Cue { ..cue, end: cue.start, drift: DriftSize { x: 100, y: 100, z: 200 }, seed }
+}
+
+fn widest_gap(a: [Int], b: [Int]) -> Int {
+  List.filled_by(a.size, frame => (a[frame] - b[frame]).abs()).max() else panic("there are frames")
+}
+
+test "the drift is about as big as asked for, and no bigger, all along the move" {
+  still = crossing(3000)
+  drift = DriftSize { x: 80, y: 0, z: 200 }
+  lively = plan(Cue { ..still, drift, seed: each(u64(0), 1, 2) })
+  for axis in Axis.all {
+    gap = widest_gap(lively.track(axis), plan(still).track(axis))
+    expect drift.on(axis) * 3 / 4 <= gap <= drift.on(axis)
+  }
+}
+
+test "the drift is gentle, and fades in and out" {
+  z = plan(hover(3000, each(u64(0), 1, 2))).z
+  expect checks.keeps_to_limits(z, speed: 12, acceleration: 2)
+  expect (z.first_items(5) + z.last_items(5)).all(height => height == 6000)
+}
+
+test "a seed always gives the same motion, and another seed gives its own" (seed: u64) {
+  z = plan(hover(1000, seed)).z
+  expect plan(hover(1000, seed)).z == z
+  expect widest_gap(plan(hover(1000, seed +% 1)).z, z) > 100
+}
+
+test "no half minute of the bob comes round again in an hour" {
+  z = plan(hover(90_000, 0)).z
+  for later in 1000..89_000 {
+    expect any frame in 0..750 { (z[later + frame] - z[500 + frame]).abs() > 20 }
+  }
+}
+
+test "a drift that's too lively shrinks on just that axis, and keeps its shape" {
+  cue = hover(3000, 0)
+  free = plan(cue)
+  calmed = plan(Cue { ..cue, limits: Limits { speed: 4, acceleration: 2 } })
+  share = calmed.drift_share.z
+  expect 0.3 < share < 0.6 and calmed.drift_share.x == 1.0
+  for frame, height in calmed.z {
+    expect (F64(height - 6000) - share * F64(free.z[frame] - 6000)).abs() <= 1.0
+  }
 }

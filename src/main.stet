@@ -1,19 +1,22 @@
 import cli
 import io
-import ./cue { Cue }
+import ./cue { Cue, DriftSize, Period }
 import ./flight { Flight, TooShort }
 import ./sheet
-import ./space { Point }
+import ./space { Axis, Point }
 import ./winch { Frames, Limit, Limits }
 
-// Plans a flown prop's move, and writes its position at each frame, in millimetres.
+// Adds a gentle bob to a flown prop's move, and writes its position at each frame, in millimetres.
 data Options {
-  start: Point,         // where the cue starts: x is across the stage, y is upstage and z is up
-  end: Point,           // where it ends
-  duration: Frames,     // how long it takes
-  speed: Limit,         // the most that an axis may move in one frame
-  acceleration: Limit,  // the most that an axis's speed may change in one frame
-  csv: cli.File?,       // save the positions here instead of printing them
+  start: Point,          // where the cue starts: x is across the stage, y is upstage and z is up
+  end: Point,            // where it ends
+  duration: Frames,      // how long it takes
+  speed: Limit,          // the most that an axis may move in one frame
+  acceleration: Limit,   // the most that an axis's speed may change in one frame
+  drift: DriftSize,      // how far it may bob, with half as much sway, or X,Y,Z to set each axis
+  period: Period = 150,  // roughly how long one bob takes
+  seed: u64 = 0,         // give each cloud in a flock its own
+  csv: cli.File?,        // save the positions here instead of printing them
 }
 
 Options is cli.Cli {
@@ -21,15 +24,37 @@ Options is cli.Cli {
   end as "--to X,Y,Z",
   duration as "--duration FRAMES",
   speed as "--speed MM",
-  acceleration as "--accel MM"
+  acceleration as "--accel MM",
+  drift as "--drift MM",
+  period as "--period FRAMES"
 }
 
 fn Options.cue(self) -> Cue {
   limits = Limits { speed: @speed, acceleration: @acceleration }
-  Cue { start: @start, end: @end, duration: @duration, limits }
+  Cue {
+    start: @start,
+    end: @end,
+    duration: @duration,
+    limits,
+    drift: @drift,
+    period: @period,
+    seed: @seed,
+  }
 }
 
 fn write(flown: Flight, csv: Path?) { io.save_or_print(csv, add => sheet.write(flown, add)) }
+
+fn report_calmed_axes(flown: Flight) {
+  for axis in Axis.all {
+    share = flown.drift_share.on(axis)
+    if share < 1.0 {
+      percent = (share * 100.0).floor().to_fixed(0)
+      io.print_error(
+        "cloud-drift: the limits leave room for {percent}% of the drift on {axis.name}"
+      )
+    }
+  }
+}
 
 fn run(options: Options) {
   // A cue that's refused writes nothing.
@@ -39,6 +64,7 @@ fn run(options: Options) {
 
   flown = flight.plan(options.cue())
   write(flown, options.csv?.path())
+  report_calmed_axes(flown)
 }
 
 fn main() -> u8 {

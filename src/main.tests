@@ -6,7 +6,7 @@ fn with_tool(scene: fn()) {
 }
 
 // A move that takes at least 5 frames.
-const hop = "--from -4,0,100 --to 5,0,91 --speed 3 --accel 1"
+const hop = "--from -4,0,100 --to 5,0,91 --speed 3 --accel 1 --drift 0"
 const hop_csv = "frame,x,y,z\n0,-4,0,100\n1,-3,0,99\n2,-1,0,97\n3,2,0,94\n4,4,0,92\n5,5,0,91\n"
 
 test "the positions are printed, or saved" with scenarios {
@@ -41,6 +41,9 @@ test "a bad value is refused by its option's name" with scenarios {
     ("--to", "0,0,1000000001"),
     ("--speed", "0"),
     ("--accel", "-1"),
+    ("--drift", "-1"),
+    ("--drift", "0,-1,0"),
+    ("--period", "0"),
     ("--duration", "-1"),
     ("--duration", "20s"),
   )
@@ -57,6 +60,26 @@ test "a file that can't be written is reported" with scenarios {
     expect run_command("{hop} --duration 5 --csv missing/cue.csv") == CommandResult {
       exit_code: 3,
       stderr: "cloud-drift: can't write \"missing/cue.csv\": no such file or folder\n",
+    }
+  })
+}
+
+test "one number for the drift means half as much sideways" with scenarios {
+  hover = "--from 0,0,0 --to 0,0,0 --duration 300 --speed 40 --accel 4"
+  with_tool(() => {
+    drifting = run_command("{hover} --drift 200")
+    expect drifting.exit_code == 0 and drifting.stderr == ""
+    expect run_command("{hover} --drift 100,100,200") == drifting
+    expect run_command("{hover} --drift 200 --seed 1").stdout != drifting.stdout
+    expect run_command("{hover} --drift 200 --period 200").stdout != drifting.stdout
+  })
+}
+
+test "the designer is told when there's no room for the drift" with scenarios {
+  with_tool(() => {
+    expect run_command("{hop} --duration 5 --drift 50,0,0") == CommandResult {
+      stdout: hop_csv,
+      stderr: "cloud-drift: the limits leave room for 0% of the drift on x\n",
     }
   })
 }

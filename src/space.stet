@@ -33,6 +33,11 @@ pub fn Point.on(self, axis: Axis) -> Position {
 pub data Vec3 { x: F64, y: F64, z: F64 }
 pub Vec3 is vector
 
+// `a * b` scales each axis by itself.
+pub fn Vec3.times(self, other: Vec3) -> Vec3 {
+  Vec3 { x: @x * other.x, y: @y * other.y, z: @z * other.z }
+}
+
 pub fn Point.vector(self) -> Vec3 { Vec3 { x: F64(@x), y: F64(@y), z: F64(@z) } }
 
 pub fn Vec3.on(self, axis: Axis) -> F64 {

@@ -1,0 +1,78 @@
+// The drift that's layered onto the straight move.
+import extra/perlin
+import ./cue { Cue }
+import ./space { Axis, Vec3 }
+import ./straight
+
+// Each axis reads the noise along a line of its own. The lines slope, so that they don't keep
+// meeting the noise's grid in the same way, which would give the bob a regular beat.
+const line_spacing = 17.31
+const line_slope = 0.381966
+
+// Returns noise from -1 to 1 on each axis, `periods` into the cue. Sideways it wanders more slowly
+// than it bobs.
+fn noise_at(seed: u64, periods: F64) -> Vec3 {
+  noise = perlin.Noise { grid_spacing: 1.0, seed }
+  Vec3 {
+    x: noise.sample(0.61 * periods, 0.61 * periods * line_slope + line_spacing),
+    y: noise.sample(0.53 * periods, 0.53 * periods * line_slope + 2.0 * line_spacing),
+    z: noise.sample(periods, periods * line_slope + 3.0 * line_spacing),
+  }
+}
+
+// Rises from 0 to 1 over one period.
+fn fade_in(periods: F64) -> F64 { straight.ease(min(periods, 1.0)) }
+
+// Returns an offset for each frame, at the full size that the cue asks for. The first and the last
+// are zero.
+pub fn offsets(cue: Cue) -> List<Vec3> {
+  size = cue.drift.vector()
+  period = F64(cue.period)
+  List.filled_by(cue.duration + 1, frame => {
+    fade = fade_in(F64(frame) / period) * fade_in(F64(cue.duration - frame) / period)
+    noise_at(cue.seed, F64(frame) / period) * size * fade
+  })
+}
+
+// The largest share of `extra`, up to all of it, that can be added to `used` within `limit`.
+fn share_that_fits(used: F64, extra: F64, limit: F64) -> F64 {
+  room = max(0.0, limit - if extra < 0.0 { -used } else { used })
+  if extra.abs() <= room { 1.0 } else { room / extra.abs() }
+}
+
+fn step_into(route: [Vec3], frame: Int, axis: Axis) -> F64 {
+  if 1 <= frame < route.size { route[frame].on(axis) - route[frame - 1].on(axis) } else { 0.0 }
+}
+
+fn change_at(route: [Vec3], frame: Int, axis: Axis) -> F64 {
+  step_into(route, frame, axis) - step_into(route, frame - 1, axis)
+}
+
+fn gain_on(axis: Axis, cue: Cue, route: [Vec3], bob: [Vec3]) -> F64 {
+  var gain = 1.0
+  for frame in 1..=route.size {
+    by_speed = share_that_fits(
+      step_into(route, frame, axis),
+      step_into(bob, frame, axis),
+      F64(cue.limits.speed),
+    )
+    by_acceleration = share_that_fits(
+      change_at(route, frame, axis),
+      change_at(bob, frame, axis),
+      F64(cue.limits.acceleration),
+    )
+    gain = min(gain, min(by_speed, by_acceleration))
+  }
+
+  gain
+}
+
+// How much of the bob each axis can carry on top of `route`, from 0 to 1. Shrinking all of an
+// axis's bob keeps it smooth, where cutting off its peaks would show as a jolt.
+pub fn gain(cue: Cue, route: [Vec3], bob: [Vec3]) -> Vec3 {
+  Vec3 {
+    x: gain_on(:x, cue, route, bob),
+    y: gain_on(:y, cue, route, bob),
+    z: gain_on(:z, cue, route, bob),
+  }
+}
