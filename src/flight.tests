@@ -1,5 +1,6 @@
 import ./checks
 import ./cue { DriftSize }
+import ./cues { crossing }
 import ./space { Point }
 import ./winch { Limits }
 
@@ -33,18 +34,6 @@ fn Sample.cue(self) -> Cue {
   }
 
   Cue { ..untimed, duration: untimed.shortest_duration() + @spare_frames }
-}
-
-fn crossing(duration: Frames) -> Cue {
-  Cue {
-    start: Point { x: -3000, y: 0, z: 6000 },
-    end: Point { x: 3000, y: 1500, z: 4000 },
-    duration,
-    limits: Limits { speed: 40, acceleration: 2 },
-    drift: DriftSize { x: 0, y: 0, z: 0 },
-    period: 150,
-    seed: 0,
-  }
 }
 
 test "every axis lands on time, within the limits" (sample: Sample) {
