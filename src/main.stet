@@ -2,6 +2,7 @@ import cli
 import io
 import ./cue { Cue, DriftSize, Period }
 import ./flight { Flight, TooShort }
+import ./picture
 import ./sheet
 import ./space { Axis, Point }
 import ./winch { Frames, Limit, Limits }
@@ -17,6 +18,7 @@ data Options {
   period: Period = 150,  // roughly how long one bob takes
   seed: u64 = 0,         // give each cloud in a flock its own
   csv: cli.File?,        // save the positions here instead of printing them
+  svg: cli.File?,        // save a picture of the path and its speed here
 }
 
 Options is cli.Cli {
@@ -42,7 +44,21 @@ fn Options.cue(self) -> Cue {
   }
 }
 
-fn write(flown: Flight, csv: Path?) { io.save_or_print(csv, add => sheet.write(flown, add)) }
+type SameOutput {}
+
+fn is_same_place(first: Path, second: Path) -> Bool {
+  io.is_within(first, second) and io.is_within(second, first)
+}
+
+// The positions go last, so that a run which fails leaves the console's old ones in place.
+fn write(planned: Cue, flown: Flight, csv: Path?, svg: Path?) {
+  if svg is some(svg_path) {
+    if csv is some(csv_path) and is_same_place(csv_path, svg_path) { fail SameOutput {} }
+    io.save_or_print(svg_path, add => add(picture.draw(planned, flown)))
+  }
+
+  io.save_or_print(csv, add => sheet.write(flown, add))
+}
 
 fn report_calmed_axes(flown: Flight) {
   for axis in Axis.all {
@@ -58,12 +74,12 @@ fn report_calmed_axes(flown: Flight) {
 
 fn run(options: Options) {
   // A cue that's refused writes nothing.
-  claim before write(_, _) { flight.plan returned _ }
+  claim before write(_, _, _, _) { flight.plan returned _ }
   claim never uses files except [write]
   claim never uses Stdout except [write]
 
   flown = flight.plan(options.cue())
-  write(flown, options.csv?.path())
+  write(options.cue(), flown, options.csv?.path(), options.svg?.path())
   report_calmed_axes(flown)
 }
 
@@ -72,6 +88,7 @@ fn main() -> u8 {
   run(options) catch e {
     return match e {
       TooShort(refusal) => io.report(1, "cloud-drift: {refusal}")
+      SameOutput(_) => cli.report(cli.invalid("cloud-drift", "--csv and --svg are the same file"))
       io.Error(reason) => io.report(3, "cloud-drift: can't write {reason}")
     }
   }

@@ -26,9 +26,9 @@ test "a cue that's too short is refused, and nothing is written" with scenarios 
 
   with_tool(() => {
     expect run_command("{hop} --duration 4") == refusal
-    expect run_command("{hop} --duration 0 --csv new.csv") == refusal
+    expect run_command("{hop} --duration 0 --csv new.csv --svg new.svg") == refusal
     expect run_command("{hop} --duration 4 --csv old.csv") == refusal
-    expect read_file("new.csv") is none
+    expect read_file("new.csv") is none and read_file("new.svg") is none
     expect read_file("old.csv") == "last night's cue\n"
   })
 }
@@ -81,5 +81,30 @@ test "the designer is told when there's no room for the drift" with scenarios {
       stdout: hop_csv,
       stderr: "cloud-drift: the limits leave room for 0% of the drift on x\n",
     }
+  })
+}
+
+test "the picture is saved beside the positions" with scenarios {
+  with_tool(() => {
+    expect run_command("{hop} --duration 5 --svg cue.svg") == CommandResult { stdout: hop_csv }
+    expect (read_file("cue.svg") else "").contains("From -4,0,100 to 5,0,91 in 5 frames")
+  })
+}
+
+test "the positions are left alone if the picture can't be saved" with scenarios {
+  with_tool(() => {
+    expect run_command("{hop} --duration 5 --csv old.csv --svg missing/cue.svg").exit_code == 3
+    expect read_file("old.csv") == "last night's cue\n"
+  })
+}
+
+test "one output can't overwrite the other" with scenarios {
+  with_tool(() => {
+    expect run_command("{hop} --duration 5 --csv cue --svg ./cue") == CommandResult {
+      exit_code: 2,
+      stderr: "cloud-drift: --csv and --svg are the same file (see --help)\n",
+    }
+
+    expect read_file("cue") is none
   })
 }

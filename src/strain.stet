@@ -70,3 +70,10 @@ pub fn Kind.near_frames(self, flown: Flight, limits: Limits) -> List<Int> {
 
   near
 }
+
+// The frames to mark for one of the limits.
+pub data Marks { kind: Kind, frames: List<Int> }
+
+pub fn marks(flown: Flight, limits: Limits) -> List<Marks> {
+  Kind.all.map(kind => Marks { kind, frames: kind.near_frames(flown, limits) })
+}

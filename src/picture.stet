@@ -1,0 +1,43 @@
+// Lays out the SVG of a flight.
+import markup
+import ./cue { Cue }
+import ./flight { Flight }
+import ./plot { Area }
+import ./strain { Marks, near_percent }
+import ./view
+
+const style: Html = embed "style.html"
+
+fn legend(cue: Cue, flown: Flight, marks: [Marks]) -> List<Html> {
+  var rows = List<Html>()
+  for row, Marks { kind, frames } in marks {
+    y = 92 + 20 * row
+    rows.push("""
+      <circle class="mark {kind.name}" cx="86" cy="{y - 4}" r="5"/>
+      <text x="98" y="{y}">{frames.size.with_noun("frame", "frames")} at {near_percent}% or more of the {kind.name} limit (peak {kind.peak(flown)}, limit {kind.limit(cue.limits)})</text>
+
+      """)
+  }
+
+  rows
+}
+
+pub fn draw(cue: Cue, flown: Flight) -> Text {
+  marks = strain.marks(flown, cue.limits)
+  front_area = Area { left: 80.0, top: 160.0, width: 460.0, height: 280.0 }
+  plan_area = Area { ..front_area, left: 610.0 }
+  front = view.draw(front_area, "From the front", "x and z, mm", flown.x, flown.z, marks)
+  plan = view.draw(plan_area, "From above", "x and y, mm", flown.x, flown.y, marks)
+
+  page: Html = """
+    <svg xmlns="http://www.w3.org/2000/svg" width="1110" height="480" viewBox="0 0 1110 480">
+    <title>Cloud drift</title>
+    {style}<rect class="page" width="100%" height="100%"/>
+    <text class="heading" x="80" y="42">Cloud drift</text>
+    <text x="80" y="66">From {cue.start.text()} to {cue.end.text()} in {cue.duration.with_noun("frame", "frames")} · drift {cue.drift.text()} · period {cue.period} · seed {cue.seed}</text>
+    {legend(cue, flown, marks)}{front}{plan}</svg>
+
+    """
+
+  page.xml()
+}
