@@ -4,6 +4,7 @@ import ./cue { Cue }
 import ./flight { Flight }
 import ./plot { Area }
 import ./strain { Marks, near_percent }
+import ./timeline
 import ./view
 
 const style: Html = embed "style.html"
@@ -22,6 +23,8 @@ fn legend(cue: Cue, flown: Flight, marks: [Marks]) -> List<Html> {
   rows
 }
 
+fn full_width(top: F64, height: F64) -> Area { Area { left: 80.0, top, width: 990.0, height } }
+
 pub fn draw(cue: Cue, flown: Flight) -> Text {
   marks = strain.marks(flown, cue.limits)
   front_area = Area { left: 80.0, top: 160.0, width: 460.0, height: 280.0 }
@@ -29,13 +32,20 @@ pub fn draw(cue: Cue, flown: Flight) -> Text {
   front = view.draw(front_area, "From the front", "x and z, mm", flown.x, flown.z, marks)
   plan = view.draw(plan_area, "From above", "x and y, mm", flown.x, flown.y, marks)
 
+  height = timeline.height(full_width(500.0, 140.0), flown)
+  speed = timeline.speed(full_width(700.0, 240.0), flown, cue.limits)
+  var strips = List<Html>()
+  for row, kind_marks in marks {
+    strips.push(timeline.strip(full_width(968.0 + 20.0 * F64(row), 14.0), flown, kind_marks))
+  }
+
   page: Html = """
-    <svg xmlns="http://www.w3.org/2000/svg" width="1110" height="480" viewBox="0 0 1110 480">
+    <svg xmlns="http://www.w3.org/2000/svg" width="1110" height="1030" viewBox="0 0 1110 1030">
     <title>Cloud drift</title>
     {style}<rect class="page" width="100%" height="100%"/>
     <text class="heading" x="80" y="42">Cloud drift</text>
     <text x="80" y="66">From {cue.start.text()} to {cue.end.text()} in {cue.duration.with_noun("frame", "frames")} · drift {cue.drift.text()} · period {cue.period} · seed {cue.seed}</text>
-    {legend(cue, flown, marks)}{front}{plan}</svg>
+    {legend(cue, flown, marks)}{front}{plan}{height}{speed}{strips}</svg>
 
     """
 

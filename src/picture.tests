@@ -21,9 +21,8 @@ test "each frame near a limit has a dot on the path" {
   svg = picture_of(crossing(169))
   expect svg.contains("135 frames at 90% or more of the speed limit (peak 40, limit 40)")
   expect between(svg, `"dots speed" d="`, `"`).map(dots => dots.count("M")) == [135, 135]
-  for dots in between(svg, `"dots acceleration" d="`, `"`)[..1] {
-    expect dots.starts_with("M120 237h0") and dots.ends_with("M500 363h0")
-  }
+  front = between(svg, `"dots acceleration" d="`, `"`)[0]
+  expect front.starts_with("M120 237h0") and front.ends_with("M500 363h0")
 }
 
 test "a cue that stays clear of its limits has no dots" {
@@ -35,4 +34,20 @@ test "a prop that stays still can be drawn" {
   cue = crossing(each(0, 1, 50))
   svg = picture_of(Cue { ..cue, end: cue.start })
   expect not svg.contains("NaN") and not svg.contains("inf")
+}
+
+test "the strips mark the frames near each limit" {
+  svg = picture_of(crossing(169))
+  expect between(svg, `<rect class="mark `, `"`) == ["speed", "acceleration", "acceleration"]
+  expect between(svg, "<title>frames ", "<") == ["18 to 152", "0 to 19", "150 to 169"]
+
+  // Frame 18 of 169 is 105.4 pixels into a strip that starts at 80, and a bar overhangs by 1.
+  expect svg.contains(`<rect class="mark speed" x="184.4" y="968.0" width="787.0"`)
+}
+
+test "a speed at the limit is drawn on the limit's line" {
+  svg = picture_of(crossing(169))
+  expect between(svg, `"limit speed" d="M80.0 `, "h") == ["715.7", "924.3"]
+  speeds = between(svg, `"line x" points="`, `"`)[0]
+  expect speeds.starts_with("80.0,820.0 ") and speeds.contains(" 197.2,715.7 ")
 }

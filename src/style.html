@@ -8,6 +8,9 @@
   .grid { stroke: #fbfcfe }
   .line { fill: none; stroke-width: 1.5; stroke-linejoin: round }
   .flown { stroke: #1d4e89 }
+  .x { stroke: #12a08c }
+  .y { stroke: #a678de }
+  .z { stroke: #1d4e89 }
   .straight { stroke: #8496ad; stroke-dasharray: 4 4 }
   .cloud { fill: white; stroke: #a9bdd6 }
   .start { fill: white; stroke: #1d4e89; stroke-width: 2 }
@@ -17,5 +20,6 @@
   .dots { stroke: currentColor; stroke-linecap: round }
   .dots.speed { stroke-width: 11 }
   .dots.acceleration { stroke-width: 6 }
+  .limit { stroke: currentColor; stroke-dasharray: 6 4 }
   .mark { fill: currentColor }
 </style>
