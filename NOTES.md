@@ -21,8 +21,8 @@
 7. Every frame that came near a limit is marked in the picture.
 
 ## Other rules
-- The move is a straight line, eased in and out. The less time there is to spare, the closer it comes
-  to full acceleration, a steady speed and full braking.
+- The move is a straight line that speeds up, cruises and slows down. Each ramp takes a quarter of the
+  time that would be left over at full speed, or longer if the winch needs it.
 - The drift fades in over the first period and out over the last, so a cue that's shorter than two
   periods gets less of it. Sideways it wanders more slowly than it bobs.
 - Whole millimetres can't always match the planned curve. In a cue that needs nearly all of a very

@@ -2,7 +2,6 @@
 import extra/perlin
 import ./cue { Cue }
 import ./space { Axis, Vec3 }
-import ./straight
 
 // Each axis reads the noise along a line of its own. The lines slope, so that they don't keep
 // meeting the noise's grid in the same way, which would give the bob a regular beat.
@@ -20,8 +19,11 @@ fn noise_at(seed: u64, periods: F64) -> Vec3 {
   }
 }
 
-// Rises from 0 to 1 over one period.
-fn fade_in(periods: F64) -> F64 { straight.ease(min(periods, 1.0)) }
+// Rises smoothly from 0 to 1 over one period.
+fn fade_in(periods: F64) -> F64 {
+  t = min(periods, 1.0)
+  t * t * (3.0 - 2.0 * t)
+}
 
 // Returns an offset for each frame, at the full size that the cue asks for. The first and the last
 // are zero.

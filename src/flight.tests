@@ -76,8 +76,14 @@ test "the move is a straight line, to the millimetre" {
 }
 
 test "a cue with time to spare eases in and out" {
+  // Ramps of 212.5 frames lead to a cruise of 7.61 mm a frame.
   x = plan(crossing(1000)).x
-  expect [x[10], x[250], x[500], x[990]] == [-2998, -2062, 0, 2998]
+  expect [x[10], x[250], x[500], x[990]] == [-2998, -1902, 0, 2998]
+}
+
+test "a long cue that cruises near its speed limit doesn't lurch off" {
+  x = plan(Cue { ..crossing(750), limits: Limits { speed: 12, acceleration: 3 } }).x
+  expect checks.steps_of(x).first_items(11).all(step => step <= 2)
 }
 
 test "a cue that goes nowhere can take no time" {

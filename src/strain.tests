@@ -22,5 +22,5 @@ test "a slow move is near neither" {
   cue = Cue { ..crossing(1000), limits: Limits { speed: 40, acceleration: 3 } }
   flown = flight.plan(cue)
   expect Kind.all.all(kind => kind.near_frames(flown, cue.limits).is_empty())
-  expect Kind.speed.peak(flown) == 9
+  expect Kind.speed.peak(flown) == 8
 }
