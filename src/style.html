@@ -7,7 +7,7 @@
   .panel { fill: #e6f0fa }
   .grid { stroke: #fbfcfe }
   .line { fill: none; stroke-width: 1.5; stroke-linejoin: round }
-  .flown { stroke: #1d4e89 }
+  .flown { stroke: #1d4e89; stroke-opacity: 0.8 }
   .x { stroke: #12a08c }
   .y { stroke: #a678de }
   .z { stroke: #1d4e89 }
@@ -18,8 +18,8 @@
   .speed { color: #e0455a }
   .acceleration { color: #f5b027 }
   .dots { stroke: currentColor; stroke-linecap: round }
-  .dots.speed { stroke-width: 11 }
-  .dots.acceleration { stroke-width: 6 }
+  .dots.speed { stroke-width: 9 }
+  .dots.acceleration { stroke-width: 5 }
   .limit { stroke: currentColor; stroke-dasharray: 6 4 }
   .mark { fill: currentColor }
 </style>

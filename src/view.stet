@@ -36,6 +36,7 @@ fn dots(marks: Marks, place: fn(Int) -> (F64, F64)) -> Html {
   "<path class=\"dots {marks.kind.name}\" d=\"{drawn.keys().join("")}\"/>\n"
 }
 
+// The dots go on last, so that nothing hides them.
 pub fn draw(area: Area, title: Str, units: Str, across: [Int], up: [Int], marks: [Marks]) -> Html {
   panel = fit(area, across, up)
   last = across.size - 1
@@ -49,8 +50,8 @@ pub fn draw(area: Area, title: Str, units: Str, across: [Int], up: [Int], marks:
     <path class="cloud" d="M-17 11a9 9 0 0 1-1-18a12 12 0 0 1 22-5a9 9 0 0 1 13 6a8.5 8.5 0 0 1 0 17z"/>
     </g>
     <path class="straight" d="M{px(start_x)} {px(start_y)}L{px(end_x)} {px(end_y)}"/>
-    {marked}{path}<circle class="start" cx="{px(start_x)}" cy="{px(start_y)}" r="4.5"/>
-    <circle class="end" cx="{px(end_x)}" cy="{px(end_y)}" r="2.5"/>
-
+    {path}<circle class="start" cx="{px(start_x)}" cy="{px(start_y)}" r="7"/>
+    <circle class="end" cx="{px(end_x)}" cy="{px(end_y)}" r="3.5"/>
+    {marked}
     """
 }
