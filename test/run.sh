@@ -1,0 +1,40 @@
+#!/bin/sh
+# Runs the built program, $PROGRAM, and checks the spec's rules on the file that it writes.
+set -eu
+
+# Usage: fly FROM TO DURATION SPEED ACCEL DRIFT
+fly() {
+  "$PROGRAM" --from "$1" --to "$2" --duration "$3" --speed "$4" --accel "$5" --drift "$6" \
+    --csv cue.csv --svg cue.svg
+
+  [ "$(sed -n 2p cue.csv)" = "0,$1" ]
+  [ "$(tail -n 1 cue.csv)" = "$3,$2" ]
+  [ "$(tail -n 1 cue.svg)" = "</svg>" ]
+  awk -F, -v speed="$4" -v accel="$5" '
+    function check(axis, step) {
+      if (step > speed || -step > speed || step - last[axis] > accel || last[axis] - step > accel) {
+        print "over a limit at line " NR
+        exit 1
+      }
+      last[axis] = step
+    }
+    NR > 1 && $1 != NR - 2 { print "a frame is missing at line " NR; exit 1 }
+    NR > 2 { for (axis = 2; axis <= 4; axis++) check(axis, $axis - at[axis]) }
+    { for (axis = 2; axis <= 4; axis++) at[axis] = $axis }
+    END { for (axis = 2; axis <= 4; axis++) check(axis, 0) }
+  ' cue.csv
+}
+
+# A refusal writes nothing, and the duration that it names works.
+code=0
+"$PROGRAM" --from -3000,0,6000 --to 3000,1500,4500 --duration 100 --speed 14 --accel 3 --drift 250 \
+  --csv cue.csv --svg cue.svg 2> refusal || code=$?
+[ "$code" = 1 ]
+[ "$(ls)" = refusal ]
+fly -3000,0,6000 3000,1500,4500 "$(sed 's/.*--duration //' refusal)" 14 3 250
+
+# The largest numbers, and then eleven hours at 25 frames a second.
+billion=1000000000
+fly "-$billion,$billion,0" "$billion,-$billion,0" 2 $billion $billion $billion
+fly "-$billion,$billion,0" "$billion,-$billion,0" 90000 $billion 1 $billion
+fly 0,0,6000 9000,-2000,4000 1000000 8 1 300
