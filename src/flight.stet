@@ -108,3 +108,8 @@ pub proof fn only_impossible_cues_are_refused(cue: Cue, x: [Int], y: [Int], z: [
   winch.nothing_is_quicker(cue.limits, cue.start.y, cue.end.y, y)
   winch.nothing_is_quicker(cue.limits, cue.start.z, cue.end.z, z)
 }
+
+// So the duration that a refusal names is accepted when it's asked for, and one frame less isn't.
+pub proof fn shortest_is_the_same_when_asked_again(cue: Cue, duration: Frames) {
+  claim Cue { ..cue, duration }.shortest_duration() == cue.shortest_duration()
+}
