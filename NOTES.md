@@ -28,3 +28,10 @@
 - Whole millimetres can't always match the planned curve. In a cue that needs nearly all of a very
   small acceleration limit, an axis can run a few centimetres ahead of the others or behind them.
   The rules above still hold.
+- Rounding to whole millimetres makes the speed flicker by 1 mm a frame, and now and then by 2. That
+  counts toward the acceleration limit, so with `--accel 1` most frames are marked as near it.
+- Millimetre values go up to a billion, and durations to two billion, to keep the arithmetic in 64
+  bits. A cue is planned in memory, at about 55 bytes a frame, so memory runs out well before that.
+- The picture is saved before the positions, so a run that can't save it leaves the old positions
+  alone. `--csv` and `--svg` can't be the same file.
+- The speed chart leaves out the limit's lines when the limit is over four times the peak speed.

@@ -1,3 +1,52 @@
 # Floating Cloud Drift
 
-Plans a flown prop's move within its winches' limits. SPEC.md says what it has to do.
+Adds a gentle, never-repeating bob to a flown prop's move. It writes the position at each frame for
+the console, keeps within the winches' limits, and lands exactly on the cue's end. It can also draw
+the path and its speed as an SVG.
+
+## Running it
+`stet build` writes the program to tmp/main.
+
+    tmp/main --from -3000,0,6000 --to 3000,1500,4500 --duration 750 \
+      --speed 14 --accel 3 --drift 250 --seed 7 --csv cloud.csv --svg cloud.svg
+
+Everything is in whole millimetres and frames. x is across the stage, y is upstage and z is up. Each
+axis is a winch, and the limits apply to each by itself. At 25 frames a second, `--speed 14` is
+350 mm/s, and `--accel 1` is 625 mm/s².
+
+| Option | What it sets |
+|-|-|
+| `--from X,Y,Z`, `--to X,Y,Z` | Where the cue starts and ends. The prop is at rest at both. |
+| `--duration FRAMES` | The last frame's number. The first is frame 0. |
+| `--speed MM` | The most that an axis may move in one frame. |
+| `--accel MM` | The most that an axis's speed may change in one frame. |
+| `--drift MM` | How far the prop may bob up and down. It sways half as far. `X,Y,Z` sets each axis, so `0,0,250` suits a prop on one line, and `0` gives a plain move. |
+| `--period FRAMES` | Roughly how long one bob takes. The default is 150. |
+| `--seed N` | Which motion it gets. Give each cloud in a flock its own. The default is 0. |
+| `--csv PATH` | Where to save the rows of `frame,x,y,z`. Without it, they're printed. |
+| `--svg PATH` | Where to save the picture. It marks each frame at 90% or more of a limit: red for speed, and amber for acceleration. |
+
+If the limits leave no room for all of the drift on an axis, it's scaled down there, and a line on
+standard error says by how much. If they leave no room for the move, nothing is written:
+
+    $ tmp/main --from 0,0,0 --to 0,0,6000 --duration 100 --speed 40 --accel 2 --drift 100
+    cloud-drift: the cue is too short for these limits: the shortest that would work is --duration 169
+
+The exit code is 1 for that, 2 for a mistake in the options, and 3 if a file can't be written.
+
+## What's proved
+For every cue and seed, of the positions that are planned:
+- No axis goes over the speed limit or the acceleration limit, counting the start from rest and the
+  stop at the end.
+- The first frame is exactly the start, and the last is exactly the end, at the duration asked for.
+- No axis goes past the start or the end by more than its drift.
+- A cue is refused only if no whole-millimetre motion could fly it, and the refusal has the shortest
+  duration that works.
+- Nothing is saved, or printed on standard output, for a cue that's refused.
+- The frames that are picked for marking are exactly those at 90% or more of a limit.
+
+## What's only tested
+- Reading the options, writing the planned positions as CSV, and drawing the picture and its marks.
+- That the move is straight, and that the bob is smooth, stays near the move, differs by seed and
+  doesn't repeat within an hour.
+- That shaping the route and drawing never crash.

@@ -89,7 +89,7 @@ pub fn Plot.backdrop(self, title: Str, units: Str) -> Html {
 }
 
 // Joins the points with a line. It leaves out those within half a pixel of the one before, so that
-// a long cue doesn't make a huge file.
+// a slow move doesn't make a huge file.
 pub fn line(class: Str, count: Size, point_at: fn(Int) -> (F64, F64)) -> Html {
   var points = "", drawn = point_at(0)
   for index in 0..count {
