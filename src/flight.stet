@@ -104,6 +104,7 @@ pub proof fn only_impossible_cues_are_refused(cue: Cue, x: [Int], y: [Int], z: [
   require meets_cue(cue, x, y, z)
   claim cue.duration >= cue.shortest_duration()
 
+  // No axis can beat its own shortest duration, and the cue's is the longest of the three.
   winch.nothing_is_quicker(cue.limits, cue.start.x, cue.end.x, x)
   winch.nothing_is_quicker(cue.limits, cue.start.y, cue.end.y, y)
   winch.nothing_is_quicker(cue.limits, cue.start.z, cue.end.z, z)

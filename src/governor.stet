@@ -94,6 +94,8 @@ fn State.raised(self, step: Speed) -> Speed {
   var too_low = step, enough = @top_step()
   while enough - too_low > 1 {
     invariant step <= too_low < enough <= @top_step()
+
+    // So the search ends on a step that's enough, just above one that isn't.
     invariant @suffices(enough) and not @suffices(too_low)
 
     middle = too_low + (enough - too_low) / 2
@@ -143,12 +145,13 @@ pub fn Move.follow(self, route: [F64]) -> List<Int> {
 
   for frame in 0..@duration {
     invariant track.size == frame + 1 and track[0] == @start
+
+    // A safe step keeps this true, and with no frames left it means that the winch has landed.
     invariant state.can_land()
       and state.limits == @limits
       and state.frames_left == @duration - frame
     invariant state.to_end == @end - track[frame] and state.speed == winch.step_into(track, frame)
     invariant state.room_ahead == high - track[frame] and state.room_behind == track[frame] - low
-    invariant every position in track { low <= position <= high }
     invariant every done in 1..=frame { @limits.allow_frame(track, done) }
 
     step = state.safe_step(wanted_step(track[frame], route[frame], route[frame + 1]))

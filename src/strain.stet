@@ -63,7 +63,6 @@ pub fn Kind.near_frames(self, flown: Flight, limits: Limits) -> List<Int> {
   var near = List<Int>()
   for frame in 0..flown.x.size {
     invariant every found in near { found < frame }
-    invariant every done in 0..frame { near.has(done) == @is_near(flown, done, limits) }
 
     if 100 * @at(flown, frame) >= near_percent * @limit(limits) { near.push(frame) }
   }

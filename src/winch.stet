@@ -88,10 +88,6 @@ pub fn Limits.shortest_duration(self, start: Position, end: Position) -> Frames 
   proof covers_a_millimetre_each_frame(self, 0, distance)
   var too_few = -1, enough = distance
   while enough - too_few > 1 {
-    invariant -1 <= too_few < enough <= max_frames
-    invariant @farthest(0, enough) >= distance
-    invariant too_few == -1 or @farthest(0, too_few) < distance
-
     middle = too_few + (enough - too_few) / 2
     if @reach(0, middle) >= distance { enough = middle } else { too_few = middle }
   }

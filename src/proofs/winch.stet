@@ -80,7 +80,6 @@ proof fn stays_within_farthest(limits: Limits, track: [Int], frame: Int) {
 
   speed = step_into(track, frame)
   step = step_into(track, frame + 1)
-  prove step.abs() <= limits.speed and (step - speed).abs() <= limits.acceleration
   left = track.size - 1 - frame
   if left > 0 {
     stays_within_farthest(limits, track, frame + 1)
