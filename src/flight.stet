@@ -6,13 +6,19 @@ import ./space { Axis, Vec3 }
 import ./straight
 import ./winch { Frames }
 
-// Each axis's position at every frame, and the share of the drift that it had room for.
+// Each axis's position at every frame of a cue, and the share of the drift that it had room for.
 pub type Flight {
+  pub readonly cue: Cue,
   pub readonly x: List<Int>,
   pub readonly y: List<Int>,
   pub readonly z: List<Int>,
   pub readonly drift_share: Vec3,
 }
+  // These are on the type, so that they hold of whatever is written or drawn, however it was made.
+  claim meets_cue(@cue, @x, @y, @z)
+  claim stays_near(@x, @cue.start.x, @cue.end.x, @cue.drift.x)
+  claim stays_near(@y, @cue.start.y, @cue.end.y, @cue.drift.y)
+  claim stays_near(@z, @cue.start.z, @cue.end.z, @cue.drift.z)
 
 pub fn Flight.track(self, axis: Axis) -> [Int] {
   match axis {
@@ -70,15 +76,8 @@ fn fly_axis(cue: Cue, axis: Axis, route: [Vec3]) -> List<Int> {
 }
 
 pub fn plan(cue: Cue) -> Flight {
-  claim if succeeds { meets_cue(cue, result.x, result.y, result.z) }
-  claim if succeeds {
-    stays_near(result.x, cue.start.x, cue.end.x, cue.drift.x)
-      and stays_near(result.y, cue.start.y, cue.end.y, cue.drift.y)
-      and stays_near(result.z, cue.start.z, cue.end.z, cue.drift.z)
-  }
-
   claim if cue.duration >= cue.shortest_duration() {
-    succeeds
+    succeeds and result.cue == cue
   } else {
     fails TooShort { shortest } and shortest == cue.shortest_duration()
   }
@@ -92,6 +91,7 @@ pub fn plan(cue: Cue) -> Flight {
   for frame, offset in offsets { route[frame] += offset * drift_share }
 
   Flight {
+    cue,
     x: fly_axis(cue, :x, route),
     y: fly_axis(cue, :y, route),
     z: fly_axis(cue, :z, route),

@@ -51,10 +51,10 @@ fn is_same_place(first: Path, second: Path) -> Bool {
 }
 
 // The positions go last, so that a run which fails leaves the console's old ones in place.
-fn write(planned: Cue, flown: Flight, csv: Path?, svg: Path?) {
+fn write(flown: Flight, csv: Path?, svg: Path?) {
   if svg is some(svg_path) {
     if csv is some(csv_path) and is_same_place(csv_path, svg_path) { fail SameOutput {} }
-    io.save_or_print(svg_path, add => add(picture.draw(planned, flown)))
+    io.save_or_print(svg_path, add => add(picture.draw(flown)))
   }
 
   io.save_or_print(csv, add => sheet.write(flown, add))
@@ -74,12 +74,12 @@ fn report_calmed_axes(flown: Flight) {
 
 fn run(options: Options) {
   // A cue that's refused writes nothing.
-  claim before write(_, _, _, _) { flight.plan returned _ }
+  claim before write(_, _, _) { flight.plan returned _ }
   claim never uses files except [write]
   claim never uses Stdout except [write]
 
   flown = flight.plan(options.cue())
-  write(options.cue(), flown, options.csv?.path(), options.svg?.path())
+  write(flown, options.csv?.path(), options.svg?.path())
   report_calmed_axes(flown)
 }
 

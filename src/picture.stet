@@ -1,6 +1,5 @@
 // Lays out the SVG of a flight.
 import markup
-import ./cue { Cue }
 import ./flight { Flight }
 import ./plot { Area }
 import ./strain { Marks, near_percent }
@@ -9,13 +8,13 @@ import ./view
 
 const style: Html = embed "style.html"
 
-fn legend(cue: Cue, flown: Flight, marks: [Marks]) -> List<Html> {
+fn legend(flown: Flight, marks: [Marks]) -> List<Html> {
   var rows = List<Html>()
   for row, Marks { kind, frames } in marks {
     y = 92 + 20 * row
     rows.push("""
       <circle class="mark {kind.name}" cx="86" cy="{y - 4}" r="5"/>
-      <text x="98" y="{y}">{frames.size.with_noun("frame", "frames")} at {near_percent}% or more of the {kind.name} limit (peak {kind.peak(flown)}, limit {kind.limit(cue.limits)})</text>
+      <text x="98" y="{y}">{frames.size.with_noun("frame", "frames")} at {near_percent}% or more of the {kind.name} limit (peak {kind.peak(flown)}, limit {kind.limit(flown.cue.limits)})</text>
 
       """)
   }
@@ -25,15 +24,16 @@ fn legend(cue: Cue, flown: Flight, marks: [Marks]) -> List<Html> {
 
 fn full_width(top: F64, height: F64) -> Area { Area { left: 80.0, top, width: 990.0, height } }
 
-pub fn draw(cue: Cue, flown: Flight) -> Text {
-  marks = strain.marks(flown, cue.limits)
+pub fn draw(flown: Flight) -> Text {
+  cue = flown.cue
+  marks = strain.marks(flown)
   front_area = Area { left: 80.0, top: 160.0, width: 460.0, height: 280.0 }
   plan_area = Area { ..front_area, left: 610.0 }
   front = view.draw(front_area, "From the front", "x and z, mm", flown.x, flown.z, marks)
   plan = view.draw(plan_area, "From above", "x and y, mm", flown.x, flown.y, marks)
 
   height = timeline.height(full_width(500.0, 140.0), flown)
-  speed = timeline.speed(full_width(700.0, 240.0), flown, cue.limits)
+  speed = timeline.speed(full_width(700.0, 240.0), flown)
   var strips = List<Html>()
   for row, kind_marks in marks {
     strips.push(timeline.strip(full_width(968.0 + 20.0 * F64(row), 14.0), flown, kind_marks))
@@ -45,7 +45,7 @@ pub fn draw(cue: Cue, flown: Flight) -> Text {
     {style}<rect class="page" width="100%" height="100%"/>
     <text class="heading" x="80" y="42">Cloud drift</text>
     <text x="80" y="66">From {cue.start.text()} to {cue.end.text()} in {cue.duration.with_noun("frame", "frames")} · drift {cue.drift.text()} · period {cue.period} · seed {cue.seed}</text>
-    {legend(cue, flown, marks)}{front}{plan}{height}{speed}{strips}</svg>
+    {legend(flown, marks)}{front}{plan}{height}{speed}{strips}</svg>
 
     """
 

@@ -1,7 +1,8 @@
+import ./cue { Cue }
 import ./cues { crossing }
 import ./winch
 
-fn picture_of(cue: Cue) -> Text { draw(cue, flight.plan(cue)) }
+fn picture_of(cue: Cue) -> Text { draw(flight.plan(cue)) }
 
 // What's between each `before` and the `after` that follows it.
 fn between(svg: Str, before: Str, after: Str) -> List<Text> {

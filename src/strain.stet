@@ -50,21 +50,22 @@ spec fn Kind.is_near_on(self, track: [Int], frame: Int, limits: Limits) -> Bool 
   }
 }
 
-spec fn Kind.is_near(self, flown: Flight, frame: Int, limits: Limits) -> Bool {
+spec fn Kind.is_near(self, flown: Flight, frame: Int) -> Bool {
+  limits = flown.cue.limits
   @is_near_on(flown.x, frame, limits)
     or @is_near_on(flown.y, frame, limits)
     or @is_near_on(flown.z, frame, limits)
 }
 
 // The frames, in order, at which any axis uses at least `near_percent` of this limit.
-pub fn Kind.near_frames(self, flown: Flight, limits: Limits) -> List<Int> {
-  claim every frame in 0..flown.x.size { result.has(frame) == @is_near(flown, frame, limits) }
+pub fn Kind.near_frames(self, flown: Flight) -> List<Int> {
+  claim every frame in 0..flown.x.size { result.has(frame) == @is_near(flown, frame) }
 
   var near = List<Int>()
   for frame in 0..flown.x.size {
     invariant every found in near { found < frame }
 
-    if 100 * @at(flown, frame) >= near_percent * @limit(limits) { near.push(frame) }
+    if 100 * @at(flown, frame) >= near_percent * @limit(flown.cue.limits) { near.push(frame) }
   }
 
   near
@@ -73,6 +74,6 @@ pub fn Kind.near_frames(self, flown: Flight, limits: Limits) -> List<Int> {
 // The frames to mark for one of the limits.
 pub data Marks { kind: Kind, frames: List<Int> }
 
-pub fn marks(flown: Flight, limits: Limits) -> List<Marks> {
-  Kind.all.map(kind => Marks { kind, frames: kind.near_frames(flown, limits) })
+pub fn marks(flown: Flight) -> List<Marks> {
+  Kind.all.map(kind => Marks { kind, frames: kind.near_frames(flown) })
 }

@@ -13,14 +13,14 @@ test "the quickest move is near one limit or the other all the way" {
   )
   cue = Cue { ..crossing(169), end }
   flown = flight.plan(cue)
-  expect Kind.speed.near_frames(flown, cue.limits) == frames(18, 152)
-  expect Kind.acceleration.near_frames(flown, cue.limits) == frames(0, 19) + frames(150, 169)
+  expect Kind.speed.near_frames(flown) == frames(18, 152)
+  expect Kind.acceleration.near_frames(flown) == frames(0, 19) + frames(150, 169)
   expect Kind.speed.peak(flown) == 40 and Kind.acceleration.peak(flown) == 2
 }
 
 test "a slow move is near neither" {
   cue = Cue { ..crossing(1000), limits: Limits { speed: 40, acceleration: 3 } }
   flown = flight.plan(cue)
-  expect Kind.all.all(kind => kind.near_frames(flown, cue.limits).is_empty())
+  expect Kind.all.all(kind => kind.near_frames(flown).is_empty())
   expect Kind.speed.peak(flown) == 8
 }

@@ -4,7 +4,6 @@ import ./flight { Flight }
 import ./plot { Area, Plot, px }
 import ./space { Axis }
 import ./strain { Kind, Marks }
-import ./winch { Limits }
 
 // A cue of no duration still needs a scale with some width.
 fn frame_range(flown: Flight) -> (F64, F64) { (0.0, F64(max(flown.x.size - 1, 1))) }
@@ -53,7 +52,8 @@ fn key(area: Area, axis: Axis) -> Html {
 }
 
 // Each axis's speed. A limit that's far above them all is left off, as it would flatten the curves.
-pub fn speed(area: Area, flown: Flight, limits: Limits) -> Html {
+pub fn speed(area: Area, flown: Flight) -> Html {
+  limits = flown.cue.limits
   peak = max(Kind.speed.peak(flown), 1)
   shows_limit = limits.speed <= 4 * peak
   top = 1.15 * F64(if shows_limit { limits.speed } else { peak })
