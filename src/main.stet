@@ -44,6 +44,26 @@ fn Options.cue(self) -> Cue {
   }
 }
 
+spec fn Options.asks_for(self, cue: Cue) -> Bool {
+  cue.start == @start
+    and cue.end == @end
+    and cue.duration == @duration
+    and cue.limits.speed == @speed
+    and cue.limits.acceleration == @acceleration
+    and cue.drift == @drift
+    and cue.period == @period
+    and cue.seed == @seed
+}
+
+// Only a flight of the cue on the command line is ever written, so a refused cue writes nothing.
+claim before write(flown, _, _) {
+  flight.plan returned _
+    and any cli.read<Options>(_, _, _, _, _) returned options { options.asks_for(flown.cue) }
+}
+
+claim never uses files except [write]
+claim never uses Stdout except [write, cli.read, cli.report]
+
 type SameOutput {}
 
 fn is_same_place(first: Path, second: Path) -> Bool {
@@ -52,12 +72,16 @@ fn is_same_place(first: Path, second: Path) -> Bool {
 
 // The positions go last, so that a run which fails leaves the console's old ones in place.
 fn write(flown: Flight, csv: Path?, svg: Path?) {
+  claim before sheet.write(written, _) { identical(written, flown) }
+  claim before picture.draw(drawn) { identical(drawn, flown) }
+  claim if succeeds { sheet.write returned _ and sheet.write.calls.size == 1 }
+
   if svg is some(svg_path) {
     if csv is some(csv_path) and is_same_place(csv_path, svg_path) { fail SameOutput {} }
     io.save_or_print(svg_path, add => add(picture.draw(flown)))
   }
 
-  io.save_or_print(csv, add => sheet.write(flown, add))
+  sheet.write(flown, csv)
 }
 
 fn report_calmed_axes(flown: Flight) {
@@ -73,17 +97,15 @@ fn report_calmed_axes(flown: Flight) {
 }
 
 fn run(options: Options) {
-  // A cue that's refused writes nothing.
-  claim before write(_, _, _) { flight.plan returned _ }
-  claim never uses files except [write]
-  claim never uses Stdout except [write]
-
   flown = flight.plan(options.cue())
   write(flown, options.csv?.path(), options.svg?.path())
   report_calmed_axes(flown)
 }
 
 fn main() -> u8 {
+  // A run that reports success has written the positions.
+  claim if result == 0 { sheet.write returned _ }
+
   options = cli.read<Options>("cloud-drift") catch e { return cli.report(e) }
   run(options) catch e {
     return match e {
