@@ -1,5 +1,7 @@
 // These tests run the real main on a simulated machine.
 import server/scenarios { CommandResult, read_file, run_command }
+import ./checks
+import ./cues { Sample }
 
 fn with_tool(scene: fn()) {
   scenarios.run(main, autostart: false, files: [("old.csv", "last night's cue\n")], scene)
@@ -30,6 +32,67 @@ test "a cue that's too short is refused, and nothing is written" with scenarios 
     expect run_command("{hop} --duration 4 --csv old.csv") == refusal
     expect read_file("new.csv") is none and read_file("new.svg") is none
     expect read_file("old.csv") == "last night's cue\n"
+  })
+}
+
+fn command_for(cue: Cue) -> Text {
+  "--from {cue.start.x},{cue.start.y},{cue.start.z} --to {cue.end.x},{cue.end.y},{cue.end.z} "
+    + "--duration {cue.duration} --speed {cue.limits.speed} --accel {cue.limits.acceleration} "
+    + "--drift {cue.drift.x},{cue.drift.y},{cue.drift.z} --period {cue.period} --seed {cue.seed}"
+}
+
+// Reads a sheet as a console would, and returns the tracks of x, y and z.
+fn tracks_in(csv: Str) -> List<List<Int>> {
+  expect csv.starts_with("frame,x,y,z\n") and csv.ends_with("\n")
+  var tracks: List<List<Int>> = [[], [], []]
+  for frame, line in csv.lines()[1..] {
+    cells = line.split(',').map(cell => cell.to_int() else panic("a cell is a whole number"))
+    expect cells.size == 4 and cells[0] == frame
+    for axis in 0..3 { tracks[axis].push(cells[axis + 1]) }
+  }
+
+  tracks
+}
+
+fn expect_rules_hold(csv: Str, cue: Cue) {
+  for index, track in tracks_in(csv) {
+    axis = Axis.all[index]
+    (start, end, drift) = (cue.start.on(axis), cue.end.on(axis), cue.drift.on(axis))
+    expect track.size == cue.duration + 1 and track[0] == start and track[cue.duration] == end
+    expect checks.keeps_to_limits(track, cue.limits.speed, cue.limits.acceleration)
+    expect track.all(position => min(start, end) - drift <= position <= max(start, end) + drift)
+  }
+}
+
+test "the rows of any cue keep the rules, printed or saved" (sample: Sample) with scenarios {
+  cue = sample.cue()
+  with_tool(() => {
+    printed = run_command(command_for(cue))
+    expect printed.exit_code == 0
+    expect_rules_hold(printed.stdout, cue)
+
+    saved = run_command("{command_for(cue)} --csv old.csv --svg cue.svg")
+    expect saved == CommandResult { stderr: printed.stderr }
+    expect read_file("old.csv") == printed.stdout
+    expect read_file("cue.svg") == picture.draw(flight.plan(cue))
+  })
+}
+
+test "the duration that a refusal names works, and one frame less doesn't" (sample: Sample)
+    with scenarios {
+  cue = sample.cue()
+  if cue.start == cue.end { return }
+
+  with_tool(() => {
+    refused = run_command(command_for(Cue { ..cue, duration: 0 }))
+    shortest = refused.stderr.trim().cut_last(' ').1?.to_int() else panic("it names a duration")
+    hurried = command_for(Cue { ..cue, duration: shortest - 1 })
+    expect run_command("{hurried} --csv old.csv --svg new.svg")
+      == CommandResult { exit_code: 1, stderr: refused.stderr }
+    expect read_file("old.csv") == "last night's cue\n" and read_file("new.svg") is none
+
+    quickest = Cue { ..cue, duration: shortest }
+    expect_rules_hold(run_command(command_for(quickest)).stdout, quickest)
   })
 }
 

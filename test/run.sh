@@ -2,7 +2,7 @@
 # Runs the built program, $PROGRAM, and checks the spec's rules on the file that it writes.
 set -eu
 
-# Usage: fly FROM TO DURATION SPEED ACCEL DRIFT
+# Usage: fly FROM TO DURATION SPEED ACCEL DRIFT, where DRIFT is one number, halved for x and y.
 fly() {
   "$PROGRAM" --from "$1" --to "$2" --duration "$3" --speed "$4" --accel "$5" --drift "$6" \
     --csv cue.csv --svg cue.svg
@@ -10,7 +10,16 @@ fly() {
   [ "$(sed -n 2p cue.csv)" = "0,$1" ]
   [ "$(tail -n 1 cue.csv)" = "$3,$2" ]
   [ "$(tail -n 1 cue.svg)" = "</svg>" ]
-  awk -F, -v speed="$4" -v accel="$5" '
+  awk -F, -v speed="$4" -v accel="$5" -v from="$1" -v to="$2" -v drift="$6" '
+    BEGIN {
+      split("frame," from, start)
+      split("frame," to, end)
+      for (axis = 2; axis <= 4; axis++) {
+        room = axis == 4 ? drift : int(drift / 2)
+        low[axis] = (start[axis] < end[axis] ? start[axis] : end[axis]) - room
+        high[axis] = (start[axis] > end[axis] ? start[axis] : end[axis]) + room
+      }
+    }
     function check(axis, step) {
       if (step > speed || -step > speed || step - last[axis] > accel || last[axis] - step > accel) {
         print "over a limit at line " NR
@@ -19,6 +28,11 @@ fly() {
       last[axis] = step
     }
     NR > 1 && $1 != NR - 2 { print "a frame is missing at line " NR; exit 1 }
+    NR > 1 {
+      for (axis = 2; axis <= 4; axis++) {
+        if ($axis < low[axis] || $axis > high[axis]) { print "past the drift at line " NR; exit 1 }
+      }
+    }
     NR > 2 { for (axis = 2; axis <= 4; axis++) check(axis, $axis - at[axis]) }
     { for (axis = 2; axis <= 4; axis++) at[axis] = $axis }
     END { for (axis = 2; axis <= 4; axis++) check(axis, 0) }
