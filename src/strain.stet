@@ -57,13 +57,23 @@ spec fn Kind.is_near(self, flown: Flight, frame: Int) -> Bool {
     or @is_near_on(flown.z, frame, limits)
 }
 
+// Whether `frames` has each frame of the flight that's near this limit, and nothing else.
+spec fn Kind.picks(self, flown: Flight, frames: [Int]) -> Bool {
+  (every frame in frames { 0 <= frame < flown.x.size })
+    and every frame in 0..flown.x.size { frames.has(frame) == @is_near(flown, frame) }
+}
+
+pub spec fn is_rising(frames: [Int]) -> Bool {
+  every later in 1..frames.size { frames[later - 1] < frames[later] }
+}
+
 // The frames, in order, at which any axis uses at least `near_percent` of this limit.
 pub fn Kind.near_frames(self, flown: Flight) -> List<Int> {
-  claim every frame in 0..flown.x.size { result.has(frame) == @is_near(flown, frame) }
+  claim @picks(flown, result) and is_rising(result)
 
   var near = List<Int>()
   for frame in 0..flown.x.size {
-    invariant every found in near { found < frame }
+    invariant every found in near { 0 <= found < frame }
 
     if 100 * @at(flown, frame) >= near_percent * @limit(flown.cue.limits) { near.push(frame) }
   }
@@ -72,8 +82,12 @@ pub fn Kind.near_frames(self, flown: Flight) -> List<Int> {
 }
 
 // The frames to mark for one of the limits.
-pub data Marks { kind: Kind, frames: List<Int> }
+pub type Marks { pub readonly kind: Kind, pub readonly frames: List<Int> }
+  claim is_rising(@frames)
 
 pub fn marks(flown: Flight) -> List<Marks> {
+  claim result.size == 2 and result[0].kind == :speed and result[1].kind == :acceleration
+  claim every each_kind in result { each_kind.kind.picks(flown, each_kind.frames) }
+
   Kind.all.map(kind => Marks { kind, frames: kind.near_frames(flown) })
 }

@@ -12,10 +12,32 @@ fn frames_per_pixel(panel: Plot) -> Int {
   (panel.across.high / panel.area.width).ceil().to_int() else panic("a panel has a width")
 }
 
+// Whether `drawn` has a frame that's at least as high as `frame`, and one that's at least as low,
+// each less than `reach` frames from it.
+spec fn is_spanned(values: [Int], frame: Int, drawn: [Int], reach: Int) -> Bool {
+  (any kept in drawn {
+    (kept - frame).abs() < reach and values.get(kept) is some(value) and value >= values[frame]
+  })
+    and any kept in drawn {
+      (kept - frame).abs() < reach and values.get(kept) is some(value) and value <= values[frame]
+    }
+}
+
 // The frames worth drawing: of those that share a pixel, the lowest and the highest.
 fn extremes(values: [Int], frames_per_pixel: Int) -> List<Int> {
+  require frames_per_pixel >= 1
+
+  // No peak or trough is lost, and none is moved out of its pixel.
+  claim every kept in result { 0 <= kept < values.size }
+  claim every frame in 0..values.size { is_spanned(values, frame, result, frames_per_pixel) }
+
   var frames = List<Int>()
   for first in 0..values.size by frames_per_pixel {
+    invariant every kept in frames { 0 <= kept < values.size }
+    invariant every frame in 0..min(first, values.size) {
+      is_spanned(values, frame, frames, frames_per_pixel)
+    }
+
     column = values[first..].first_items(frames_per_pixel)
     lowest = column.find_min_by(value => value) else panic("a column has a frame")
     highest = column.find_max_by(value => value) else panic("a column has a frame")
@@ -75,8 +97,30 @@ pub fn speed(area: Area, flown: Flight) -> Html {
 
 // Groups rising `frames` into runs, each with its first and last, that have no gap above `max_gap`.
 fn runs(frames: [Int], max_gap: Int) -> List<(Int, Int)> {
+  proved require strain.is_rising(frames)
+
+  // No frame is left out of the runs.
+  claim every frame in frames {
+    any run in result { run.0 <= frame <= run.1 }
+  }
+
+  // A run doesn't reach past its frames.
+  claim every run in result { run.0 <= run.1 and frames.has(run.0) and frames.has(run.1) }
+
   var found = List<(Int, Int)>()
-  for frame in frames {
+  for at, frame in frames {
+    invariant if at == 0 {
+      found.is_empty()
+    } else {
+      found.size > 0 and found[found.size - 1].1 == frames[at - 1]
+    }
+
+    invariant every done in frames[..at] {
+      any run in found { run.0 <= done <= run.1 }
+    }
+
+    invariant every run in found { run.0 <= run.1 and frames.has(run.0) and frames.has(run.1) }
+
     if found.last() is some((first, last)) and frame - last <= max_gap {
       found[found.size - 1] = (first, frame)
     } else {
@@ -89,10 +133,21 @@ fn runs(frames: [Int], max_gap: Int) -> List<(Int, Int)> {
 
 // A strip with a bar under each marked frame. A bar's tooltip gives its frames.
 pub fn strip(area: Area, flown: Flight, marks: Marks) -> Html {
+  claim every frame in marks.frames {
+    any bar(_, kind, first, last) returned _ { kind == marks.kind and first <= frame <= last }
+  }
+
   Area { left, top, width, height: thickness } = area
   panel = Plot(area, frame_range(flown), (0.0, 1.0))
-  bars = runs(marks.frames, frames_per_pixel(panel))
-    .map(((first, last)) => bar(panel, marks.kind, first, last))
+  spans = runs(marks.frames, frames_per_pixel(panel))
+  var bars = List<Html>()
+  for at, span in spans {
+    invariant every done in spans[..at] {
+      any bar(_, kind, first, last) returned _ { kind == marks.kind and (first, last) == done }
+    }
+
+    bars.push(bar(panel, marks.kind, span.0, span.1))
+  }
 
   """
     <text class="tick" x="{px(left - 6.0)}" y="{px(top + 11.0)}" text-anchor="end">{marks.kind.name}</text>
