@@ -17,3 +17,9 @@ pub fn keeps_to_limits(track: [Int], speed: Int, acceleration: Int) -> Bool {
 
   true
 }
+
+// How the step that leaves each frame differs from the one that arrives.
+pub fn changes_of(track: [Int]) -> List<Int> {
+  steps = steps_of(track)
+  List.filled_by(track.size, frame => steps[frame + 1] - steps[frame])
+}

@@ -1,13 +1,10 @@
-import ./cue { Cue }
-import ./cues { crossing }
+import ./checks
+import ./cue { Cue, DriftSize }
+import ./cues { Sample, crossing }
+import ./reading { Panel, Pixel, between }
 import ./winch
 
 fn picture_of(cue: Cue) -> Text { draw(flight.plan(cue)) }
-
-// What's between each `before` and the `after` that follows it.
-fn between(svg: Str, before: Str, after: Str) -> List<Text> {
-  svg.split_text(before).list()[1..].map(rest => "{rest.cut_text(after).0}")
-}
 
 test "both views show the path from start to end, with up at the top" {
   [front, plan] = between(picture_of(crossing(300)), `"line flown" points="`, `"`)
@@ -51,4 +48,138 @@ test "a speed at the limit is drawn on the limit's line" {
   expect between(svg, `"limit speed" d="M80.0 `, "h") == ["715.7", "924.3"]
   speeds = between(svg, `"line x" points="`, `"`)[0]
   expect speeds.starts_with("80.0,820.0 ") and speeds.contains(" 197.2,715.7 ")
+}
+
+// What the hardest-working axis does at each frame, worked out from the positions alone.
+data Effort { kind: Str, limit: Int, by_frame: List<Int> }
+
+fn Effort.is_near(self, frame: Int) -> Bool { 10 * @by_frame[frame] >= 9 * @limit }
+
+fn Effort.near_frames(self) -> List<Int> {
+  List.filled_by(@by_frame.size, frame => frame).filter(frame => @is_near(frame))
+}
+
+fn hardest(flown: Flight, measure: fn([Int]) -> List<Int>) -> List<Int> {
+  (x, y, z) = (measure(flown.x), measure(flown.y), measure(flown.z))
+  List.filled_by(flown.x.size, frame => max(x[frame].abs(), max(y[frame].abs(), z[frame].abs())))
+}
+
+fn efforts(flown: Flight) -> List<Effort> {
+  limits = flown.cue.limits
+  [
+    Effort {
+      kind: "speed",
+      limit: limits.speed,
+      by_frame: hardest(flown, track => checks.steps_of(track)),
+    },
+    Effort {
+      kind: "acceleration",
+      limit: limits.acceleration,
+      by_frame: hardest(flown, track => checks.changes_of(track)),
+    },
+  ]
+}
+
+fn whole(pixels: F64) -> Int { pixels.round().to_int() else panic("a pixel is finite") }
+
+// The whole pixels that a point may round to, as a reading off the grid can be a little out.
+fn roundings(point: Pixel) -> List<(Int, Int)> {
+  [-0.25, 0.25].flat_map(dx => [-0.25, 0.25].map(dy => (whole(point.0 + dx), whole(point.1 + dy))))
+}
+
+fn expect_dots(panel: Panel, across: [Int], up: [Int], effort: Effort) {
+  dots = panel.dots(effort.kind)
+  expect panel.shows(dots)
+
+  drawn = Set.of(dots.map(((x, y)) => (whole(x), whole(y))))
+  var allowed = Set<(Int, Int)>()
+  for frame in effort.near_frames() {
+    places = roundings(panel.place(across[frame], up[frame]))
+    expect places.any(place => drawn.has(place))
+    allowed.extend(places)
+  }
+
+  expect allowed.has_all(drawn)
+}
+
+// The strips have no grid of their own, and are read by the speed chart's.
+fn expect_bars(svg: Str, effort: Effort) {
+  chart = Panel(svg, "Speed")
+  var barred = List<Int>()
+  for bar in reading.bars(svg, effort.kind) {
+    expect effort.is_near(bar.first) and effort.is_near(bar.last)
+    expect (bar.left + 1.0 - chart.place(bar.first, 0).0).abs() <= 0.25
+    expect (bar.right - 1.0 - chart.place(bar.last, 0).0).abs() <= 0.25
+
+    // A bar hides no calm stretch of more than a pixel.
+    var latest = bar.first
+    for frame in bar.first..=bar.last {
+      if effort.is_near(frame) {
+        barred.push(frame)
+        latest = frame
+      }
+
+      expect chart.place(frame, 0).0 - chart.place(latest, 0).0 <= 1.01
+    }
+  }
+
+  expect barred == effort.near_frames()
+}
+
+fn expect_marks(flown: Flight) {
+  svg = draw(flown)
+  for effort in efforts(flown) {
+    expect_dots(Panel(svg, "From the front"), flown.x, flown.z, effort)
+    expect_dots(Panel(svg, "From above"), flown.x, flown.y, effort)
+    expect_bars(svg, effort)
+
+    count = effort.near_frames().size.with_noun("frame", "frames")
+    peak = effort.by_frame.max() else panic("there are frames")
+    expect svg.contains(
+      ">{count} at 90% or more of the {effort.kind} limit (peak {peak}, limit {effort.limit})<"
+    )
+  }
+}
+
+// A bob that's too lively for the winch, so it comes near a limit now and then, for a frame or two.
+fn restless(duration: winch.Frames, limits: winch.Limits) -> Flight {
+  flight.plan(Cue {
+    ..crossing(duration),
+    limits,
+    drift: DriftSize { x: 0, y: 300, z: 900 },
+    period: 20,
+  })
+}
+
+const speed_bound = winch.Limits { speed: 40, acceleration: 30 }
+const acceleration_bound = winch.Limits { speed: 400, acceleration: 10 }
+
+test "any cue is marked at the frames near a limit, and nowhere else" (sample: Sample) {
+  expect_marks(flight.plan(sample.cue()))
+}
+
+test "a cue with more frames than the strips have pixels loses no mark" {
+  // The strips are 990 pixels wide.
+  flown = restless(each(990, 991, 1981, 20_000), each(speed_bound, acceleration_bound))
+  expect efforts(flown).any(effort => effort.near_frames().size > 1)
+  expect_marks(flown)
+}
+
+test "a long cue that's near a limit on most frames loses no mark" {
+  limits = winch.Limits { speed: 2, acceleration: 1 }
+  expect_marks(restless(each(3001, 3500, 10_000), limits))
+}
+
+// A dot is a stroke of no length, which a browser only paints if it has a round cap.
+test "the style sheet makes the marks visible" {
+  expect picture_of(crossing(169)).contains(
+    each(
+      ".dots \{ stroke: currentColor; stroke-linecap: round }",
+      ".dots.speed \{ stroke-width: 9 }",
+      ".dots.acceleration \{ stroke-width: 5 }",
+      ".mark \{ fill: currentColor }",
+      ".speed \{ color: #e0455a }",
+      ".acceleration \{ color: #f5b027 }",
+    )
+  )
 }
