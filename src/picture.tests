@@ -2,6 +2,7 @@ import ./checks
 import ./cue { Cue, DriftSize }
 import ./cues { Sample, crossing }
 import ./reading { Panel, Pixel, between }
+import ./space { Axis }
 import ./winch
 
 fn picture_of(cue: Cue) -> Text { draw(flight.plan(cue)) }
@@ -182,4 +183,53 @@ test "the style sheet makes the marks visible" {
       ".acceleration \{ color: #f5b027 }",
     )
   )
+}
+
+// Whether, within a pixel or two of each of `points`, `others` go as high and as low as it does.
+// A line may skip a point that's within half a pixel of the one before.
+fn are_spanned(points: [Pixel], others: [Pixel]) -> Bool {
+  var spans = Map<Int, (F64, F64)>()
+  for (x, y) in others {
+    for column in whole(x) - 2..=whole(x) + 2 {
+      edit span = spans.get_or_insert(column, (y, y))
+      span = (min(span.0, y), max(span.1, y))
+    }
+  }
+
+  points.all(
+    ((x, y)) => spans.get(whole(x)) is some((top, bottom)) and top - 0.75 <= y <= bottom + 0.75
+  )
+}
+
+// The curve has every peak of `values`, and none of its own.
+fn expect_curve(chart: Panel, axis: Axis, values: [Int]) {
+  drawn = chart.line(axis.name)
+  actual = List.filled_by(values.size, frame => chart.place(frame, values[frame]))
+  expect chart.shows(drawn)
+  expect are_spanned(actual, drawn)
+  expect are_spanned(drawn, actual)
+}
+
+fn expect_charts(flown: Flight) {
+  svg = draw(flown)
+  expect_curve(Panel(svg, "Height"), :z, flown.z)
+  for axis, track in [flown.x, flown.y, flown.z] {
+    expect_curve(Panel(svg, "Speed"), Axis.all[axis], checks.steps_of(track)[..track.size])
+  }
+}
+
+test "the charts of any cue show its height and its speeds" (sample: Sample) {
+  expect_charts(flight.plan(sample.cue()))
+}
+
+test "a cue with more frames than the charts have pixels loses no peak" {
+  // At 50,000 frames, each pixel holds more than two whole bobs.
+  expect_charts(restless(each(990, 991, 1981, 50_000), each(speed_bound, acceleration_bound)))
+}
+
+test "the speed limit is drawn unless it's over four times the peak" {
+  (speed, lines) = each((32, 2), (33, 0))
+  cue = Cue { ..crossing(1000), limits: winch.Limits { speed, acceleration: 3 } }
+  svg = picture_of(cue)
+  expect svg.contains("(peak 8, limit {speed})") and svg.count(`class="limit speed"`) == lines
 }
