@@ -9,6 +9,11 @@
   could never make a cue too short.
 - **What are the units of time?** Frames, as the spec gives no frame rate. A duration of N runs from
   frame 0 to frame N, which is N + 1 positions.
+- **How straight must a tight move be?** The spec gives no tolerance, and rule 4 forbids refusing a
+  cue for it. At `--accel 1` and about the shortest duration, the prop can be 6 cm off the line in a
+  20 m move, 12 cm in 90 m and 39 cm in 950 m. Some of that can't be avoided in whole millimetres,
+  and it grows with the move. A planner that looked ahead might cut it, but would change the
+  positions of existing cues. For now, give a cue that passes close to scenery more time.
 
 ## Rules that must always hold
 1. No winch is asked to move further in one frame than its speed limit.
@@ -25,9 +30,13 @@
   time that would be left over at full speed, or longer if the winch needs it.
 - The drift fades in over the first period and out over the last, so a cue that's shorter than two
   periods gets less of it. Sideways it wanders more slowly than it bobs.
-- Whole millimetres can't always match the planned curve. In a cue that needs nearly all of a very
-  small acceleration limit, an axis can run a few centimetres ahead of the others or behind them.
-  The rules above still hold.
+- Whole millimetres can't always match the planned curve. In a cue that needs nearly all of the
+  acceleration limit, an axis can run ahead of the others or behind them, which takes the prop off
+  the line even with `--drift 0`. The rules above still hold.
+  - With twice its shortest duration, a move stays within 2 mm of the line.
+  - A move of up to 20 m on each axis stays within 7 cm of it.
+  - Any move stays within 1 mm of it, plus 1 mm for each frame that the winch needs to get up to
+    speed.
 - Rounding to whole millimetres makes the speed flicker by 1 mm a frame, and now and then by 2. That
   counts toward the acceleration limit, so with `--accel 1` most frames are marked as near it.
 - Millimetre values go up to a billion, and durations to two billion, to keep the arithmetic in 64

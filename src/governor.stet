@@ -111,6 +111,9 @@ fn State.safe_step(self, wanted: Int) -> Speed {
   proved require @can_land() and @frames_left >= 1
   claim @is_safe(result)
 
+  // It only leaves the route when it has to.
+  claim if @is_safe(wanted) { result == wanted }
+
   mirrored = @mirrored()
   step = wanted.clamp(-mirrored.top_step(), @top_step())
   if not @is_enough(step) { return @raised(step) }

@@ -1,0 +1,89 @@
+// How straight the move is once it's flown, in whole millimetres.
+import random
+import ./cue { DriftSize }
+import ./cues { Sample, crossing }
+import ./flight
+import ./space { Point }
+import ./winch { Frames, Limit, Limits }
+
+fn dot(a: Vec3, b: Vec3) -> F64 { a.x * b.x + a.y * b.y + a.z * b.z }
+
+// The furthest that the prop gets, through the air, from the line between the start and the end.
+fn off_the_line(cue: Cue) -> F64 {
+  flown = flight.plan(Cue { ..cue, drift: DriftSize { x: 0, y: 0, z: 0 } })
+  line = cue.end.vector() - cue.start.vector()
+  var furthest = 0.0
+  for frame, x in flown.x {
+    moved = Point { x, y: flown.y[frame], z: flown.z[frame] }.vector() - cue.start.vector()
+    aside = moved - line * (dot(moved, line) / max(dot(line, line), 1.0))
+    furthest = max(furthest, dot(aside, aside).sqrt())
+  }
+
+  furthest
+}
+
+// How many frames the hardest-working winch would take to reach the most speed that it could use.
+fn run_up_frames(cue: Cue) -> F64 {
+  distance = F64(max(cue.distance(:x), max(cue.distance(:y), cue.distance(:z))))
+  acceleration = F64(cue.limits.acceleration)
+  min(F64(cue.limits.speed) / acceleration, (distance / acceleration).sqrt())
+}
+
+fn quickest(end: Point, speed: Limit, acceleration: Limit, spare_frames: Frames) -> Cue {
+  untimed = Cue {
+    ..crossing(0),
+    start: Point { x: 0, y: 0, z: 0 },
+    end,
+    limits: Limits { speed, acceleration },
+  }
+
+  Cue { ..untimed, duration: untimed.shortest_duration() + spare_frames }
+}
+
+test "a move with twice the time that it needs is straight to 2 mm" (sample: Sample) {
+  cue = sample.cue()
+  expect off_the_line(Cue { ..cue, duration: cue.duration + cue.shortest_duration() }) <= 2.0
+}
+
+test "any move is straight to a millimetre for each frame of its run-up" (sample: Sample) {
+  cue = sample.cue()
+  expect off_the_line(cue) <= 1.0 + run_up_frames(cue)
+}
+
+test "with acceleration to spare, each axis is on the route's nearest millimetre" (sample: Sample) {
+  cue = Cue { ..sample.cue(), drift: DriftSize { x: 0, y: 0, z: 0 } }
+  planned = route(cue)
+
+  // The first step of a ramp is the rate at which it gains speed.
+  if cue.duration == 0 { return }
+  first_step = planned[1] - planned[0]
+  flown = flight.plan(cue)
+  for axis in Axis.all {
+    if first_step.on(axis).abs() <= F64(cue.limits.acceleration) - 1.001 {
+      for frame, position in flown.track(axis) {
+        expect (F64(position) - planned[frame].on(axis)).abs() <= 0.501
+      }
+    }
+  }
+}
+
+// The worst cues are the quickest ones, where several axes have nearly as far to go. Generated
+// values lean small, so a seed spreads these out.
+test "a tight move of up to 20 m on each axis is straight to 7 cm" (seed: u64) {
+  var rng = random.new(seed)
+  longest = 1000 + rng.below(19_001)
+  end = Point { x: longest - rng.below(longest / 20), y: -longest, z: rng.below(longest + 1) }
+  cue = quickest(end, 20 + rng.below(300), 1 + rng.below(3), rng.below(3))
+  expect off_the_line(cue) <= min(70.0, 1.0 + run_up_frames(cue))
+}
+
+test "the least straight cues that are known get no worse" {
+  (cue, millimetres) = each(
+    (quickest(Point { x: -6307, y: -9104, z: -4002 }, 42, 1, 1), 18.0),
+    (quickest(Point { x: 19_447, y: 19_096, z: 19_434 }, 568, 1, 1), 64.0),
+    (quickest(Point { x: 18_690, y: -17_602, z: 16_974 }, 1009, 12, 0), 12.0),
+    (quickest(Point { x: 90_591, y: -90_352, z: 89_228 }, 469, 1, 1), 120.0),
+    (quickest(Point { x: 947_255, y: 937_781, z: 943_596 }, 798, 1, 0), 390.0),
+  )
+  expect off_the_line(cue) <= millimetres
+}
