@@ -30,6 +30,8 @@
   time that would be left over at full speed, or longer if the winch needs it.
 - The drift fades in over the first period and out over the last, so a cue that's shorter than two
   periods gets less of it. Sideways it wanders more slowly than it bobs.
+- The share of the drift that there was room for is rounded down to a whole percent. An axis that
+  gets all of its drift has no line.
 - Whole millimetres can't always match the planned curve. In a cue that needs nearly all of the
   acceleration limit, an axis can run ahead of the others or behind them, which takes the prop off
   the line even with `--drift 0`. The rules above still hold.
@@ -43,4 +45,6 @@
   bits. A cue is planned in memory, at about 55 bytes a frame, so memory runs out well before that.
 - The picture is saved before the positions, so a run that can't save it leaves the old positions
   alone. `--csv` and `--svg` can't be the same file.
+- Marked frames that are about a pixel apart share a dot or a bar, so in a cue of over 990 frames a
+  bar's tooltip can take in frames that weren't near the limit.
 - The speed chart leaves out the limit's lines when the limit is over four times the peak speed.

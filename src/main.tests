@@ -1,7 +1,9 @@
 // These tests run the real main on a simulated machine.
 import server/scenarios { CommandResult, read_file, run_command }
+import ./bob
 import ./checks
 import ./cues { Sample }
+import ./straight
 
 fn with_tool(scene: fn()) {
   scenarios.run(main, autostart: false, files: [("old.csv", "last night's cue\n")], scene)
@@ -143,6 +145,79 @@ test "the designer is told when there's no room for the drift" with scenarios {
     expect run_command("{hop} --duration 5 --drift 50,0,0") == CommandResult {
       stdout: hop_csv,
       stderr: "cloud-drift: the limits leave room for 0% of the drift on x\n",
+    }
+  })
+}
+
+// The percentage of the drift that each axis is said to have room for, or 100 if it has no line.
+fn percentages_in(stderr: Str) -> [Int; 3] {
+  var percentages = [100; 3], unread = stderr
+  for index, name in ["x", "y", "z"] {
+    if unread.strip_prefix("cloud-drift: the limits leave room for ") is some(line)
+        and line.cut_text("% of the drift on {name}\n") is (digits, some(rest))
+        and digits.to_int() is some(percent) {
+      expect 0 <= percent < 100
+      percentages[index] = percent
+      unread = rest
+    }
+  }
+
+  expect unread == ""
+  percentages
+}
+
+// The largest share of either limit that an axis would use with this much of its drift.
+fn load_with(cue: Cue, axis: Axis, percent: Int) -> F64 {
+  route = straight.route(cue)
+  offsets = bob.offsets(cue)
+  wished = List.filled_by(
+    route.size,
+    frame => route[frame].on(axis) + offsets[frame].on(axis) * F64(percent) / 100.0,
+  )
+
+  var load = 0.0, previous = 0.0
+  for frame in 1..=wished.size {
+    step = if frame < wished.size { wished[frame] - wished[frame - 1] } else { 0.0 }
+    load = max(load, step.abs() / F64(cue.limits.speed))
+    load = max(load, (step - previous).abs() / F64(cue.limits.acceleration))
+    previous = step
+  }
+
+  load
+}
+
+test "the share of the drift that's reported fits, and one percent more doesn't" (sample: Sample)
+    with scenarios {
+  cue = sample.cue()
+  with_tool(() => {
+    for index, percent in percentages_in(run_command(command_for(cue)).stderr) {
+      axis = Axis.all[index]
+      expect load_with(cue, axis, percent) <= 1.0 + 1e-9
+      if percent < 100 {
+        expect cue.drift.on(axis) > 0 and load_with(cue, axis, percent + 1) >= 1.0 - 1e-9
+      }
+    }
+  })
+}
+
+test "the share of the drift that's reported is the share that's flown" with scenarios {
+  hover = "--from 0,0,0 --to 0,0,0 --duration 600 --period 60 --drift 1500,2500,2000"
+  (limits, expected) = each(
+    ("--speed 40 --accel 50", [42, 28, 19]),
+    ("--speed 120 --accel 50", [100, 84, 57]),
+    ("--speed 500 --accel 8", [100, 68, 25]),
+  )
+
+  with_tool(() => {
+    free = run_command("{hover} --speed 500 --accel 50")
+    calmed = run_command("{hover} {limits}")
+    expect free.stderr == "" and calmed.exit_code == 0
+    expect percentages_in(calmed.stderr) == expected
+
+    for index, track in tracks_in(calmed.stdout) {
+      flown = track.sum(position => position.abs())
+      whole = tracks_in(free.stdout)[index].sum(position => position.abs())
+      expect 100 * flown / whole == expected[index]
     }
   })
 }
