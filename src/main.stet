@@ -79,6 +79,9 @@ fn write(flown: Flight, csv: Path?, svg: Path?) {
   if svg is some(svg_path) {
     if csv is some(csv_path) and is_same_place(csv_path, svg_path) { fail SameOutput {} }
     io.save_or_print(svg_path, add => add(picture.draw(flown)))
+
+    // Through a link, or on a disk that ignores case, two names may only meet once the file exists.
+    if csv is some(csv_path) and is_same_place(csv_path, svg_path) { fail SameOutput {} }
   }
 
   sheet.write(flown, csv)

@@ -1,5 +1,5 @@
 // These tests run the real main on a simulated machine.
-import server/scenarios { CommandResult, read_file, run_command }
+import server/scenarios { CommandResult, main_host, read_file, run_command }
 import ./bob
 import ./checks
 import ./cues { Sample }
@@ -244,5 +244,17 @@ test "one output can't overwrite the other" with scenarios {
     }
 
     expect read_file("cue") is none
+  })
+}
+
+test "nor can it on a disk that ignores case" with scenarios {
+  with_tool(() => {
+    main_host().edit_disk(disk => { disk.ignores_case = true })
+    expect run_command("{hop} --duration 5 --csv CUE --svg cue") == CommandResult {
+      exit_code: 2,
+      stderr: "cloud-drift: --csv and --svg are the same file (see --help)\n",
+    }
+
+    expect (read_file("cue") else "").starts_with("<svg ")
   })
 }

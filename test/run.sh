@@ -47,6 +47,14 @@ code=0
 [ "$(ls)" = refusal ]
 fly -3000,0,6000 3000,1500,4500 "$(sed 's/.*--duration //' refusal)" 14 3 250
 
+# The positions can't replace the picture through a link to a file that isn't there yet.
+ln -s new.svg link.csv
+code=0
+"$PROGRAM" --from 0,0,0 --to 5,0,0 --duration 5 --speed 3 --accel 1 --drift 0 \
+  --csv link.csv --svg new.svg 2> refusal || code=$?
+[ "$code" = 2 ]
+[ "$(tail -n 1 new.svg)" = "</svg>" ]
+
 # The largest numbers, and then eleven hours at 25 frames a second.
 billion=1000000000
 fly "-$billion,$billion,0" "$billion,-$billion,0" 2 $billion $billion $billion
