@@ -233,3 +233,21 @@ test "the speed limit is drawn unless it's over four times the peak" {
   svg = picture_of(cue)
   expect svg.contains("(peak 8, limit {speed})") and svg.count(`class="limit speed"`) == lines
 }
+
+fn is_beside(a: Pixel, b: Pixel) -> Bool { max((a.0 - b.0).abs(), (a.1 - b.1).abs()) <= 0.25 }
+
+fn expect_path(panel: Panel, across: [Int], up: [Int]) {
+  drawn = panel.line("flown")
+  actual = List.filled_by(across.size, frame => panel.place(across[frame], up[frame]))
+  expect panel.shows(drawn)
+  expect are_spanned(actual, drawn) and are_spanned(drawn, actual)
+  expect is_beside(panel.circle("start"), actual[0])
+  expect is_beside(panel.circle("end"), actual[actual.size - 1])
+}
+
+test "the views of any cue show its path, its start and its end" (sample: Sample) {
+  flown = flight.plan(sample.cue())
+  svg = draw(flown)
+  expect_path(Panel(svg, "From the front"), flown.x, flown.z)
+  expect_path(Panel(svg, "From above"), flown.x, flown.y)
+}

@@ -63,6 +63,11 @@ pub fn Panel.dots(self, kind: Str) -> List<Pixel> {
     .flat_map(path => between(path, "M", "h0").map(dot => pixel(dot, " ")))
 }
 
+pub fn Panel.circle(self, class: Str) -> Pixel {
+  tag = between(@source, "<circle class=\"{class}\"", ">")[0]
+  (attribute(tag, "cx"), attribute(tag, "cy"))
+}
+
 // A bar's edges, and the frames in its tooltip.
 pub data Bar { left: F64, right: F64, first: Int, last: Int }
 
