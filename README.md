@@ -35,18 +35,44 @@ standard error says by how much. If they leave no room for the move, nothing is 
 The exit code is 1 for that, 2 for a mistake in the options, and 3 if a file can't be written.
 
 ## What's proved
-For every cue and seed, of the positions that are planned:
+For every cue and seed, of the positions:
 - No axis goes over the speed limit or the acceleration limit, counting the start from rest and the
   stop at the end.
 - The first frame is exactly the start, and the last is exactly the end, at the duration asked for.
 - No axis goes past the start or the end by more than its drift.
-- A cue is refused only if no whole-millimetre motion could fly it, and the refusal has the shortest
-  duration that works.
-- Nothing is saved, or printed on standard output, for a cue that's refused.
-- The frames that are picked for marking are exactly those at 90% or more of a limit.
+- A cue is refused as too short only if no whole-millimetre motion could fly it, and the refusal has
+  the shortest duration that works. Wording it, and its exit code, are only tested.
+
+Of what's written:
+- What's written and drawn is a flight of the cue in the options, so no positions or picture are
+  saved or printed for a cue that's refused. Reading the options from their text is only tested.
+- The CSV that's printed is exactly the heading and then each frame's position, in order. The same
+  code writes the `--csv` file, but that file's contents are only tested.
+- A run that plans a cue exits with 0 only after it has written the positions.
+
+Of the picture:
+- The frames that are picked for marking are exactly those at 90% or more of a limit, in order.
+- A strip makes a bar that takes in each frame that it's given to mark.
+- When a chart thins a curve, it keeps a frame that's as high as each one that it drops, and one
+  that's as low, from the same small group of frames.
+
+These stop at frame numbers. Turning them into pixels and putting them in the SVG are only tested.
+
+The proofs are about runs that finish. They don't rule out a crash, or running out of memory.
 
 ## What's only tested
-- Reading the options, writing the planned positions as CSV, and drawing the picture and its marks.
-- That the move is straight, and that the bob is smooth, stays near the move, differs by seed and
-  doesn't repeat within an hour.
+- Reading the options, the messages and the exit codes.
+- The saved CSV. For generated cues it's the same as the printed one, which is read back and checked
+  against the rules. A script checks it at the largest numbers, and at a million frames.
+- The picture. Its dots, bars, legend, paths and curves are read back by the numbers on its grids,
+  for generated cues. So are the marks of cues of up to 20,000 frames, and the curves up to 50,000.
+  No test opens it in a browser.
+- That the move is straight, within the bounds in NOTES.md. Those come from measuring many cues.
+- That the share of the drift that's reported is the most that fits, and is the share that's flown.
+- That the bob is smooth, stays near the move, differs by seed and doesn't repeat within an hour.
+- That one output doesn't replace the other.
 - That shaping the route and drawing never crash.
+
+## What's checked as it runs
+- Each number in the options is in its range, or the run is refused.
+- No file is written but those that `--csv` and `--svg` name.
