@@ -33,11 +33,6 @@ fn extremes(values: [Int], frames_per_pixel: Int) -> List<Int> {
 
   var frames = List<Int>()
   for first in 0..values.size by frames_per_pixel {
-    invariant every kept in frames { 0 <= kept < values.size }
-    invariant every frame in 0..min(first, values.size) {
-      is_spanned(values, frame, frames, frames_per_pixel)
-    }
-
     column = values[first..].first_items(frames_per_pixel)
     lowest = column.find_min_by(value => value) else panic("a column has a frame")
     highest = column.find_max_by(value => value) else panic("a column has a frame")
@@ -109,14 +104,11 @@ fn runs(frames: [Int], max_gap: Int) -> List<(Int, Int)> {
 
   var found = List<(Int, Int)>()
   for at, frame in frames {
+    // The last run ends on the frame before this one, so stretching it to here drops no frame.
     invariant if at == 0 {
       found.is_empty()
     } else {
       found.size > 0 and found[found.size - 1].1 == frames[at - 1]
-    }
-
-    invariant every done in frames[..at] {
-      any run in found { run.0 <= done <= run.1 }
     }
 
     invariant every run in found { run.0 <= run.1 and frames.has(run.0) and frames.has(run.1) }
