@@ -75,6 +75,9 @@ fn write(flown: Flight, csv: Path?, svg: Path?) {
   claim before sheet.write(written, _) { identical(written, flown) }
   claim before picture.draw(drawn) { identical(drawn, flown) }
   claim if succeeds { sheet.write returned _ and sheet.write.calls.size == 1 }
+  claim never uses files except [is_same_place, io.save_or_print]
+  claim never uses Stdout except [io.save_or_print]
+  claim io.save_or_print.calls.size <= if svg is none { 1 } else { 2 }
 
   if svg is some(svg_path) {
     if csv is some(csv_path) and is_same_place(csv_path, svg_path) { fail SameOutput {} }
