@@ -9,3 +9,34 @@ hop --csv right.csv --svg right.svg
 hop --csv /dev/fd/3 --svg cue.svg 3>&1 | cat > piped.csv
 cmp piped.csv right.csv
 cmp cue.svg right.svg
+
+# Usage: via KIND FORMAT DESCRIPTOR COMMAND..., which adds an option that leads to got.FORMAT.
+# It runs in a subshell, so that one can be inside another.
+via() (
+  kind=$1 format=$2 descriptor=$3
+  shift 3
+  got=got.$format
+  case $kind in
+    new_file) "$@" "--$format" "$got" ;;
+    old_file) echo old > "$got" && "$@" "--$format" "$got" ;;
+    link) ln -sf "$got" "link.$format" && "$@" "--$format" "link.$format" ;;
+    open_file) eval '"$@" "--$format" "/dev/fd/$descriptor"' "$descriptor> $got" ;;
+    pipe) eval '"$@" "--$format" "/dev/fd/$descriptor"' "$descriptor>&1" | cat > "$got" ;;
+    printed_to_file) "$@" > "$got" ;;
+    printed_to_pipe) "$@" | cat > "$got" ;;
+  esac
+)
+
+# Sent to two places of any kinds, each output arrives whole, with nothing else.
+hop_noting_code() { hop "$@" && echo 0 > code || echo $? > code; }
+kinds="new_file old_file link open_file pipe"
+for csv in $kinds printed_to_file printed_to_pipe; do
+  for svg in $kinds; do
+    rm -f got.csv got.svg code
+    via "$svg" svg 4 via "$csv" csv 3 hop_noting_code
+    if ! { [ "$(cat code)" = 0 ] && cmp got.csv right.csv && cmp got.svg right.svg; }; then
+      echo "the positions by $csv and the picture by $svg didn't both arrive"
+      exit 1
+    fi
+  done
+done
