@@ -67,6 +67,8 @@ claim never uses Stdout except [write, cli.read, cli.report]
 type SameOutput {}
 
 fn is_same_place(first: Path, second: Path) -> Bool {
+  // A pipe has no full path to compare, so names are only used when nothing's there yet.
+  if io.exists(first) or io.exists(second) { return io.is_same_file(first, second) }
   io.is_within(first, second) and io.is_within(second, first)
 }
 
