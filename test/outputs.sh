@@ -10,6 +10,12 @@ hop --csv /dev/fd/3 --svg cue.svg 3>&1 | cat > piped.csv
 cmp piped.csv right.csv
 cmp cue.svg right.svg
 
+# The picture can't replace the file that the positions are being printed to.
+code=0
+hop --svg cue > cue 2> refusal || code=$?
+[ "$code" = 2 ] || { echo "--svg cue > cue exited with $code"; exit 1; }
+[ ! -s cue ]
+
 # Usage: via KIND FORMAT DESCRIPTOR COMMAND..., which adds an option that leads to got.FORMAT.
 # It runs in a subshell, so that one can be inside another.
 via() (
