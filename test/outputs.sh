@@ -46,3 +46,25 @@ for csv in $kinds printed_to_file printed_to_pipe; do
     fi
   done
 done
+
+# Sent to one place, by any two of its names, they're refused and nothing arrives.
+ln -s /dev/stdout stdout_link
+ln -s got got_link
+for kind in file pipe; do
+  names="/dev/stdout /dev/fd/1 /dev/fd/3 stdout_link"
+  if [ $kind = file ]; then names="$names got ./got got_link"; fi
+  for csv in "" $names; do
+    for svg in $names; do
+      rm -f got code
+      set -- hop_noting_code ${csv:+--csv "$csv"} --svg "$svg"
+      if [ $kind = file ]; then "$@" > got 3>&1; else "$@" 3>&1 | cat > got; fi 2> refusal
+      if [ "$(cat code)" != 2 ] || [ -s got ]; then
+        echo "the positions by ${csv:-printing} and the picture by $svg shared a $kind"
+        exit 1
+      fi
+    done
+  done
+done
+
+# Throwing both away loses nothing that was wanted.
+hop --svg /dev/null > /dev/null
