@@ -44,8 +44,10 @@
 - Millimetre values go up to a billion, and durations to two billion, to keep the arithmetic in 64
   bits. A cue is planned in memory, at about 55 bytes a frame, so memory runs out well before that.
 - The picture is saved before the positions, so a run that can't save it leaves the old positions
-  alone. `--csv` and `--svg` can't be the same file. If that only shows once the picture is saved,
-  as with a link to a new file, the picture stays and the positions aren't written.
+  alone.
+- The positions and the picture can't go to the same file or pipe, other than /dev/null. Without
+  `--csv`, that means `--svg` can't be wherever standard output goes. If a clash only shows once the
+  picture is saved, as with a link to a new file, the picture stays and the positions aren't written.
 - Marked frames that are about a pixel apart share a dot or a bar, so in a cue of over 990 frames a
   bar's tooltip can take in frames that weren't near the limit.
 - The speed chart leaves out the limit's lines when the limit is over four times the peak speed.

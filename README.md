@@ -48,7 +48,8 @@ Of what's written:
   saved or printed for a cue that's refused. Reading the options from their text is only tested.
 - The CSV that's printed is exactly the heading and then each frame's position, in order. The same
   code writes the `--csv` file, but that file's contents are only tested.
-- A run that plans a cue exits with 0 only after it has written the positions.
+- A run that plans a cue exits with 0 only after it has handed over the positions to be saved or
+  printed. That they arrive is only tested.
 
 Of the picture:
 - The frames that are picked for marking are exactly those at 90% or more of a limit, in order.
@@ -70,7 +71,8 @@ The proofs are about runs that finish. They don't rule out a crash, or running o
 - That the move is straight, within the bounds in NOTES.md. Those come from measuring many cues.
 - That the share of the drift that's reported is the most that fits, and is the share that's flown.
 - That the bob is smooth, stays near the move, differs by seed and doesn't repeat within an hour.
-- That one output doesn't replace the other.
+- That one output doesn't replace the other or get mixed in with it, and that both arrive, in files,
+  in pipes and on standard output.
 - That shaping the route and drawing never crash.
 
 ## What's checked as it runs

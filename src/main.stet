@@ -64,7 +64,17 @@ claim before write(flown, _, _) {
 claim never uses files except [write]
 claim never uses Stdout except [write, cli.read, cli.report]
 
-type SameOutput {}
+type SameOutput { are_positions_printed: Bool }
+
+SameOutput is Shown {
+  fn text(self) -> LogLine {
+    if @are_positions_printed {
+      "--svg is where the positions are printed, so give them a --csv of their own"
+    } else {
+      "--csv and --svg are the same file"
+    }
+  }
+}
 
 fn is_same_place(first: Path, second: Path) -> Bool {
   // A pipe has no full path to compare, so names are only used when nothing's there yet.
@@ -72,21 +82,37 @@ fn is_same_place(first: Path, second: Path) -> Bool {
   io.is_within(first, second) and io.is_within(second, first)
 }
 
+fn is_standard_output(path: Path) -> Bool {
+  named = io.stat(path) else return false
+
+  // The shell may have opened a file that we can't look up. Then it isn't the one that we just did.
+  printed = io.stat("/dev/stdout") catch io.Error { reason: :denied, .. } { none }
+  printed is some(output) and output.is_same_file(named)
+}
+
+// Fails if one output would replace the other, or be mixed in with it.
+fn check_outputs_are_apart(csv: Path?, svg: Path) {
+  is_shared = if csv is some(path) { is_same_place(path, svg) } else { is_standard_output(svg) }
+  if is_shared and not io.is_same_file(svg, "/dev/null") {
+    fail SameOutput { are_positions_printed: csv is none }
+  }
+}
+
 // The positions go last, so that a run which fails leaves the console's old ones in place.
 fn write(flown: Flight, csv: Path?, svg: Path?) {
   claim before sheet.write(written, _) { identical(written, flown) }
   claim before picture.draw(drawn) { identical(drawn, flown) }
   claim if succeeds { sheet.write returned _ and sheet.write.calls.size == 1 }
-  claim never uses files except [is_same_place, io.save_or_print]
+  claim never uses files except [files.read, io.save_or_print]
   claim never uses Stdout except [io.save_or_print]
   claim io.save_or_print.calls.size <= if svg is none { 1 } else { 2 }
 
   if svg is some(svg_path) {
-    if csv is some(csv_path) and is_same_place(csv_path, svg_path) { fail SameOutput {} }
+    check_outputs_are_apart(csv, svg_path)
     io.save_or_print(svg_path, add => add(picture.draw(flown)))
 
     // Through a link, or on a disk that ignores case, two names may only meet once the file exists.
-    if csv is some(csv_path) and is_same_place(csv_path, svg_path) { fail SameOutput {} }
+    check_outputs_are_apart(csv, svg_path)
   }
 
   sheet.write(flown, csv)
@@ -118,7 +144,7 @@ fn main() -> u8 {
   run(options) catch e {
     return match e {
       TooShort(refusal) => io.report(1, "cloud-drift: {refusal}")
-      SameOutput(_) => cli.report(cli.invalid("cloud-drift", "--csv and --svg are the same file"))
+      SameOutput(clash) => cli.report(cli.invalid("cloud-drift", "{clash}"))
       io.Error(reason) => io.report(3, "cloud-drift: can't write {reason}")
     }
   }

@@ -15,6 +15,7 @@ code=0
 hop --svg cue > cue 2> refusal || code=$?
 [ "$code" = 2 ] || { echo "--svg cue > cue exited with $code"; exit 1; }
 [ ! -s cue ]
+grep -q '^cloud-drift: --svg is where the positions are printed, so give them a --csv' refusal
 
 # Usage: via KIND FORMAT DESCRIPTOR COMMAND..., which adds an option that leads to got.FORMAT.
 # It runs in a subshell, so that one can be inside another.
@@ -68,3 +69,16 @@ done
 
 # Throwing both away loses nothing that was wanted.
 hop --svg /dev/null > /dev/null
+
+# The positions can be printed to a file that the program can't look up. This one is too deep.
+mkdir deep
+(
+  top=$PWD name=$(printf %0200d 0)
+  cd deep
+  for _ in $(seq 25); do mkdir "$name" && cd -P "$name"; done 2> /dev/null
+  exec 3> got.csv 4< got.csv
+  cd "$top"
+  hop --svg got.svg >&3 2> warning
+  cmp - right.csv <&4
+)
+rm -r deep
