@@ -237,6 +237,11 @@ test "the positions are left alone if the picture can't be saved" with scenarios
   })
 }
 
+// Half a sheet would leave the prop in mid-air, at speed.
+test "a kill, a power cut or a failing disk leaves the old positions or the new" with scenarios {
+  with_tool(() => scenarios.check_all_or_nothing("{hop} --duration 5 --csv old.csv"))
+}
+
 test "one output can't overwrite the other" with scenarios {
   with_tool(() => {
     expect run_command("{hop} --duration 5 --csv cue --svg ./cue") == CommandResult {
