@@ -131,6 +131,11 @@ fn report_calmed_axes(flown: Flight) {
 }
 
 fn run(options: Options) {
+  // Nothing but the planner calls a cue too short, and the duration that it names is passed on.
+  claim if fails TooShort { shortest } {
+    options.duration < shortest and shortest == options.cue().shortest_duration()
+  }
+
   flown = flight.plan(options.cue())
   write(flown, options.csv?.path(), options.svg?.path())
   report_calmed_axes(flown)
