@@ -38,7 +38,7 @@
   - With twice its shortest duration, a move stays within 2 mm of the line.
   - A move of up to 20 m on each axis stays within 7 cm of it.
   - Any move stays within 1 mm of it, plus 1 mm for each frame that the winch needs to get up to
-    speed.
+    speed. With drift, an axis can lag by that much on top of its drift.
 - Rounding to whole millimetres makes the speed flicker by 1 mm a frame, and now and then by 2. That
   counts toward the acceleration limit, so with `--accel 1` most frames are marked as near it.
 - Millimetre values go up to a billion, and durations to two billion, to keep the arithmetic in 64

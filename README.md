@@ -70,7 +70,11 @@ The proofs are about runs that finish. They don't rule out a crash, or running o
   No test opens it in a browser.
 - That the move is straight, within the bounds in NOTES.md. Those come from measuring many cues.
 - That the share of the drift that's reported is the most that fits, and is the share that's flown.
-- That the bob is smooth, stays near the move, differs by seed and doesn't repeat within an hour.
+- That the bob is smooth, takes about a period, differs by seed on every axis and doesn't repeat
+  within an hour.
+- That in mid-move the bob stays within its drift of the straight move, give or take the lag in
+  NOTES.md. What's proved is only that it doesn't go further than that past the ends.
+- That a kill, a power cut or a failing disk leaves the old `--csv` file or the new, and never a part.
 - That one output doesn't replace the other or get mixed in with it, and that both arrive, in files,
   in pipes and on standard output.
 - That shaping the route and drawing never crash.

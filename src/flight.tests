@@ -89,6 +89,20 @@ test "a seed always gives the same motion, and another seed gives its own" (seed
   expect widest_gap(plan(hover(1000, seed +% 1)).z, z) > 100
 }
 
+test "each axis's drift depends on the seed" (seed: u64) {
+  (first, second) = (plan(hover(3000, seed)), plan(hover(3000, seed +% 1)))
+  for axis in Axis.all {
+    expect widest_gap(first.track(axis), second.track(axis)) > first.cue.drift.on(axis) / 2
+  }
+}
+
+test "a bob takes roughly one period" (seed: u64) {
+  period = each(40, 150)
+  cue = Cue { ..hover(100 * period, seed), period }
+  rises_and_falls = checks.steps_of(plan(cue).z).filter(step => step != 0).map(step => step.sign())
+  expect 90 <= rises_and_falls.chunks_by(sign => sign).size / 2 <= 150
+}
+
 test "no half minute of the bob comes round again in an hour" {
   z = plan(hover(90_000, 0)).z
   for later in 1000..89_000 {

@@ -135,6 +135,7 @@ test "one number for the drift means half as much sideways" with scenarios {
     drifting = run_command("{hover} --drift 200")
     expect drifting.exit_code == 0 and drifting.stderr == ""
     expect run_command("{hover} --drift 100,100,200") == drifting
+    expect run_command("{hover} --drift 200 --period 150 --seed 0") == drifting
     expect run_command("{hover} --drift 201") == run_command("{hover} --drift 100,100,201")
     expect run_command("{hover} --drift 200 --seed 1").stdout != drifting.stdout
     expect run_command("{hover} --drift 200 --period 200").stdout != drifting.stdout

@@ -87,3 +87,16 @@ test "the least straight cues that are known get no worse" {
   )
   expect off_the_line(cue) <= millimetres
 }
+
+// Rule 6 only keeps the prop between the ends, which would let it stray by metres in mid-move.
+test "the bob takes no axis further from the move than its drift and its lag" (sample: Sample) {
+  cue = sample.cue()
+  planned = route(cue)
+  flown = flight.plan(cue)
+  for axis in Axis.all {
+    allowed = F64(cue.drift.on(axis)) + 1.0 + run_up_frames(cue)
+    for frame, position in flown.track(axis) {
+      expect (F64(position) - planned[frame].on(axis)).abs() <= allowed
+    }
+  }
+}
