@@ -1,12 +1,18 @@
 # Notes
 
 ## Open questions about the spec
+- **Should a short cue still bob?** The drift fades in over the first period and out over the last,
+  so a cue of under two periods gets less of it, and no line says so. With `--drift 250` and the
+  default period, the prop typically bobs 9 cm in a cue of 200 frames, 1 cm in 100 and 1 mm in 50,
+  which looks dead. A shorter fade would mend that, but would change the positions of existing cues.
+  For now, give a short cue a `--period` of half its duration or less.
 - **Do the limits apply to each axis, or to the distance through the air?** They're the winch's
   limits, so they apply to each of x, y and z by itself. On a diagonal the prop can cross the air up
   to 1.73 times as fast as any one axis moves. Cable lengths on a multi-line rig aren't worked out.
 - **Is the prop at rest before and after a cue?** Yes. The first step and the last are within the
-  acceleration limit too, so cues can be played back to back. Without that, the acceleration limit
-  could never make a cue too short.
+  acceleration limit too. Without that, the acceleration limit could never make a cue too short.
+  Cues can be played back to back if each one's frame 0 gets a frame of its own. If the console drops
+  that repeated position, a prop that turns round there can be asked for twice the acceleration limit.
 - **What are the units of time?** Frames, as the spec gives no frame rate. A duration of N runs from
   frame 0 to frame N, which is N + 1 positions.
 - **How straight must a tight move be?** The spec gives no tolerance, and rule 4 forbids refusing a
@@ -28,8 +34,8 @@
 ## Other rules
 - The move is a straight line that speeds up, cruises and slows down. Each ramp takes a quarter of the
   time that would be left over at full speed, or longer if the winch needs it.
-- The drift fades in over the first period and out over the last, so a cue that's shorter than two
-  periods gets less of it. Sideways it wanders more slowly than it bobs.
+- Sideways the drift wanders more slowly than it bobs. Each axis is scaled down by itself, so under
+  tight limits the prop can sway further than it bobs.
 - The share of the drift that there was room for is rounded down to a whole percent. An axis that
   gets all of its drift has no line.
 - Whole millimetres can't always match the planned curve. In a cue that needs nearly all of the
@@ -44,7 +50,8 @@
 - Millimetre values go up to a billion, and durations to two billion, to keep the arithmetic in 64
   bits. A cue is planned in memory, at about 55 bytes a frame, so memory runs out well before that.
 - The picture is saved before the positions, so a run that can't save it leaves the old positions
-  alone.
+  alone. A run that then can't save the positions leaves the new picture beside the old ones.
+- The picture's heading gives the drift that was asked for, even if it was scaled down.
 - The positions and the picture can't go to the same file or pipe, other than /dev/null. Without
   `--csv`, that means `--svg` can't be wherever standard output goes. If a clash only shows once the
   picture is saved, as with a link to a new file, the picture stays and the positions aren't written.

@@ -21,7 +21,7 @@ axis is a winch, and the limits apply to each by itself. At 25 frames a second, 
 | `--speed MM` | The most that an axis may move in one frame. |
 | `--accel MM` | The most that an axis's speed may change in one frame. |
 | `--drift MM` | How far the prop may bob up and down. It sways half as far. `X,Y,Z` sets each axis, so `0,0,250` suits a prop on one line, and `0` gives a plain move. |
-| `--period FRAMES` | Roughly how long one bob takes. The default is 150. |
+| `--period FRAMES` | Roughly how long one bob takes. The default is 150. A cue of under two periods gets less drift, and one of under half a period gets almost none. |
 | `--seed N` | Which motion it gets. Give each cloud in a flock its own. The default is 0. |
 | `--csv PATH` | Where to save the rows of `frame,x,y,z`. Without it, they're printed. |
 | `--svg PATH` | Where to save the picture. It marks each frame at 90% or more of a limit: red for speed, and amber for acceleration. |
