@@ -1,4 +1,6 @@
 // These tests run the real main on a simulated machine.
+import codec
+import sha256
 import server/scenarios { CommandResult, main_host, read_file, run_command }
 import ./bob
 import ./checks
@@ -95,6 +97,36 @@ test "the duration that a refusal names works, and one frame less doesn't" (samp
 
     quickest = Cue { ..cue, duration: shortest }
     expect_rules_hold(run_command(command_for(quickest)).stdout, quickest)
+  })
+}
+
+// Shows have been programmed with these positions, so a change to any of them has to be deliberate.
+test "a cue of two periods or more, or with no drift, keeps its positions" with scenarios {
+  hang = "--from 0,0,6000 --to 0,0,6000"
+  (command, checksum) = each(
+    ("{hang} --duration 300 --speed 40 --accel 3 --drift 250 --seed 7", "39a2bd5bcacfbd15"),
+    (
+      "--from -3000,0,6000 --to 3000,1500,4500 --duration 750 --speed 14 --accel 3 --drift 250 "
+        + "--seed 7",
+      "dc1b70cb0c94afaf",
+    ),
+    (
+      "--from 0,0,6000 --to 90,0,5900 --duration 99 --speed 4 --accel 1 --drift 250 --period 49",
+      "645078d3a32d33e0",
+    ),
+    (
+      "--from 0,0,0 --to 0,0,0 --duration 14 --speed 1000000000 --accel 1000000000 "
+        + "--drift 100000000 --period 7",
+      "1c33f579546df536",
+    ),
+    (
+      "--from 0,0,6000 --to 300,-70,5900 --duration 40 --speed 14 --accel 3 --drift 0",
+      "d315275d26454174",
+    ),
+  )
+
+  with_tool(() => {
+    expect codec.hex(sha256.sha256(run_command(command).stdout)[..8]) == checksum
   })
 }
 
