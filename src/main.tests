@@ -15,6 +15,9 @@ fn with_tool(scene: fn()) {
 const hop = "--from -4,0,100 --to 5,0,91 --speed 3 --accel 1 --drift 0"
 const hop_csv = "frame,x,y,z\n0,-4,0,100\n1,-3,0,99\n2,-1,0,97\n3,2,0,94\n4,4,0,92\n5,5,0,91\n"
 
+const hang = "--from 0,0,6000 --to 0,0,6000"
+const roomy = "--speed 1000 --accel 1000"
+
 test "the positions are printed, or saved" with scenarios {
   with_tool(() => {
     expect run_command("{hop} --duration 5") == CommandResult { stdout: hop_csv }
@@ -102,7 +105,6 @@ test "the duration that a refusal names works, and one frame less doesn't" (samp
 
 // Shows have been programmed with these positions, so a change to any of them has to be deliberate.
 test "a cue of two periods or more, or with no drift, keeps its positions" with scenarios {
-  hang = "--from 0,0,6000 --to 0,0,6000"
   (command, checksum) = each(
     ("{hang} --duration 300 --speed 40 --accel 3 --drift 250 --seed 7", "39a2bd5bcacfbd15"),
     (
@@ -180,6 +182,74 @@ test "the designer is told when there's no room for the drift" with scenarios {
       stdout: hop_csv,
       stderr: "cloud-drift: the limits leave room for 0% of the drift on x\n",
     }
+  })
+}
+
+fn brief_line(frames: Int) -> Text {
+  "cloud-drift: the cue is too brief for all of the drift: "
+    + "give it {frames} frames, or a shorter --period\n"
+}
+
+test "a four-second hang bobs" with scenarios {
+  with_tool(() => {
+    flown = run_command("{hang} --duration 100 --speed 40 --accel 3 --drift 250 --seed 7")
+    expect flown.exit_code == 0 and flown.stderr == ""
+    expect tracks_in(flown.stdout)[2].max() is some(top) and 6055 <= top <= 6065
+  })
+}
+
+test "a short cue fades over half its duration, within a third of a period and a whole one"
+    with scenarios {
+  (options, heights, stderr) = each(
+    ("--duration 7 --period 5 --seed 7", "6000 6006 6040 6054 5905 5900 5963 6000", ""),
+    ("--duration 6 --period 9 --seed 11", "6000 5989 5963 5929 5939 5976 6000", ""),
+    ("--duration 5 --period 10 --seed 7", "6000 6011 6020 6024 6014 6000", brief_line(7)),
+  )
+
+  var stdout = "frame,x,y,z\n"
+  for frame, height in heights.words() { stdout.add("{frame},0,0,{height}\n") }
+  with_tool(() => {
+    expect run_command("{hang} {roomy} --drift 0,0,250 {options}")
+      == CommandResult { stdout, stderr }
+  })
+}
+
+test "a move of two periods fades over one at each end" with scenarios {
+  move = "--from 0,0,6000 --to 200,0,5900 --duration 8"
+  with_tool(() => {
+    expect run_command("{move} {roomy} --drift 250 --period 4 --seed 7") == CommandResult {
+      stdout: "frame,x,y,z\n0,0,0,6000\n1,6,13,5997\n2,28,12,6021\n3,84,-51,5914\n4,159,-95,5786\n"
+        + "5,207,-33,5763\n6,216,30,5834\n7,199,18,5926\n8,200,0,5900\n",
+    }
+  })
+}
+
+test "the designer is told when a cue is too brief for its drift" with scenarios {
+  with_tool(() => {
+    expect run_command("{hang} --duration 99 --speed 40 --accel 3 --drift 250 --csv a --svg b")
+      == CommandResult { stderr: brief_line(100) }
+  })
+}
+
+test "but not if it has no drift, is refused or can't be written" with scenarios {
+  with_tool(() => {
+    expect run_command("--from 0,0,0 --to 0,0,12 --duration 6 --speed 3 --accel 1 --drift 0")
+      == CommandResult {
+        stdout: "frame,x,y,z\n0,0,0,0\n1,0,0,1\n2,0,0,3\n3,0,0,6\n4,0,0,9\n5,0,0,11\n6,0,0,12\n",
+      }
+
+    expect run_command("--from 0,0,0 --to 0,0,6000 --duration 50 --speed 40 --accel 2 --drift 250")
+      == CommandResult {
+        exit_code: 1,
+        stderr: "cloud-drift: the cue is too short for these limits: "
+          + "the shortest that would work is --duration 169\n",
+      }
+
+    expect run_command("{hop} --duration 5 --drift 250 {each("--csv", "--svg")} missing/cue")
+      == CommandResult {
+        exit_code: 3,
+        stderr: "cloud-drift: can't write \"missing/cue\": no such file or folder\n",
+      }
   })
 }
 
