@@ -4,7 +4,7 @@ import sha256
 import server/scenarios { CommandResult, main_host, read_file, run_command }
 import ./bob
 import ./checks
-import ./cues { Sample }
+import ./cues { Sample, SamplePeriod }
 import ./straight
 
 fn with_tool(scene: fn()) {
@@ -231,7 +231,8 @@ test "the designer is told when a cue is too brief for its drift" with scenarios
   })
 }
 
-test "but not if it has no drift, is refused or can't be written" with scenarios {
+test "a brief cue gets no such line if it has no drift, is refused or can't be written"
+    with scenarios {
   with_tool(() => {
     expect run_command("--from 0,0,0 --to 0,0,12 --duration 6 --speed 3 --accel 1 --drift 0")
       == CommandResult {
@@ -250,6 +251,22 @@ test "but not if it has no drift, is refused or can't be written" with scenarios
         exit_code: 3,
         stderr: "cloud-drift: can't write \"missing/cue\": no such file or folder\n",
       }
+  })
+}
+
+test "any cue of under two thirds of a period is told the least duration that isn't" (
+  period: SamplePeriod,
+) with scenarios {
+  var enough = 0
+  while 3 * enough < 2 * period { enough += 1 }
+
+  command = "{hang} {roomy} --period {period} --drift {each("1,0,0", "0,1,0", "0,0,1")}"
+  with_tool(() => {
+    for duration in [0, enough / 2, enough - 1, enough, enough + 1] {
+      flown = run_command("{command} --duration {duration}")
+      expect flown.exit_code == 0
+      expect flown.stderr == if duration < enough { brief_line(enough) } else { "" }
+    }
   })
 }
 

@@ -1,0 +1,49 @@
+import ./cue { DriftSize, Period }
+import ./cues { SamplePeriod, crossing }
+import ./winch { Frames }
+
+fn drifting(duration: Frames, period: Period, seed: u64) -> Cue {
+  Cue { ..crossing(duration), drift: DriftSize { x: 300, y: 500, z: 1000 }, period, seed }
+}
+
+// The bob as it would be with no fade.
+fn unfaded(cue: Cue, frame: Int) -> Vec3 {
+  noise_at(cue.seed, F64(frame) / F64(cue.period)) * cue.drift.vector()
+}
+
+fn is_close(a: Vec3, b: Vec3) -> Bool {
+  Axis.all.all(axis => (a.on(axis) - b.on(axis)).abs() <= 1e-9)
+}
+
+test "a cue of two thirds of a period or more has all of its drift in the middle" (
+  period: SamplePeriod,
+  seed: u64,
+) {
+  for middle in period.ceil_div(3)..=period + 1 {
+    cue = drifting(2 * middle, period, seed)
+    expect is_close(offsets(cue)[middle], unfaded(cue, middle))
+  }
+}
+
+// How much of the bob there is, `frames` from one end of the cue.
+fn share_from_end(cue: Cue, frames: Int) -> F64 {
+  var length = F64(cue.duration) / 2.0
+  if cue.duration > 2 * cue.period { length = F64(cue.period) }
+  if 3 * cue.duration < 2 * cue.period { length = F64(cue.period) / 3.0 }
+
+  done = F64(frames) / length
+  if done >= 1.0 { 1.0 } else { 3.0 * done.powi(2) - 2.0 * done.powi(3) }
+}
+
+test "each fade takes half of the cue, within a third of a period and a whole one" (
+  period: SamplePeriod,
+  seed: u64,
+) {
+  for duration in 0..=2 * period + 2 {
+    cue = drifting(duration, period, seed)
+    for frame, offset in offsets(cue) {
+      share = share_from_end(cue, frame) * share_from_end(cue, duration - frame)
+      expect is_close(offset, unfaded(cue, frame) * share)
+    }
+  }
+}
