@@ -1,11 +1,6 @@
 # Notes
 
 ## Open questions about the spec
-- **Should a short cue still bob?** The drift fades in over the first period and out over the last,
-  so a cue of under two periods gets less of it, and no line says so. With `--drift 250` and the
-  default period, the prop typically bobs 9 cm in a cue of 200 frames, 1 cm in 100 and 1 mm in 50,
-  which looks dead. A shorter fade would mend that, but would change the positions of existing cues.
-  For now, give a short cue a `--period` of half its duration or less.
 - **Do the limits apply to each axis, or to the distance through the air?** They're the winch's
   limits, so they apply to each of x, y and z by itself. On a diagonal the prop can cross the air up
   to 1.73 times as fast as any one axis moves. Cable lengths on a multi-line rig aren't worked out.
@@ -34,6 +29,12 @@
 ## Other rules
 - The move is a straight line that speeds up, cruises and slows down. Each ramp takes a quarter of the
   time that would be left over at full speed, or longer if the winch needs it.
+- The bob fades in and out. Each fade takes half of the cue's duration, but at most one period and
+  at least a third of one, and needn't be a whole number of frames.
+- The line for a cue that's too brief comes ahead of those about the limits. It names two thirds of
+  the period, rounded up, and always in the same words, so `--period 1` gets "give it 1 frames". A
+  cue with no drift on any axis doesn't get it.
+- A run that's refused or can't write its files prints no line about the drift.
 - Sideways the drift wanders more slowly than it bobs. Each axis is scaled down by itself, so under
   tight limits the prop can sway further than it bobs.
 - The share of the drift that there was room for is rounded down to a whole percent. An axis that

@@ -21,13 +21,18 @@ axis is a winch, and the limits apply to each by itself. At 25 frames a second, 
 | `--speed MM` | The most that an axis may move in one frame. |
 | `--accel MM` | The most that an axis's speed may change in one frame. |
 | `--drift MM` | How far the prop may bob up and down. It sways half as far. `X,Y,Z` sets each axis, so `0,0,250` suits a prop on one line, and `0` gives a plain move. |
-| `--period FRAMES` | Roughly how long one bob takes. The default is 150. A cue of under two periods gets less drift, and one of under half a period gets almost none. |
+| `--period FRAMES` | Roughly how long one bob takes. The default is 150. The bob fades in and out, and a cue needs two thirds of a period to fade in fully. |
 | `--seed N` | Which motion it gets. Give each cloud in a flock its own. The default is 0. |
 | `--csv PATH` | Where to save the rows of `frame,x,y,z`. Without it, they're printed. |
 | `--svg PATH` | Where to save the picture. It marks each frame at 90% or more of a limit: red for speed, and amber for acceleration. |
 
-If the limits leave no room for all of the drift on an axis, it's scaled down there, and a line on
-standard error says by how much. If they leave no room for the move, nothing is written:
+A cue that's too brief to fade in fully is flown with less drift. If the limits leave no room for
+all of the drift on an axis, it's scaled down there. Standard error gets a line for each:
+
+    cloud-drift: the cue is too brief for all of the drift: give it 100 frames, or a shorter --period
+    cloud-drift: the limits leave room for 18% of the drift on z
+
+If the limits leave no room for the move, nothing is written:
 
     $ tmp/main --from 0,0,0 --to 0,0,6000 --duration 100 --speed 40 --accel 2 --drift 100
     cloud-drift: the cue is too short for these limits: the shortest that would work is --duration 169

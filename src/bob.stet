@@ -19,10 +19,28 @@ fn noise_at(seed: u64, periods: F64) -> Vec3 {
   }
 }
 
-// Rises smoothly from 0 to 1 over one period.
-fn fade_in(periods: F64) -> F64 {
-  t = min(periods, 1.0)
+// Rises smoothly from 0 to 1 as `progress` does, and then stays there.
+fn fade_in(progress: F64) -> F64 {
+  t = min(progress, 1.0)
   t * t * (3.0 - 2.0 * t)
+}
+
+// How long the bob takes to fade in, and again to fade out. Any less than a third of a period would
+// make a very brief cue twitch.
+fn fade_frames(cue: Cue) -> F64 {
+  period = F64(cue.period)
+  (F64(cue.duration) / 2.0).clamp(period / 3.0, period)
+}
+
+// If the cue is too brief for its drift to fade in fully, returns the least duration that isn't.
+pub fn duration_needed(cue: Cue) -> Int? {
+  claim (result is not none)
+    == (3 * cue.duration < 2 * cue.period and cue.drift.x + cue.drift.y + cue.drift.z > 0)
+  claim if result is some(frames) { 3 * (frames - 1) < 2 * cue.period <= 3 * frames }
+
+  both_fades = (2 * cue.period).ceil_div(3)
+  has_drift = Axis.all.any(axis => cue.drift.on(axis) > 0)
+  if has_drift and cue.duration < both_fades { both_fades } else { none }
 }
 
 // Returns an offset for each frame, at the full size that the cue asks for. The first and the last
@@ -30,8 +48,9 @@ fn fade_in(periods: F64) -> F64 {
 pub fn offsets(cue: Cue) -> List<Vec3> {
   size = cue.drift.vector()
   period = F64(cue.period)
+  fade_length = fade_frames(cue)
   List.filled_by(cue.duration + 1, frame => {
-    fade = fade_in(F64(frame) / period) * fade_in(F64(cue.duration - frame) / period)
+    fade = fade_in(F64(frame) / fade_length) * fade_in(F64(cue.duration - frame) / fade_length)
     noise_at(cue.seed, F64(frame) / period) * size * fade
   })
 }

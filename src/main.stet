@@ -1,5 +1,6 @@
 import cli
 import io
+import ./bob
 import ./cue { Cue, DriftSize, Period }
 import ./flight { Flight, TooShort }
 import ./picture
@@ -118,7 +119,14 @@ fn write(flown: Flight, csv: Path?, svg: Path?) {
   sheet.write(flown, csv)
 }
 
-fn report_calmed_axes(flown: Flight) {
+fn report_lost_drift(flown: Flight) {
+  if bob.duration_needed(flown.cue) is some(frames) {
+    io.print_error(
+      "cloud-drift: the cue is too brief for all of the drift: "
+        + "give it {frames} frames, or a shorter --period"
+    )
+  }
+
   for axis in Axis.all {
     share = flown.drift_share.on(axis)
     if share < 1.0 {
@@ -138,7 +146,7 @@ fn run(options: Options) {
 
   flown = flight.plan(options.cue())
   write(flown, options.csv?.path(), options.svg?.path())
-  report_calmed_axes(flown)
+  report_lost_drift(flown)
 }
 
 fn main() -> u8 {

@@ -2,7 +2,6 @@
 import codec
 import sha256
 import server/scenarios { CommandResult, main_host, read_file, run_command }
-import ./bob
 import ./checks
 import ./cues { Sample, SamplePeriod }
 import ./straight
@@ -180,7 +179,7 @@ test "the designer is told when there's no room for the drift" with scenarios {
   with_tool(() => {
     expect run_command("{hop} --duration 5 --drift 50,0,0") == CommandResult {
       stdout: hop_csv,
-      stderr: "cloud-drift: the limits leave room for 0% of the drift on x\n",
+      stderr: brief_line(100) + "cloud-drift: the limits leave room for 0% of the drift on x\n",
     }
   })
 }
@@ -311,7 +310,10 @@ test "the share of the drift that's reported fits, and one percent more doesn't"
     with scenarios {
   cue = sample.cue()
   with_tool(() => {
-    for index, percent in percentages_in(run_command(command_for(cue)).stderr) {
+    stderr = run_command(command_for(cue)).stderr
+    brief = if bob.duration_needed(cue) is some(frames) { brief_line(frames) } else { "" }
+    expect stderr.starts_with(brief)
+    for index, percent in percentages_in(stderr.trim_prefix(brief)) {
       axis = Axis.all[index]
       expect load_with(cue, axis, percent) <= 1.0 + 1e-9
       if percent < 100 {
