@@ -352,6 +352,31 @@ test "the picture is saved beside the positions" with scenarios {
   })
 }
 
+test "the picture says what drift was lost, and keeps its heading" with scenarios {
+  (options, lines) = each(
+    (
+      "--duration 750 --speed 2 --accel 1 --seed 7",
+      "the limits leave room for 68% of the drift on x\n"
+        + "the limits leave room for 70% of the drift on y\n"
+        + "the limits leave room for 18% of the drift on z",
+    ),
+    (
+      "--duration 99 --speed 40 --accel 3",
+      "the cue is too brief for all of the drift: give it 100 frames, or a shorter --period",
+    ),
+  )
+
+  with_tool(() => {
+    flown = run_command("{hang} --drift 250 {options} --csv cue.csv --svg cue.svg")
+    stderr = lines.lines().map(line => "cloud-drift: {line}\n").join("")
+    expect flown == CommandResult { stderr }
+
+    svg = read_file("cue.svg") else panic("the picture was saved")
+    expect svg.contains(" · drift 125,125,250 · ")
+    for line in lines.lines() { expect svg.contains(">{line}</text>") }
+  })
+}
+
 test "the positions are left alone if the picture can't be saved" with scenarios {
   with_tool(() => {
     expect run_command("{hop} --duration 5 --csv old.csv --svg missing/cue.svg").exit_code == 3
