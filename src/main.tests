@@ -4,6 +4,7 @@ import sha256
 import server/scenarios { CommandResult, main_host, read_file, run_command }
 import ./checks
 import ./cues { Sample, SamplePeriod }
+import ./reading
 import ./straight
 
 fn with_tool(scene: fn()) {
@@ -374,6 +375,21 @@ test "the picture says what drift was lost, and keeps its heading" with scenario
     svg = read_file("cue.svg") else panic("the picture was saved")
     expect svg.contains(" · drift 125,125,250 · ")
     for line in lines.lines() { expect svg.contains(">{line}</text>") }
+  })
+}
+
+test "the picture of any cue says the same about lost drift as standard error" (sample: Sample)
+    with scenarios {
+  cue = sample.cue()
+
+  // The second period makes the cue too brief.
+  period = each(cue.period, 2 * cue.duration + 1)
+  with_tool(() => {
+    flown = run_command("{command_for(Cue { ..cue, period })} --svg cue.svg")
+    svg = read_file("cue.svg") else panic("the picture was saved")
+    shown = reading.labels(svg).filter(label => label.is_about_lost_drift())
+    expect shown.sorted_by(label => label.y).map(label => "cloud-drift: {label.words}\n").join("")
+      == flown.stderr
   })
 }
 

@@ -51,6 +51,36 @@ test "a speed at the limit is drawn on the limit's line" {
   expect speeds.starts_with("80.0,820.0 ") and speeds.contains(" 197.2,715.7 ")
 }
 
+test "the lines about lost drift are on the page, by the heading and clear of all else" {
+  // The move takes all of the speed, so each axis that's asked to drift loses it.
+  end = space.Point { x: 3000, y: 6000, z: 0 }
+  (drift, period, count) = each(
+    (DriftSize { x: 0, y: 0, z: 0 }, 150, 0),
+    (DriftSize { x: 0, y: 0, z: 900 }, 150, 1),
+    (DriftSize { x: 900, y: 900, z: 0 }, 150, 2),
+    (DriftSize { x: 900, y: 900, z: 900 }, 150, 3),
+    (DriftSize { x: 900, y: 900, z: 900 }, 300, 4),
+    (DriftSize { x: 900, y: 900, z: 900 }, winch.max_frames, 4),
+  )
+
+  svg = picture_of(Cue { ..crossing(169), end, drift, period })
+  (width, height) = reading.page_size(svg)
+  (labels, shapes) = (reading.labels(svg), reading.shape_heights(svg))
+  expect svg.contains("width=\"{width}\" height=\"{height}\"")
+  expect labels.all(label => label.y + 4.0 <= height) and shapes.all(shape => shape.1 <= height)
+  if count == 0 { expect (width, height) == (1110.0, 1030.0) }
+
+  // Each has a row to itself. The type is 13 pixels high, and averages under 9 wide.
+  lines = labels.filter(label => label.is_about_lost_drift())
+  expect lines.size == count
+  for line in lines {
+    expect 0.0 <= line.x and line.x + 9.0 * F64(line.words.size) <= width
+    expect 66.0 < line.y <= 160.0
+    expect labels.count(label => (label.y - line.y).abs() < 18.0) == 1
+    expect shapes.all(((top, _)) => top >= line.y + 8.0)
+  }
+}
+
 // What the hardest-working axis does at each frame, worked out from the positions alone.
 data Effort { kind: Str, limit: Int, by_frame: List<Int> }
 

@@ -16,6 +16,33 @@ fn pixel(text: Str, separator: Str) -> Pixel {
 
 fn attribute(tag: Str, name: Str) -> F64 { number(between(tag, " {name}=\"", `"`)[0]) }
 
+// The page's width and height.
+pub fn page_size(svg: Str) -> Pixel { pixel(between(svg, `viewBox="0 0 `, `"`)[0], " ") }
+
+// A piece of text, and where its baseline starts.
+pub data Label { words: Text, x: F64, y: F64 }
+
+pub fn labels(svg: Str) -> List<Label> {
+  between(svg, "<text", "</text>").map(source => {
+    (tag, some(words)) = source.cut('>') else panic("a tag is closed")
+    Label { words, x: attribute(tag, "x"), y: attribute(tag, "y") }
+  })
+}
+
+pub fn Label.is_about_lost_drift(self) -> Bool { @words.contains("of the drift") }
+
+// The top and the bottom of each panel, strip and dot of the legend.
+pub fn shape_heights(svg: Str) -> List<(F64, F64)> {
+  panels = between(svg, `<rect class="panel"`, ">")
+    .map(tag => (attribute(tag, "y"), attribute(tag, "y") + attribute(tag, "height")))
+  dots = between(svg, `<circle class="mark`, ">").map(tag => {
+    (middle, radius) = (attribute(tag, "cy"), attribute(tag, "r"))
+    (middle - radius, middle + radius)
+  })
+
+  panels + dots
+}
+
 data Tick { label: F64, pixel: F64 }
 
 fn by_ticks(ticks: [Tick], value: Int) -> F64 {
