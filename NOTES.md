@@ -25,6 +25,8 @@
 5. A refused cue writes nothing.
 6. On no axis does the prop go past the start or the end by more than the drift that I asked for.
 7. Every frame that came near a limit is marked in the picture.
+8. In a run that succeeds, the picture and standard error say the same about drift that was lost, in
+   the same words and order.
 
 ## Other rules
 - The move is a straight line that speeds up, cruises and slows down. Each ramp takes a quarter of the
@@ -52,7 +54,8 @@
   bits. A cue is planned in memory, at about 55 bytes a frame, so memory runs out well before that.
 - The picture is saved before the positions, so a run that can't save it leaves the old positions
   alone. A run that then can't save the positions leaves the new picture beside the old ones.
-- The picture's heading gives the drift that was asked for, even if it was scaled down.
+- The picture's heading gives the drift that was asked for. Each line about lost drift gets a row
+  under it, without "cloud-drift: ", and makes the page 20 pixels taller.
 - The positions and the picture can't go to the same file or pipe, other than /dev/null. Without
   `--csv`, that means `--svg` can't be wherever standard output goes. If a clash only shows once the
   picture is saved, as with a link to a new file, the picture stays and the positions aren't written.

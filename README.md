@@ -27,7 +27,8 @@ axis is a winch, and the limits apply to each by itself. At 25 frames a second, 
 | `--svg PATH` | Where to save the picture. It marks each frame at 90% or more of a limit: red for speed, and amber for acceleration. |
 
 A cue that's too brief to fade in fully is flown with less drift. If the limits leave no room for
-all of the drift on an axis, it's scaled down there. Standard error gets a line for each:
+all of the drift on an axis, it's scaled down there. Standard error gets a line for each, and the
+picture shows the same lines under its heading:
 
     cloud-drift: the cue is too brief for all of the drift: give it 100 frames, or a shorter --period
     cloud-drift: the limits leave room for 18% of the drift on z

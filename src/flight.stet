@@ -28,6 +28,27 @@ pub fn Flight.track(self, axis: Axis) -> [Int] {
   }
 }
 
+// A line for each way that the flight has less drift than its cue asked for. Standard error and the
+// picture both show these, so that they can't disagree.
+pub fn Flight.lost_drift(self) -> List<Text> {
+  var lines = List<Text>()
+  if bob.duration_needed(@cue) is some(frames) {
+    lines.push(
+      "the cue is too brief for all of the drift: give it {frames} frames, or a shorter --period"
+    )
+  }
+
+  for axis in Axis.all {
+    share = @drift_share.on(axis)
+    if share < 1.0 {
+      percent = (share * 100.0).floor().to_fixed(0)
+      lines.push("the limits leave room for {percent}% of the drift on {axis.name}")
+    }
+  }
+
+  lines
+}
+
 pub data TooShort { shortest: Frames }
 
 pub TooShort is Shown {

@@ -1,11 +1,10 @@
 import cli
 import io
-import ./bob
 import ./cue { Cue, DriftSize, Period }
 import ./flight { Flight, TooShort }
 import ./picture
 import ./sheet
-import ./space { Axis, Point }
+import ./space { Point }
 import ./winch { Frames, Limit, Limits }
 
 // Adds a gentle bob to a flown prop's move, and writes its position at each frame, in millimetres.
@@ -119,25 +118,6 @@ fn write(flown: Flight, csv: Path?, svg: Path?) {
   sheet.write(flown, csv)
 }
 
-fn report_lost_drift(flown: Flight) {
-  if bob.duration_needed(flown.cue) is some(frames) {
-    io.print_error(
-      "cloud-drift: the cue is too brief for all of the drift: "
-        + "give it {frames} frames, or a shorter --period"
-    )
-  }
-
-  for axis in Axis.all {
-    share = flown.drift_share.on(axis)
-    if share < 1.0 {
-      percent = (share * 100.0).floor().to_fixed(0)
-      io.print_error(
-        "cloud-drift: the limits leave room for {percent}% of the drift on {axis.name}"
-      )
-    }
-  }
-}
-
 fn run(options: Options) {
   // Nothing but the planner calls a cue too short, and the duration that it names is passed on.
   claim if fails TooShort { shortest } {
@@ -146,7 +126,7 @@ fn run(options: Options) {
 
   flown = flight.plan(options.cue())
   write(flown, options.csv?.path(), options.svg?.path())
-  report_lost_drift(flown)
+  for line in flown.lost_drift() { io.print_error("cloud-drift: {line}") }
 }
 
 fn main() -> u8 {

@@ -2,9 +2,11 @@
 import codec
 import sha256
 import server/scenarios { CommandResult, main_host, read_file, run_command }
+import ./bob
 import ./checks
 import ./cues { Sample, SamplePeriod }
 import ./reading
+import ./space { Axis }
 import ./straight
 
 fn with_tool(scene: fn()) {

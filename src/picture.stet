@@ -8,10 +8,24 @@ import ./view
 
 const style: Html = embed "style.html"
 
-fn legend(flown: Flight, marks: [Marks]) -> List<Html> {
+const row_height = 20
+
+fn warnings(top: Int, lines: [Text]) -> List<Html> {
+  var rows = List<Html>()
+  for row, line in lines {
+    rows.push("""
+      <text x="80" y="{top + row_height * row}" style="font-weight: bold">{line}</text>
+
+      """)
+  }
+
+  rows
+}
+
+fn legend(top: Int, flown: Flight, marks: [Marks]) -> List<Html> {
   var rows = List<Html>()
   for row, Marks { kind, frames } in marks {
-    y = 92 + 20 * row
+    y = top + row_height * row
     rows.push("""
       <circle class="mark {kind.name}" cx="86" cy="{y - 4}" r="5"/>
       <text x="98" y="{y}">{frames.size.with_noun("frame", "frames")} at {near_percent}% or more of the {kind.name} limit (peak {kind.peak(flown)}, limit {kind.limit(flown.cue.limits)})</text>
@@ -27,25 +41,32 @@ fn full_width(top: F64, height: F64) -> Area { Area { left: 80.0, top, width: 99
 pub fn draw(flown: Flight) -> Text {
   cue = flown.cue
   marks = strain.marks(flown)
-  front_area = Area { left: 80.0, top: 160.0, width: 460.0, height: 280.0 }
+
+  // The lines about lost drift go under the heading, and move the rest of the page down.
+  lost_drift = flown.lost_drift()
+  shift = row_height * lost_drift.size
+  page_height = 1030 + shift
+
+  front_area = Area { left: 80.0, top: F64(160 + shift), width: 460.0, height: 280.0 }
   plan_area = Area { ..front_area, left: 610.0 }
   front = view.draw(front_area, "From the front", "x and z, mm", flown.x, flown.z, marks)
   plan = view.draw(plan_area, "From above", "x and y, mm", flown.x, flown.y, marks)
 
-  height = timeline.height(full_width(500.0, 140.0), flown)
-  speed = timeline.speed(full_width(700.0, 240.0), flown)
+  height = timeline.height(full_width(F64(500 + shift), 140.0), flown)
+  speed = timeline.speed(full_width(F64(700 + shift), 240.0), flown)
   var strips = List<Html>()
   for row, kind_marks in marks {
-    strips.push(timeline.strip(full_width(968.0 + 20.0 * F64(row), 14.0), flown, kind_marks))
+    area = full_width(F64(968 + shift + row_height * row), 14.0)
+    strips.push(timeline.strip(area, flown, kind_marks))
   }
 
   page: Html = """
-    <svg xmlns="http://www.w3.org/2000/svg" width="1110" height="1030" viewBox="0 0 1110 1030">
+    <svg xmlns="http://www.w3.org/2000/svg" width="1110" height="{page_height}" viewBox="0 0 1110 {page_height}">
     <title>Cloud drift</title>
     {style}<rect class="page" width="100%" height="100%"/>
     <text class="heading" x="80" y="42">Cloud drift</text>
     <text x="80" y="66">From {cue.start.text()} to {cue.end.text()} in {cue.duration.with_noun("frame", "frames")} · drift {cue.drift.text()} · period {cue.period} · seed {cue.seed}</text>
-    {legend(flown, marks)}{front}{plan}{height}{speed}{strips}</svg>
+    {warnings(86, lost_drift)}{legend(92 + shift, flown, marks)}{front}{plan}{height}{speed}{strips}</svg>
 
     """
 

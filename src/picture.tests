@@ -68,7 +68,12 @@ test "the lines about lost drift are on the page, by the heading and clear of al
   (labels, shapes) = (reading.labels(svg), reading.shape_heights(svg))
   expect svg.contains("width=\"{width}\" height=\"{height}\"")
   expect labels.all(label => label.y + 4.0 <= height) and shapes.all(shape => shape.1 <= height)
-  if count == 0 { expect (width, height) == (1110.0, 1030.0) }
+
+  // The rest of the page moves down together, and not at all if there are no lines.
+  shift = 20.0 * F64(count)
+  usual = reading.shape_heights(picture_of(crossing(169)))
+  expect (width, height) == (1110.0, 1030.0 + shift)
+  expect shapes == usual.map(((top, bottom)) => (top + shift, bottom + shift))
 
   // Each has a row to itself. The type is 13 pixels high, and averages under 9 wide.
   lines = labels.filter(label => label.is_about_lost_drift())
