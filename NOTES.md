@@ -1,20 +1,7 @@
 # Notes
 
 ## Open questions about the spec
-- **Do the limits apply to each axis, or to the distance through the air?** They're the winch's
-  limits, so they apply to each of x, y and z by itself. On a diagonal the prop can cross the air up
-  to 1.73 times as fast as any one axis moves. Cable lengths on a multi-line rig aren't worked out.
-- **Is the prop at rest before and after a cue?** Yes. The first step and the last are within the
-  acceleration limit too. Without that, the acceleration limit could never make a cue too short.
-  Cues can be played back to back if each one's frame 0 gets a frame of its own. If the console drops
-  that repeated position, a prop that turns round there can be asked for twice the acceleration limit.
-- **What are the units of time?** Frames, as the spec gives no frame rate. A duration of N runs from
-  frame 0 to frame N, which is N + 1 positions.
-- **How straight must a tight move be?** The spec gives no tolerance, and rule 4 forbids refusing a
-  cue for it. At `--accel 1` and about the shortest duration, the prop can be 6 cm off the line in a
-  20 m move, 12 cm in 90 m and 39 cm in 950 m. Some of that can't be avoided in whole millimetres,
-  and it grows with the move. A planner that looked ahead might cut it, but would change the
-  positions of existing cues. For now, give a cue that passes close to scenery more time.
+None.
 
 ## Rules that must always hold
 1. No winch is asked to move further in one frame than its speed limit.
@@ -29,6 +16,12 @@
    the same words and order.
 
 ## Other rules
+- The limits are the winch's, so they apply to each of x, y and z by itself. On a diagonal the prop
+  can cross the air up to 1.73 times as fast as any one axis moves. Cable lengths on a multi-line rig
+  aren't worked out.
+- The prop is at rest before and after a cue, so the first step and the last are within the
+  acceleration limit too. Cues played back to back keep to it only if the console plays each frame 0.
+- Time is in frames. A duration of N runs from frame 0 to frame N, which is N + 1 rows.
 - The move is a straight line that speeds up, cruises and slows down. Each ramp takes a quarter of the
   time that would be left over at full speed, or longer if the winch needs it.
 - The bob fades in and out. Each fade takes half of the cue's duration, but at most one period and
@@ -43,11 +36,14 @@
   gets all of its drift has no line.
 - Whole millimetres can't always match the planned curve. In a cue that needs nearly all of the
   acceleration limit, an axis can run ahead of the others or behind them, which takes the prop off
-  the line even with `--drift 0`. The rules above still hold.
+  the line even with `--drift 0`. The rules above still hold, so no cue is refused for it. The
+  owner has accepted these measured bounds:
   - With twice its shortest duration, a move stays within 2 mm of the line.
   - A move of up to 20 m on each axis stays within 7 cm of it.
   - Any move stays within 1 mm of it, plus 1 mm for each frame that the winch needs to get up to
     speed. With drift, an axis can lag by that much on top of its drift.
+  - The worst that are known, at `--accel 1` and about the shortest duration, are 6 cm off the line
+    in a 20 m move, 12 cm in 90 m and 39 cm in 950 m.
 - Rounding to whole millimetres makes the speed flicker by 1 mm a frame, and now and then by 2. That
   counts toward the acceleration limit, so with `--accel 1` most frames are marked as near it.
 - Millimetre values go up to a billion, and durations to two billion, to keep the arithmetic in 64

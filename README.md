@@ -40,6 +40,14 @@ If the limits leave no room for the move, nothing is written:
 
 The exit code is 1 for that, 2 for a mistake in the options, and 3 if a file can't be written.
 
+## Two warnings for riggers
+- **A move near its shortest duration can be some centimetres off the line, even with `--drift 0`.**
+  That's up to 7 cm in a move of 20 m, and more in a longer one. Give a cue that passes close to
+  scenery more time: with twice its shortest duration, the move stays within 2 mm of the line.
+- **Cues played back to back keep to the acceleration limit only if the console plays each frame 0.**
+  It repeats the last position of the cue before. If the console drops it, a prop that turns round
+  there can be asked for twice the limit.
+
 ## What's proved
 For every cue and seed, of the positions:
 - No axis goes over the speed limit or the acceleration limit, counting the start from rest and the
