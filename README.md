@@ -56,6 +56,9 @@ For every cue and seed, of the positions:
 - No axis goes past the start or the end by more than its drift.
 - A cue is refused as too short only if no whole-millimetre motion could fly it, and the refusal has
   the shortest duration that works. Wording it, and its exit code, are only tested.
+- A cue is found too brief for its drift just when it has some drift and is under two thirds of a
+  period, and the duration that's worked out for it is the least that isn't. Putting that on
+  standard error and in the picture is only tested.
 
 Of what's written:
 - What's written and drawn is a flight of the cue in the options, so no positions or picture are
@@ -84,6 +87,10 @@ The proofs are about runs that finish. They don't rule out a crash, or running o
   No test opens it in a browser.
 - That the move is straight, within the bounds in NOTES.md. Those come from measuring many cues.
 - That the share of the drift that's reported is the most that fits, and is the share that's flown.
+- That the picture has the same lines about lost drift as standard error, each on the page and in a
+  clear row.
+- The length and the shape of the fade, and that the bob fades in fully unless the cue is too brief.
+- That five sample cues, of two periods or more or with no drift, keep their exact positions.
 - That the bob is smooth, takes about a period, differs by seed on every axis and doesn't repeat
   within an hour.
 - That in mid-move the bob stays within its drift of the straight move, give or take the lag in
