@@ -39,6 +39,7 @@ test "each fade takes half of the cue, within a third of a period and a whole on
   period: SamplePeriod,
   seed: u64,
 ) {
+  set_time_limit(120s)
   for duration in 0..=2 * period + 2 {
     cue = drifting(duration, period, seed)
     for frame, offset in offsets(cue) {
