@@ -5,15 +5,21 @@ None.
 
 ## Rules that must always hold
 1. No winch is asked to move further in one frame than its speed limit.
-2. No winch is asked to change speed by more than its acceleration limit, even as it starts and stops.
-3. The first frame is exactly the start, and the last is exactly the end, on time.
+2. No winch is asked to change speed by more than its acceleration limit, even as it starts and stops,
+   or at a join between two cues of a scene.
+3. The first frame is exactly the start, and the last is exactly the end, on time. In a scene, a cue
+   that lands is exactly on its position at its last frame, and at the next if there is one.
 4. A cue is refused only if no motion could fly it, and the duration that I'm told is the shortest
-   that works.
-5. A refused cue writes nothing.
-6. On no axis does the prop go past the start or the end by more than the drift that I asked for.
+   that works. In a scene, that's a motion from rest to rest, after one frame of rest in every cue
+   but the first, whatever floats or lands.
+5. A refused cue or scene writes nothing.
+6. During a cue, on no axis does the prop go past that cue's start or end by more than the drift that
+   I asked for. A cue that floats ends within the drift of its position.
 7. Every frame that came near a limit is marked in the picture.
 8. In a run that succeeds, the picture and standard error say the same about drift that was lost, in
    the same words and order.
+9. A scene of one cue has the same positions as that cue alone.
+10. No output replaces the cue sheet.
 
 ## Other rules
 - The limits are the winch's, so they apply to each of x, y and z by itself. On a diagonal the prop
@@ -58,3 +64,20 @@ None.
 - Marked frames that are about a pixel apart share a dot or a bar, so in a cue of over 990 frames a
   bar's tooltip can take in frames that weren't near the limit.
 - The speed chart leaves out the limit's lines when the limit is over four times the peak speed.
+
+## Other rules of scenes
+- The heading and the words `float` and `land` are in lower case. Names that differ only in case are
+  different. Tabs count as spaces, and a line of only spaces is blank.
+- A line that isn't UTF-8 is a mistake in the sheet. A repeated name is a mistake on its second line,
+  and durations that total too much on the line that takes them over. An empty sheet has no cues.
+- A cue after the first with a duration of 0 is too short, and not a mistake. The refusal is always in
+  the same words, so it can say "1 frames".
+- A duration that a message names isn't checked against the scene's total of two billion frames.
+- The sheet is read before the outputs are compared with it, so a missing sheet exits with 3 even if
+  an output has its name. Printing the positions onto the sheet, as with `>>`, is refused too.
+- A cue's share of the drift is the most that fits in its own frames. It's less if the easing that
+  falls in those frames needs more room.
+- The easing is all on the side of the larger share. Neighboring cues that have more than the smaller
+  share ease as one, over as many frames as a cue of their total length takes to fade. So it can run
+  on through a short cue into the next, and a cue that's all within it gets no line for that.
+- A name is shown on a chart if it fits between its cue's two joins.
