@@ -15,8 +15,12 @@ pub Point is FromText {
 
   fn read(text: Str) -> Point? {
     [x, y, z] = text.split(',').list() else return none
-    Point { x: try read_position(x), y: try read_position(y), z: try read_position(z) }
+    Point.of_fields(x, y, z)
   }
+}
+
+pub fn Point.of_fields(x: Str, y: Str, z: Str) -> Point? {
+  Point { x: try read_position(x), y: try read_position(y), z: try read_position(z) }
 }
 
 fn read_position(text: Str) -> Position? { Position.of(try text.trim().to_int()) }

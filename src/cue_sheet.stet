@@ -1,0 +1,79 @@
+// Reads the designer's list of cues.
+import ./scene { Ending, Entries, Entry }
+import ./space { Point }
+import ./winch { Frames }
+
+const heading = "cue,duration,x,y,z,end"
+const byte_order_mark = "\u{feff}"
+
+pub table Problem | message: LogLine {
+  not_utf8        | "it isn't UTF-8 text"
+  bad_heading     | "the heading has to be cue,duration,x,y,z,end"
+  bad_field_count | "a cue has to have six fields: cue,duration,x,y,z,end"
+  no_name         | "the cue has no name"
+  repeated_name   | "an earlier cue has the same name"
+  bad_duration    | "the duration has to be whole frames, from 0 to two billion"
+  too_long        | "the durations total more than two billion frames"
+  bad_position    | "x, y and z have to be whole millimetres, each within a billion of 0"
+  bad_ending      | "the end has to be float or land"
+  last_floats     | "the last cue has to land"
+}
+
+pub type Mistake = on_line(Int, Problem) | no_cues
+
+pub Mistake is Shown {
+  fn text(self) -> LogLine {
+    match self {
+      :on_line(number, problem) => "line {number} of the cue sheet: {problem.message}"
+      :no_cues => "the cue sheet has no cues"
+    }
+  }
+}
+
+fn fields_in(line: [u8]) -> List<Str> {
+  text = line.utf8() else fail Problem.not_utf8
+  text.split(',').map(field => field.trim())
+}
+
+fn read_entry(line: [u8], frames_before: Frames, names: Set<Text>) -> Entry {
+  [name, frames, x, y, z, word] = fields_in(line) else fail Problem.bad_field_count
+  if name.is_empty() { fail Problem.no_name }
+  if names.has(name) { fail Problem.repeated_name }
+
+  number = frames.to_int() else fail Problem.bad_duration
+  duration = Frames.of(number) else fail Problem.bad_duration
+  last_frame = Frames.of(frames_before + duration) else fail Problem.too_long
+  end = Point.of_fields(x, y, z) else fail Problem.bad_position
+  ending = Ending.from_name(word) else fail Problem.bad_ending
+  Entry { name, last_frame, end, ending }
+}
+
+fn check_heading(line: [u8]) {
+  if fields_in(line).join(",") != heading { fail Problem.bad_heading }
+}
+
+// Fails with the first mistake.
+pub fn read(sheet: [u8]) -> Entries {
+  var cues = List<Entry>(), names = Set<Text>(), has_heading = false, last_line = 0
+  for index, line in (sheet.strip_prefix(byte_order_mark) else sheet).split('\n').list() {
+    if line.trim().is_empty() { continue }
+
+    last_line = index + 1
+    {
+      if has_heading {
+        entry = read_entry(line, cues.last()?.last_frame else 0, names)
+        names.add(entry.name)
+        cues.push(entry)
+      } else {
+        check_heading(line)
+        has_heading = true
+      }
+    } catch problem {
+      fail Mistake.on_line(last_line, problem)
+    }
+  }
+
+  last = cues.last() else fail Mistake.no_cues
+  if last.ending == :float { fail Mistake.on_line(last_line, :last_floats) }
+  cues
+}

@@ -1,0 +1,90 @@
+import ./winch { Position }
+
+fn entry(name: Str, last_frame: Frames, z: Position, ending: Ending) -> Entry {
+  Entry { name, last_frame, end: Point { x: 0, y: 0, z }, ending }
+}
+
+test "a sheet's cues are read in order, each up to the total of the durations so far" {
+  sheet =
+    "{heading}\nfly in,300,0,0,6000,float\nhang,750,0,0,6000,float\nfly out,300,0,0,9000,land\n"
+  expect read(sheet) == [
+    entry("fly in", 300, 6000, :float),
+    entry("hang", 1050, 6000, :float),
+    entry("fly out", 1350, 9000, :land),
+  ]
+}
+
+test "spaces, blank lines, Windows line ends and a byte-order mark are ignored" {
+  sheet = "\u{feff}\r\n cue , duration,x,y,z,\tend \r\nverse, 5, 0, 0, 6000, float\r\n \t\r\n\n"
+    + " \"chorus\"  & <bows> ,7,0,0,6000,land{each("", "\r\n", "\n\n ")}"
+  expect read(sheet)
+    == [entry("verse", 5, 6000, :float), entry("\"chorus\"  & <bows>", 12, 6000, :land)]
+}
+
+test "any cues that are written down are read back" (rows: List<(u16, Point, Ending)>) {
+  var sheet = "{heading}\n", expected = List<Entry>(), last_frame = 0
+  for index, (duration, end, ending) in rows + [(0, Point { x: 1, y: 2, z: 3 }, :land)] {
+    sheet.add("nº {index},{duration},{end.x},{end.y},{end.z},{ending.name}\n")
+    last_frame += duration
+    expected.push(Entry { name: "nº {index}", last_frame, end, ending })
+  }
+
+  expect read(sheet) == expected
+}
+
+test "the largest numbers are accepted" {
+  expect read("{heading}\na,1999999999,0,0,1000000000,float\nA,1,0,0,-1000000000,land") == [
+    entry("a", 1_999_999_999, 1_000_000_000, :float),
+    entry("A", 2_000_000_000, -1_000_000_000, :land),
+  ]
+}
+
+test "the first mistake is named by its line, counting blank ones" {
+  (line, problem) = each(
+    ("b,5,0,0,land", Problem.bad_field_count),
+    ("b,5,0,0,0,land,", :bad_field_count),
+    ("\"b,c\",5,0,0,0,land", :bad_field_count),
+    (" ,5,0,0,0,land", :no_name),
+    (" a ,5,0,0,0,land", :repeated_name),
+    ("b,,0,0,0,land", :bad_duration),
+    ("b,-1,0,0,0,land", :bad_duration),
+    ("b,5s,0,0,0,land", :bad_duration),
+    ("b,2000000001,0,0,0,land", :bad_duration),
+    ("b,99999999999999999999,0,0,0,land", :bad_duration),
+    ("b,1999999996,0,0,0,land", :too_long),
+    ("b,5,1.5,0,0,land", :bad_position),
+    ("b,5,0,-1000000001,0,land", :bad_position),
+    ("b,5,0,0,1000000001,land", :bad_position),
+    ("b,5,0,0,0,", :bad_ending),
+    ("b,5,0,0,0,Land", :bad_ending),
+  )
+
+  sheet = "\n{heading}\na,5,0,0,0,float\r\n\r\n{line}\n{each("", "nonsense\n")}"
+  expect read(sheet) fails Mistake.on_line(5, found) and found == problem
+}
+
+test "a line that isn't UTF-8 is a mistake, in its turn" {
+  latin: List<u8> = ['c', 'a', 'f', 0xe9]
+  expect read(concat(["{heading}\n", latin, ",5,0,0,0,land"])) fails Mistake.on_line(2, :not_utf8)
+  expect read(concat(["{heading}\na\n", latin])) fails Mistake.on_line(2, :bad_field_count)
+}
+
+test "the heading is required" {
+  first = each("a,5,0,0,0,land", "cue,duration,x,z,y,end", "Cue,duration,x,y,z,end", "{heading},")
+  expect read("\n{first}\nb,5,0,0,0,land\n") fails Mistake.on_line(2, :bad_heading)
+}
+
+test "a last cue that floats is a mistake on its own line" {
+  expect read("{heading}\na,5,0,0,0,land\n\nb,5,0,0,0,float\n\n\n") fails Mistake.on_line(
+    4,
+    :last_floats,
+  )
+}
+
+test "a sheet has to have a cue" {
+  expect read(each("", "\u{feff}", " \n", "{heading}", "{heading}\r\n\r\n")) fails Mistake.no_cues
+}
+
+test "no sheet crashes the reader" (bytes: List<u8>) {
+  _ = read(concat([each("", "{heading}\n", "{heading}\na,1,0,0,"), bytes])) catch _ { return }
+}
