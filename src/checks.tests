@@ -1,4 +1,6 @@
 // The spec's rules, written out plainly for the tests of several modules.
+import ./scene { Scene }
+import ./space { Axis }
 
 // The differences between neighbors, with a rest before the first and after the last.
 pub fn steps_of(track: [Int]) -> List<Int> {
@@ -22,4 +24,27 @@ pub fn keeps_to_limits(track: [Int], speed: Int, acceleration: Int) -> Bool {
 pub fn changes_of(track: [Int]) -> List<Int> {
   steps = steps_of(track)
   List.filled_by(track.size, frame => steps[frame + 1] - steps[frame])
+}
+
+pub fn expect_scene_is_kept(scene: Scene, axis: Axis, track: [Int]) {
+  expect keeps_to_limits(track, scene.limits.speed, scene.limits.acceleration)
+  drift = scene.drift.on(axis)
+  var start = scene.start.on(axis), frame = 0
+  expect track[0] == start
+  for cue in scene.cues {
+    end = cue.end.on(axis)
+    while frame <= cue.last_frame {
+      expect min(start, end) - drift <= track[frame] <= max(start, end) + drift
+      frame += 1
+    }
+
+    expect (track[cue.last_frame] - end).abs() <= drift
+    if cue.ending == :land {
+      expect track[cue.last_frame..].first_items(2).all(at => at == end)
+    }
+
+    start = end
+  }
+
+  expect track.size == frame
 }

@@ -1,5 +1,6 @@
 // Cues for the tests of several modules.
 import ./cue { Cue, DriftSize }
+import ./scene { Ending, Entry, Scene }
 import ./space { Point }
 import ./winch { Frames, Limits }
 
@@ -46,4 +47,49 @@ pub fn Sample.cue(self) -> Cue {
   }
 
   Cue { ..untimed, duration: untimed.shortest_duration() + @spare_frames }
+}
+
+// A later cue of a sample scene. It hangs if it has no `end`, and a quarter of the moves are as
+// quick as they can be.
+pub data SampleCue { end: [Coordinate; 3]?, spare_frames: u8, lands: u8 }
+
+pub data SampleScene { first: Sample, floats: Bool, later: List<SampleCue> } where later.size <= 6
+
+pub fn SampleScene.scene(self) -> Scene {
+  var cue = @first.cue(), last_frame = cue.duration
+  ending: Ending = if @floats and not @later.is_empty() { :float } else { :land }
+  var cues: List<Entry> = [Entry { name: "cue 0", last_frame, end: cue.end, ending }]
+  for index, next in @later {
+    end = next.end.map(([x, y, z]) => Point { x, y, z }) else cue.end
+    cue = Cue { ..cue, start: cue.end, end }
+    last_frame += 1 + cue.shortest_duration()
+    if next.spare_frames % 4 != 0 { last_frame += next.spare_frames }
+    lands = next.lands % 4 == 3 or index == @later.size - 1
+    cues.push(Entry {
+      name: "cue {index + 1}",
+      last_frame,
+      end,
+      ending: if lands { :land } else { :float },
+    })
+  }
+
+  Scene { ..Scene.of(@first.cue()), cues }
+}
+
+// Straight up and down. Each row is a cue's duration, height and ending.
+pub fn vertical(limits: Limits, drift: SampleDrift, rows: [(Int, Int, Ending)]) -> Scene {
+  var cues = List<Entry>(), last_frame = 0
+  for index, (duration, z, ending) in rows {
+    last_frame += duration
+    cues.push(Entry { name: "cue {index}", last_frame, end: Point { x: 0, y: 0, z }, ending })
+  }
+
+  Scene {
+    start: Point { x: 0, y: 0, z: 0 },
+    cues,
+    limits,
+    drift: DriftSize { x: 0, y: 0, z: drift },
+    period: 150,
+    seed: 7,
+  }
 }

@@ -1,7 +1,8 @@
 // Plans a whole cue, on all three axes.
 import ./bob
 import ./cue { Cue }
-import ./governor { Move }
+import ./pilot
+import ./scene { Scene }
 import ./space { Axis, Vec3 }
 import ./straight
 import ./winch { Frames }
@@ -81,19 +82,10 @@ spec fn stays_near(track: [Int], start: Int, end: Int, drift: Int) -> Bool {
   }
 }
 
-fn fly_axis(cue: Cue, axis: Axis, route: [Vec3]) -> List<Int> {
-  proved require cue.duration >= cue.limits.shortest_duration(cue.start.on(axis), cue.end.on(axis))
+fn fly_axis(scene: Scene, axis: Axis, route: [Vec3]) -> List<Int> {
+  proved require scene.has_time()
 
-  move = Move {
-    start: cue.start.on(axis),
-    end: cue.end.on(axis),
-    duration: cue.duration,
-    drift: cue.drift.on(axis),
-    limits: cue.limits,
-  }
-
-  proof winch.more_time_is_enough(cue.limits, move.start, move.end, cue.duration)
-  move.follow(route.map(position => position.on(axis)))
+  pilot.fly(scene, axis, route.map(position => position.on(axis)))
 }
 
 pub fn plan(cue: Cue) -> Flight {
@@ -111,11 +103,12 @@ pub fn plan(cue: Cue) -> Flight {
   drift_share = bob.gain(cue, route, offsets)
   for frame, offset in offsets { route[frame] += offset * drift_share }
 
+  scene = Scene.of(cue)
   Flight {
     cue,
-    x: fly_axis(cue, :x, route),
-    y: fly_axis(cue, :y, route),
-    z: fly_axis(cue, :z, route),
+    x: fly_axis(scene, :x, route),
+    y: fly_axis(scene, :y, route),
+    z: fly_axis(scene, :z, route),
     drift_share,
   }
 }

@@ -11,19 +11,12 @@ import ./winch { Frames, Limits, Position, Speed, max_mm }
 
 pub type Drift = Int where 0 <= it <= max_mm
 
-// One axis of a cue. `drift` is how far it may go past `start` or `end`.
-pub data Move { start: Position, end: Position, duration: Frames, drift: Drift, limits: Limits }
+// One axis of a cue. `drift` is how far it may go past `start` or `end`, and `deadline` is the
+// frame by which it has to be able to land.
+pub data Move { start: Position, end: Position, deadline: Frames, drift: Drift, limits: Limits }
 
-// All that a track for this move has to satisfy.
-pub spec fn Move.is_flown_by(self, track: [Int]) -> Bool {
-  track.size == @duration + 1
-    and track[0] == @start
-    and track[@duration] == @end
-    and @limits.allow(track)
-    and every position in track {
-      min(@start, @end) - @drift <= position <= max(@start, @end) + @drift
-    }
-}
+pub fn Move.low(self) -> Int { min(@start, @end) - @drift }
+pub fn Move.high(self) -> Int { max(@start, @end) + @drift }
 
 type Distance = Int where -4 * max_mm <= it <= 4 * max_mm
 
@@ -128,34 +121,73 @@ fn wanted_step(position: Int, from: F64, to: F64) -> Int {
   (to - from + correction).round().to_int() else panic("a route's steps are finite")
 }
 
-// Returns a position for each frame, as near to `route`'s as the rules let it be.
-pub fn Move.follow(self, route: [F64]) -> List<Int> {
-  require route.size == @duration + 1
-  proved require @limits.farthest(0, @duration) >= (@end - @start).abs()
-  claim @is_flown_by(result)
+fn last_step(track: [Int]) -> Int {
+  proved require track.size >= 1 and winch.step_into(track, track.size - 1).abs() <= max_mm
 
-  low = min(@start, @end) - @drift
-  high = max(@start, @end) + @drift
-  var track: List<Int> = [@start]
-  var state = State {
+  if track.size == 1 { 0 } else { track[track.size - 1] - track[track.size - 2] }
+}
+
+// Whether the winch is somewhere that this move can be, at the end of `track`.
+pub spec fn Move.takes_in(self, track: [Int]) -> Bool {
+  1 <= track.size <= @deadline + 1
+    and @low() <= track[track.size - 1] <= @high()
+    and winch.step_into(track, track.size - 1).abs() <= @limits.speed
+}
+
+fn Move.state_after(self, track: [Int]) -> State {
+  proved require @takes_in(track)
+
+  position = track[track.size - 1]
+  State {
     limits: @limits,
-    speed: 0,
-    frames_left: @duration,
-    to_end: @end - @start,
-    room_ahead: high - @start,
-    room_behind: @start - low,
+    speed: last_step(track),
+    frames_left: @deadline + 1 - track.size,
+    to_end: @end - position,
+    room_ahead: @high() - position,
+    room_behind: position - @low(),
+  }
+}
+
+// Whether a winch that has followed `track` can go on to land this move.
+pub fn Move.can_take_over(self, track: [Int]) -> Bool {
+  proved require @takes_in(track)
+  claim result == @state_after(track).can_land()
+
+  State { limits, speed, frames_left, to_end, room_ahead, room_behind } = @state_after(track)
+  speed.abs() <= (frames_left + 1) * limits.acceleration
+    and -limits.reach(-speed, frames_left) <= to_end <= limits.reach(speed, frames_left)
+    and limits.braking_distance(speed) <= room_ahead
+    and limits.braking_distance(-speed) <= room_behind
+}
+
+// Adds a position for each frame up to `last`, as near to `route`'s as the rules let it be.
+pub fn Move.follow(self, route: [F64], edit track: List<Int>, last: Frames) {
+  require last < route.size
+  proved require @takes_in(track) and @can_take_over(track) and track.size - 1 <= last <= @deadline
+  claim track.size == last + 1
+    and every frame in 0..(old track).size { track[frame] == (old track)[frame] }
+  claim every frame in (old track).size..=last {
+    @limits.allow_frame(track, frame) and @low() <= track[frame] <= @high()
   }
 
-  for frame in 0..@duration {
-    invariant track.size == frame + 1 and track[0] == @start
+  // At the deadline it has landed, and can stop.
+  claim if last == @deadline { track[last] == @end and @limits.allow_frame(track, last + 1) }
+
+  var state = @state_after(track)
+  for frame in track.size - 1..last {
+    invariant track.size == frame + 1
+    invariant every kept in 0..(old track).size { track[kept] == (old track)[kept] }
 
     // A safe step keeps this true, and with no frames left it means that the winch has landed.
     invariant state.can_land()
       and state.limits == @limits
-      and state.frames_left == @duration - frame
+      and state.frames_left == @deadline - frame
     invariant state.to_end == @end - track[frame] and state.speed == winch.step_into(track, frame)
-    invariant state.room_ahead == high - track[frame] and state.room_behind == track[frame] - low
-    invariant every done in 1..=frame { @limits.allow_frame(track, done) }
+    invariant state.room_ahead == @high() - track[frame]
+      and state.room_behind == track[frame] - @low()
+    invariant every done in (old track).size..=frame {
+      @limits.allow_frame(track, done) and @low() <= track[done] <= @high()
+    }
 
     step = state.safe_step(wanted_step(track[frame], route[frame], route[frame + 1]))
     track.push(track[frame] + step)
@@ -168,6 +200,4 @@ pub fn Move.follow(self, route: [F64]) -> List<Int> {
       room_behind: state.room_behind + step,
     }
   }
-
-  track
 }
