@@ -1,6 +1,7 @@
 // The drift that's layered onto the straight move.
 import extra/perlin
-import ./cue { Cue }
+import ./cue { Period }
+import ./scene { Run, Scene }
 import ./space { Axis, Vec3 }
 
 // Each axis reads the noise along a line of its own. The lines slope, so that they don't keep
@@ -8,8 +9,8 @@ import ./space { Axis, Vec3 }
 const line_spacing = 17.31
 const line_slope = 0.381966
 
-// Returns noise from -1 to 1 on each axis, `periods` into the cue. Sideways it wanders more slowly
-// than it bobs.
+// Returns noise from -1 to 1 on each axis, `periods` into the scene. Sideways it wanders more
+// slowly than it bobs.
 fn noise_at(seed: u64, periods: F64) -> Vec3 {
   noise = perlin.Noise { grid_spacing: 1.0, seed }
   Vec3 {
@@ -25,34 +26,45 @@ fn fade_in(progress: F64) -> F64 {
   t * t * (3.0 - 2.0 * t)
 }
 
-// How long the bob takes to fade in, and again to fade out. Any less than a third of a period would
-// make a very brief cue twitch.
-fn fade_frames(cue: Cue) -> F64 {
-  period = F64(cue.period)
-  (F64(cue.duration) / 2.0).clamp(period / 3.0, period)
+// How long the bob takes to fade in, and again to fade out, in a stretch of this length. Any less
+// than a third of a period would make a very brief one twitch.
+fn fade_frames(length: Int, period: Period) -> F64 {
+  (F64(length) / 2.0).clamp(F64(period) / 3.0, F64(period))
 }
 
-// If the cue is too brief for its drift to fade in fully, returns the least duration that isn't.
-pub fn duration_needed(cue: Cue) -> Int? {
+// If the stretch is too brief for its drift to fade in fully, returns the least duration of its
+// last cue with which it isn't.
+pub fn duration_needed(scene: Scene, stretch: Run) -> Int? {
+  spec length = scene.cues[stretch.last].last_frame - scene.first_frame(stretch.first)
+  spec others = length - scene.duration_of(stretch.last)
   claim (result is not none)
-    == (3 * cue.duration < 2 * cue.period and cue.drift.x + cue.drift.y + cue.drift.z > 0)
-  claim if result is some(frames) { 3 * (frames - 1) < 2 * cue.period <= 3 * frames }
+    == (3 * length < 2 * scene.period and scene.drift.x + scene.drift.y + scene.drift.z > 0)
+  claim if result is some(frames) {
+    3 * (others + frames - 1) < 2 * scene.period <= 3 * (others + frames)
+  }
 
-  both_fades = (2 * cue.period).ceil_div(3)
-  has_drift = Axis.all.any(axis => cue.drift.on(axis) > 0)
-  if has_drift and cue.duration < both_fades { both_fades } else { none }
+  (first, last) = scene.frames_of(stretch)
+  missing = (2 * scene.period).ceil_div(3) - (last - first)
+  has_drift = Axis.all.any(axis => scene.drift.on(axis) > 0)
+  if has_drift and missing > 0 { scene.duration_of(stretch.last) + missing } else { none }
 }
 
-// Returns an offset for each frame, at the full size that the cue asks for. The first and the last
-// are zero.
-pub fn offsets(cue: Cue) -> List<Vec3> {
-  size = cue.drift.vector()
-  period = F64(cue.period)
-  fade_length = fade_frames(cue)
-  List.filled_by(cue.duration + 1, frame => {
-    fade = fade_in(F64(frame) / fade_length) * fade_in(F64(cue.duration - frame) / fade_length)
-    noise_at(cue.seed, F64(frame) / period) * size * fade
-  })
+// Returns an offset for each frame, at the full size that the scene asks for. The first and the
+// last of each stretch are zero.
+pub fn offsets(scene: Scene) -> List<Vec3> {
+  size = scene.drift.vector()
+  var bob = List<Vec3>()
+  bob.reserve(scene.last_frame() + 1)
+  for stretch in scene.stretches() {
+    (first, last) = scene.frames_of(stretch)
+    fade_length = fade_frames(last - first, scene.period)
+    for frame in first..=last {
+      fade = fade_in(F64(frame - first) / fade_length) * fade_in(F64(last - frame) / fade_length)
+      bob.push(noise_at(scene.seed, F64(frame) / F64(scene.period)) * size * fade)
+    }
+  }
+
+  bob
 }
 
 // The largest share of `extra`, up to all of it, that can be added to `used` within `limit`.
@@ -69,18 +81,19 @@ fn change_at(route: [Vec3], frame: Int, axis: Axis) -> F64 {
   step_into(route, frame, axis) - step_into(route, frame - 1, axis)
 }
 
-fn gain_on(axis: Axis, cue: Cue, route: [Vec3], bob: [Vec3]) -> F64 {
+fn gain_on(axis: Axis, scene: Scene, stretch: Run, route: [Vec3], bob: [Vec3]) -> F64 {
+  (first, last) = scene.frames_of(stretch)
   var gain = 1.0
-  for frame in 1..=route.size {
+  for frame in first + 1..=last + 1 {
     by_speed = share_that_fits(
       step_into(route, frame, axis),
       step_into(bob, frame, axis),
-      F64(cue.limits.speed),
+      F64(scene.limits.speed),
     )
     by_acceleration = share_that_fits(
       change_at(route, frame, axis),
       change_at(bob, frame, axis),
-      F64(cue.limits.acceleration),
+      F64(scene.limits.acceleration),
     )
     gain = min(gain, min(by_speed, by_acceleration))
   }
@@ -88,12 +101,23 @@ fn gain_on(axis: Axis, cue: Cue, route: [Vec3], bob: [Vec3]) -> F64 {
   gain
 }
 
-// How much of the bob each axis can carry on top of `route`, from 0 to 1. Shrinking all of an
-// axis's bob keeps it smooth, where cutting off its peaks would show as a jolt.
-pub fn gain(cue: Cue, route: [Vec3], bob: [Vec3]) -> Vec3 {
-  Vec3 {
-    x: gain_on(:x, cue, route, bob),
-    y: gain_on(:y, cue, route, bob),
-    z: gain_on(:z, cue, route, bob),
+// Adds as much of the bob to `route` as each axis can carry, and returns each cue's share, from 0
+// to 1. Shrinking all of an axis's bob keeps it smooth, where cutting off its peaks would show as a
+// jolt.
+pub fn add_to(edit route: List<Vec3>, scene: Scene) -> List<Vec3> {
+  bob = offsets(scene)
+  var shares = List<Vec3>()
+  for stretch in scene.stretches() {
+    share = Vec3 {
+      x: gain_on(:x, scene, stretch, route, bob),
+      y: gain_on(:y, scene, stretch, route, bob),
+      z: gain_on(:z, scene, stretch, route, bob),
+    }
+
+    (first, last) = scene.frames_of(stretch)
+    for frame in first..=last { route[frame] += bob[frame] * share }
+    shares.grow_to(stretch.last + 1, share)
   }
+
+  shares
 }

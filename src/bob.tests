@@ -1,5 +1,5 @@
-import ./cue { DriftSize, Period }
-import ./cues { SamplePeriod, crossing }
+import ./cue { Cue, DriftSize }
+import ./cues { SamplePeriod, SampleScene, crossing }
 import ./winch { Frames }
 
 fn drifting(duration: Frames, period: Period, seed: u64) -> Cue {
@@ -21,7 +21,7 @@ test "a cue of two thirds of a period or more has all of its drift in the middle
 ) {
   for middle in period.ceil_div(3)..=period + 1 {
     cue = drifting(2 * middle, period, seed)
-    expect is_close(offsets(cue)[middle], unfaded(cue, middle))
+    expect is_close(offsets(Scene.of(cue))[middle], unfaded(cue, middle))
   }
 }
 
@@ -42,9 +42,28 @@ test "each fade takes half of the cue, within a third of a period and a whole on
   set_time_limit(120s)
   for duration in 0..=2 * period + 2 {
     cue = drifting(duration, period, seed)
-    for frame, offset in offsets(cue) {
+    for frame, offset in offsets(Scene.of(cue)) {
       share = share_from_end(cue, frame) * share_from_end(cue, duration - frame)
       expect is_close(offset, unfaded(cue, frame) * share)
     }
+  }
+}
+
+test "a stretch fades as one cue of its length, over the noise of the scene's frames" (
+  sample: SampleScene,
+) {
+  scene = sample.scene()
+  bob = offsets(scene)
+  expect bob.size == scene.last_frame() + 1
+
+  var first = 0
+  for entry in scene.cues.filter(entry => entry.ending == :land) {
+    whole = Cue { ..sample.first.cue(), duration: entry.last_frame - first }
+    for frame in first..=entry.last_frame {
+      share = share_from_end(whole, frame - first) * share_from_end(whole, entry.last_frame - frame)
+      expect is_close(bob[frame], unfaded(whole, frame) * share)
+    }
+
+    first = entry.last_frame + 1
   }
 }

@@ -1,25 +1,25 @@
-// Plans a whole cue, on all three axes.
+// Plans a whole cue or scene, on all three axes.
 import ./bob
 import ./cue { Cue }
 import ./pilot
-import ./scene { Scene }
+import ./scene { Entry, Scene }
 import ./space { Axis, Vec3 }
 import ./straight
 import ./winch { Frames }
 
-// Each axis's position at every frame of a cue, and the share of the drift that it had room for.
+// Each axis's position at every frame of a scene, and the share of the drift that each cue had room
+// for.
 pub type Flight {
-  pub readonly cue: Cue,
+  pub readonly scene: Scene,
   pub readonly x: List<Int>,
   pub readonly y: List<Int>,
   pub readonly z: List<Int>,
-  pub readonly drift_share: Vec3,
+  pub readonly drift_shares: List<Vec3>,
 }
   // These are on the type, so that they hold of whatever is written or drawn, however it was made.
-  claim meets_cue(@cue, @x, @y, @z)
-  claim stays_near(@x, @cue.start.x, @cue.end.x, @cue.drift.x)
-  claim stays_near(@y, @cue.start.y, @cue.end.y, @cue.drift.y)
-  claim stays_near(@z, @cue.start.z, @cue.end.z, @cue.drift.z)
+  claim pilot.keeps_scene(@scene, :x, @x)
+  claim pilot.keeps_scene(@scene, :y, @y)
+  claim pilot.keeps_scene(@scene, :z, @z)
 
 pub fn Flight.track(self, axis: Axis) -> [Int] {
   match axis {
@@ -29,21 +29,30 @@ pub fn Flight.track(self, axis: Axis) -> [Int] {
   }
 }
 
-// A line for each way that the flight has less drift than its cue asked for. Standard error and the
+// A line for each way that the flight has less drift than was asked for. Standard error and the
 // picture both show these, so that they can't disagree.
 pub fn Flight.lost_drift(self) -> List<Text> {
   var lines = List<Text>()
-  if bob.duration_needed(@cue) is some(frames) {
-    lines.push(
-      "the cue is too brief for all of the drift: give it {frames} frames, or a shorter --period"
-    )
-  }
+  for stretch in @scene.stretches() {
+    for index in stretch.first..=stretch.last {
+      entry = @scene.cues[index]
+      if index == stretch.last and bob.duration_needed(@scene, stretch) is some(frames) {
+        lines.push(
+          entry.message(
+            "the cue is too brief for all of the drift: give it {frames} frames, or a shorter --period"
+          )
+        )
+      }
 
-  for axis in Axis.all {
-    share = @drift_share.on(axis)
-    if share < 1.0 {
-      percent = (share * 100.0).floor().to_fixed(0)
-      lines.push("the limits leave room for {percent}% of the drift on {axis.name}")
+      for axis in Axis.all {
+        share = @drift_shares[index].on(axis)
+        if share < 1.0 {
+          percent = (share * 100.0).floor().to_fixed(0)
+          lines.push(
+            entry.message("the limits leave room for {percent}% of the drift on {axis.name}")
+          )
+        }
+      }
     }
   }
 
@@ -56,6 +65,16 @@ pub TooShort is Shown {
   fn text(self) -> LogLine {
     "the cue is too short for these limits: the shortest that would work is --duration {@shortest}"
   }
+}
+
+// A cue of a scene that's too short.
+pub data ShortCue { entry: Entry, shortest: Int }
+pub data ShortCues { cues: List<ShortCue> }
+
+pub fn ShortCue.message(self) -> Text {
+  @entry.message(
+    "the cue is too short for these limits: the shortest that would work is {@shortest} frames"
+  )
 }
 
 // Whether these tracks take the prop from the cue's start to its end, on time and within its
@@ -88,29 +107,66 @@ fn fly_axis(scene: Scene, axis: Axis, route: [Vec3]) -> List<Int> {
   pilot.fly(scene, axis, route.map(position => position.on(axis)))
 }
 
+fn fly(scene: Scene) -> Flight {
+  proved require scene.has_time()
+  claim result.scene == scene
+
+  var route = straight.scene_route(scene)
+  drift_shares = bob.add_to(edit route, scene)
+  Flight {
+    scene,
+    x: fly_axis(scene, :x, route),
+    y: fly_axis(scene, :y, route),
+    z: fly_axis(scene, :z, route),
+    drift_shares,
+  }
+}
+
 pub fn plan(cue: Cue) -> Flight {
   claim if cue.duration >= cue.shortest_duration() {
-    succeeds and result.cue == cue
+    succeeds and result.scene == Scene.of(cue)
   } else {
     fails TooShort { shortest } and shortest == cue.shortest_duration()
   }
 
   shortest = cue.shortest_duration()
   if cue.duration < shortest { fail TooShort { shortest } }
+  fly(Scene.of(cue))
+}
 
-  var route = straight.route(cue)
-  offsets = bob.offsets(cue)
-  drift_share = bob.gain(cue, route, offsets)
-  for frame, offset in offsets { route[frame] += offset * drift_share }
+// Each cue that has less than its shortest duration, in order.
+pub spec fn short_cues(scene: Scene, count: Int) -> [ShortCue] {
+  if count <= 0 or count > scene.cues.size { return [] }
+  shortest = scene.shortest_duration(count - 1)
+  earlier = short_cues(scene, count - 1)
+  if scene.duration_of(count - 1) >= shortest { return earlier }
+  earlier + [ShortCue { entry: scene.cues[count - 1], shortest }]
+}
 
-  scene = Scene.of(cue)
-  Flight {
-    cue,
-    x: fly_axis(scene, :x, route),
-    y: fly_axis(scene, :y, route),
-    z: fly_axis(scene, :z, route),
-    drift_share,
+pub fn plan_scene(scene: Scene) -> Flight {
+  claim if scene.has_time() {
+    succeeds and result.scene == scene
+  } else {
+    fails ShortCues { cues } and cues == short_cues(scene, scene.cues.size)
   }
+
+  var too_short = List<ShortCue>()
+  for index, entry in scene.cues {
+    shortest = scene.shortest_duration(index)
+    if scene.duration_of(index) < shortest { too_short.push(ShortCue { entry, shortest }) }
+  }
+
+  if not too_short.is_empty() { fail ShortCues { cues: too_short } }
+  fly(scene)
+}
+
+// For a cue by itself, the rules of a scene come to the rules of a cue.
+pub proof fn a_lone_cue_is_met(cue: Cue, flown: Flight) {
+  require flown.scene == Scene.of(cue)
+  claim meets_cue(cue, flown.x, flown.y, flown.z)
+  claim stays_near(flown.x, cue.start.x, cue.end.x, cue.drift.x)
+  claim stays_near(flown.y, cue.start.y, cue.end.y, cue.drift.y)
+  claim stays_near(flown.z, cue.start.z, cue.end.z, cue.drift.z)
 }
 
 // A cue that any tracks at all could meet is never refused.

@@ -1,6 +1,7 @@
 import ./checks
 import ./cue { DriftSize }
-import ./cues { Sample, crossing }
+import ./cues { Sample, SampleScene, crossing, vertical }
+import ./scene { Ending }
 import ./winch { Limits }
 
 test "every axis lands on time, within the limits" (sample: Sample) {
@@ -92,7 +93,7 @@ test "a seed always gives the same motion, and another seed gives its own" (seed
 test "each axis's drift depends on the seed" (seed: u64) {
   (first, second) = (plan(hover(3000, seed)), plan(hover(3000, seed +% 1)))
   for axis in Axis.all {
-    expect widest_gap(first.track(axis), second.track(axis)) > first.cue.drift.on(axis) / 2
+    expect widest_gap(first.track(axis), second.track(axis)) > first.scene.drift.on(axis) / 2
   }
 }
 
@@ -114,9 +115,95 @@ test "a drift that's too lively shrinks on just that axis, and keeps its shape" 
   cue = hover(3000, 0)
   free = plan(cue)
   calmed = plan(Cue { ..cue, limits: Limits { speed: 4, acceleration: 2 } })
-  share = calmed.drift_share.z
-  expect 0.3 < share < 0.6 and calmed.drift_share.x == 1.0
+  share = calmed.drift_shares[0].z
+  expect 0.3 < share < 0.6 and calmed.drift_shares[0].x == 1.0
   for frame, height in calmed.z {
     expect (F64(height - 6000) - share * F64(free.z[frame] - 6000)).abs() <= 1.0
   }
+}
+
+test "every axis of a scene keeps the rules" (sample: SampleScene) {
+  scene = sample.scene()
+  flown = plan_scene(scene)
+  for axis in Axis.all { checks.expect_scene_is_kept(scene, axis, flown.track(axis)) }
+}
+
+test "a scene of one cue has the positions of that cue alone" (sample: Sample) {
+  alone = plan(sample.cue())
+  flown = plan_scene(SampleScene { first: sample, floats: false, later: [] }.scene())
+  expect (flown.x, flown.y, flown.z) == (alone.x, alone.y, alone.z)
+}
+
+test "with no drift, each later cue rests for a frame and then moves as it would alone" (
+  sample: SampleScene,
+) {
+  scene = Scene { ..sample.scene(), drift: DriftSize { x: 0, y: 0, z: 0 } }
+  var cue = Cue { ..sample.first.cue(), drift: scene.drift }
+  var stitched: List<Flight> = [plan(cue)]
+  for index in 1..scene.cues.size {
+    duration = scene.cues[index].last_frame - scene.cues[index - 1].last_frame
+    cue = Cue { ..cue, start: cue.end, end: scene.cues[index].end, duration: duration - 1 }
+    stitched.push(plan(cue))
+  }
+
+  flown = plan_scene(scene)
+  for axis in Axis.all {
+    expect flown.track(axis) == stitched.flat_map(alone => copy alone.track(axis))
+  }
+}
+
+test "cutting a hang into cues that float doesn't change it" (seed: u64) {
+  limits = Limits { speed: 40, acceleration: each(1, 3) }
+  (duration, count) = each((1, 900), (7, 128), (300, 3))
+  cut = vertical(limits, 150, List.filled(count, (duration, 0, Ending.float)) + [(1, 0, :land)])
+  whole = vertical(limits, 150, [(cut.last_frame(), 0, :land)])
+  (flown, expected) = (plan_scene(Scene { ..cut, seed }), plan_scene(Scene { ..whole, seed }))
+  expect flown.z == expected.z and flown.lost_drift().is_empty()
+}
+
+// Each move takes 169 frames.
+fn out_and_back(durations: [Int; 3], ending: Ending) -> Scene {
+  rows = [
+    (durations[0], 6000, ending),
+    (durations[1], 6000, ending),
+    (durations[2], 0, Ending.land),
+  ]
+  vertical(Limits { speed: 40, acceleration: 2 }, 250, rows)
+}
+
+test "a later cue needs one frame more than it would alone, whatever floats or lands" {
+  ending = each(Ending.all)
+  expect plan_scene(out_and_back([169, 1, 170], ending)).z.size == 341
+
+  (durations, expected) = each(
+    ([168, 1, 170], "cue 0: 169"),
+    ([169, 0, 170], "cue 1: 1"),
+    ([169, 1, 169], "cue 2: 170"),
+    ([0, 0, 0], "cue 0: 169, cue 1: 1, cue 2: 170"),
+  )
+  expect plan_scene(out_and_back(durations, ending)) fails ShortCues { cues }
+    and cues.map(cue => "{cue.entry.name}: {cue.shortest}").join(", ") == expected
+}
+
+fn brief_line(name: Str, frames: Int) -> Text {
+  "{name}: the cue is too brief for all of the drift: give it {frames} frames, or a shorter --period"
+}
+
+test "a brief stretch is reported under its last cue, with the least duration that cures it" {
+  // The first stretch starts on frame 0, and the second on the frame after the landing.
+  (second, fourth, expected) = each(
+    (69, 70, [brief_line("cue 1", 70), brief_line("cue 3", 71)][..]),
+    (70, 1, [brief_line("cue 3", 71)][..]),
+    (1, 71, [brief_line("cue 1", 70)][..]),
+    (70, 71, []),
+  )
+
+  rows = [
+    (30, 0, Ending.float),
+    (second, 0, Ending.land),
+    (30, 0, :float),
+    (fourth, 0, Ending.land),
+  ]
+  expect plan_scene(vertical(Limits { speed: 40, acceleration: 3 }, 250, rows)).lost_drift()
+    == expected
 }

@@ -3,6 +3,7 @@ import io
 import ./cue { Cue, DriftSize, Period }
 import ./flight { Flight, TooShort }
 import ./picture
+import ./scene { Scene }
 import ./sheet
 import ./space { Point }
 import ./winch { Frames, Limit, Limits }
@@ -44,21 +45,22 @@ fn Options.cue(self) -> Cue {
   }
 }
 
-spec fn Options.asks_for(self, cue: Cue) -> Bool {
-  cue.start == @start
-    and cue.end == @end
-    and cue.duration == @duration
-    and cue.limits.speed == @speed
-    and cue.limits.acceleration == @acceleration
-    and cue.drift == @drift
-    and cue.period == @period
-    and cue.seed == @seed
+spec fn Options.asks_for(self, scene: Scene) -> Bool {
+  scene.start == @start
+    and scene.cues.size == 1
+    and scene.cues[0].end == @end
+    and scene.cues[0].last_frame == @duration
+    and scene.limits.speed == @speed
+    and scene.limits.acceleration == @acceleration
+    and scene.drift == @drift
+    and scene.period == @period
+    and scene.seed == @seed
 }
 
 // Only a flight of the cue on the command line is ever written, so a refused cue writes nothing.
 claim before write(flown, _, _) {
   flight.plan returned _
-    and any cli.read<Options>(_, _, _, _, _) returned options { options.asks_for(flown.cue) }
+    and any cli.read<Options>(_, _, _, _, _) returned options { options.asks_for(flown.scene) }
 }
 
 claim never uses files except [write]

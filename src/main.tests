@@ -6,6 +6,7 @@ import ./bob
 import ./checks
 import ./cues { Sample, SamplePeriod }
 import ./reading
+import ./scene { Run }
 import ./space { Axis }
 import ./straight
 
@@ -292,7 +293,7 @@ fn percentages_in(stderr: Str) -> [Int; 3] {
 // The largest share of either limit that an axis would use with this much of its drift.
 fn load_with(cue: Cue, axis: Axis, percent: Int) -> F64 {
   route = straight.route(cue)
-  offsets = bob.offsets(cue)
+  offsets = bob.offsets(Scene.of(cue))
   wished = List.filled_by(
     route.size,
     frame => route[frame].on(axis) + offsets[frame].on(axis) * F64(percent) / 100.0,
@@ -314,7 +315,12 @@ test "the share of the drift that's reported fits, and one percent more doesn't"
   cue = sample.cue()
   with_tool(() => {
     stderr = run_command(command_for(cue)).stderr
-    brief = if bob.duration_needed(cue) is some(frames) { brief_line(frames) } else { "" }
+    brief = if bob.duration_needed(Scene.of(cue), Run { first: 0, last: 0 }) is some(frames) {
+      brief_line(frames)
+    } else {
+      ""
+    }
+
     expect stderr.starts_with(brief)
     for index, percent in percentages_in(stderr.trim_prefix(brief)) {
       axis = Axis.all[index]

@@ -28,7 +28,7 @@ fn legend(top: Int, flown: Flight, marks: [Marks]) -> List<Html> {
     y = top + row_height * row
     rows.push("""
       <circle class="mark {kind.name}" cx="86" cy="{y - 4}" r="5"/>
-      <text x="98" y="{y}">{frames.size.with_noun("frame", "frames")} at {near_percent}% or more of the {kind.name} limit (peak {kind.peak(flown)}, limit {kind.limit(flown.cue.limits)})</text>
+      <text x="98" y="{y}">{frames.size.with_noun("frame", "frames")} at {near_percent}% or more of the {kind.name} limit (peak {kind.peak(flown)}, limit {kind.limit(flown.scene.limits)})</text>
 
       """)
   }
@@ -39,7 +39,8 @@ fn legend(top: Int, flown: Flight, marks: [Marks]) -> List<Html> {
 fn full_width(top: F64, height: F64) -> Area { Area { left: 80.0, top, width: 990.0, height } }
 
 pub fn draw(flown: Flight) -> Text {
-  cue = flown.cue
+  scene = flown.scene
+  end = scene.cues[scene.cues.size - 1].end
   marks = strain.marks(flown)
 
   // The lines about lost drift go under the heading, and move the rest of the page down.
@@ -65,7 +66,7 @@ pub fn draw(flown: Flight) -> Text {
     <title>Cloud drift</title>
     {style}<rect class="page" width="100%" height="100%"/>
     <text class="heading" x="80" y="42">Cloud drift</text>
-    <text x="80" y="66">From {cue.start.text()} to {cue.end.text()} in {cue.duration.with_noun("frame", "frames")} · drift {cue.drift.text()} · period {cue.period} · seed {cue.seed}</text>
+    <text x="80" y="66">From {scene.start.text()} to {end.text()} in {scene.last_frame().with_noun("frame", "frames")} · drift {scene.drift.text()} · period {scene.period} · seed {scene.seed}</text>
     {warnings(86, lost_drift)}{legend(92 + shift, flown, marks)}{front}{plan}{height}{speed}{strips}</svg>
 
     """

@@ -101,7 +101,7 @@ fn hardest(flown: Flight, measure: fn([Int]) -> List<Int>) -> List<Int> {
 }
 
 fn efforts(flown: Flight) -> List<Effort> {
-  limits = flown.cue.limits
+  limits = flown.scene.limits
   [
     Effort {
       kind: "speed",

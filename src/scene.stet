@@ -8,6 +8,23 @@ pub type Ending = float | land
 // One cue of a scene. Its name is empty only if it came from the options, and not from a sheet.
 pub data Entry { name: Text, last_frame: Frames, end: Point, ending: Ending }
 
+// The name with U+FFFD for whatever a terminal would act on or an SVG can't hold, so that it reads
+// the same in both.
+pub fn Entry.shown_name(self) -> Text {
+  var shown = ""
+  for letter in @name.chars {
+    is_unfit = (letter.is_unsafe_to_print() and letter != '\t') or letter is '\u{fffe}' | '\u{ffff}'
+    shown.push_char(if is_unfit { '\u{fffd}' } else { letter })
+  }
+
+  shown
+}
+
+// Puts the cue's name, if it has one, in front of a line about it.
+pub fn Entry.message(self, line: Str) -> Text {
+  if @name.is_empty() { line } else { "{@shown_name()}: {line}" }
+}
+
 pub type Entries = List<Entry>
   where it.size > 0 and it[it.size - 1].ending == :land,
     every later in 1..it.size { it[later - 1].last_frame <= it[later].last_frame }
@@ -43,8 +60,19 @@ pub fn Scene.start_of(self, index: Int) -> Point {
   if index == 0 { @start } else { @cues[index - 1].end }
 }
 
-// The fewest frames for a cue's straight move.
-pub fn Scene.shortest_move(self, index: Int) -> Frames { @move_in(index, 0).shortest_duration() }
+pub fn Scene.duration_of(self, index: Int) -> Int {
+  @cues[index].last_frame - if index == 0 { 0 } else { @cues[index - 1].last_frame }
+}
+
+// Each cue after the first needs one frame more than it would alone, to rest in.
+pub fn Scene.shortest_duration(self, index: Int) -> Int {
+  @move_in(index, 0).shortest_duration() + if index == 0 { 0 } else { 1 }
+}
+
+// A cue's straight move, as a cue by itself.
+pub fn Scene.move(self, index: Int) -> Cue {
+  @move_in(index, @cues[index].last_frame - @first_frame(index))
+}
 
 fn Scene.move_in(self, index: Int, duration: Frames) -> Cue {
   Cue {
@@ -58,10 +86,27 @@ fn Scene.move_in(self, index: Int, duration: Frames) -> Cue {
   }
 }
 
-pub spec fn Scene.has_time_for(self, index: Int) -> Bool {
-  @cues[index].last_frame - @first_frame(index) >= @shortest_move(index)
+pub spec fn Scene.has_time(self) -> Bool {
+  every index in 0..@cues.size { @duration_of(index) >= @shortest_duration(index) }
 }
 
-pub spec fn Scene.has_time(self) -> Bool {
-  every index in 0..@cues.size { @has_time_for(index) }
+// Neighboring cues, by the indexes of the first and the last.
+pub data Run { first: Int, last: Int }
+
+// The first frame of these cues and the last.
+pub fn Scene.frames_of(self, run: Run) -> (Int, Int) {
+  (@first_frame(run.first), @cues[run.last].last_frame)
+}
+
+// The runs of cues from one landing to the next.
+pub fn Scene.stretches(self) -> List<Run> {
+  var stretches = List<Run>(), first = 0
+  for last, entry in @cues {
+    if entry.ending == :land {
+      stretches.push(Run { first, last })
+      first = last + 1
+    }
+  }
+
+  stretches
 }

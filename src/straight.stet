@@ -1,5 +1,6 @@
 // The move without any drift: a straight line that speeds up, cruises and slows down.
 import ./cue { Cue }
+import ./scene { Scene }
 import ./space { Axis, Vec3 }
 
 // How many frames to spend speeding up, and again slowing down. That's a quarter of the time that
@@ -29,4 +30,12 @@ pub fn route(cue: Cue) -> List<Vec3> {
   start = cue.start.vector()
   travel = cue.end.vector() - start
   progress(cue).map(done => start + travel * done)
+}
+
+// Each cue's move in turn. A move's frame 0 repeats the position before it, which is the cue's
+// rest.
+pub fn scene_route(scene: Scene) -> List<Vec3> {
+  var whole = route(scene.move(0))
+  for index in 1..scene.cues.size { whole.append(route(scene.move(index))) }
+  whole
 }

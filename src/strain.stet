@@ -51,7 +51,7 @@ spec fn Kind.is_near_on(self, track: [Int], frame: Int, limits: Limits) -> Bool 
 }
 
 spec fn Kind.is_near(self, flown: Flight, frame: Int) -> Bool {
-  limits = flown.cue.limits
+  limits = flown.scene.limits
   @is_near_on(flown.x, frame, limits)
     or @is_near_on(flown.y, frame, limits)
     or @is_near_on(flown.z, frame, limits)
@@ -75,7 +75,7 @@ pub fn Kind.near_frames(self, flown: Flight) -> List<Int> {
   for frame in 0..flown.x.size {
     invariant every found in near { 0 <= found < frame }
 
-    if 100 * @at(flown, frame) >= near_percent * @limit(flown.cue.limits) { near.push(frame) }
+    if 100 * @at(flown, frame) >= near_percent * @limit(flown.scene.limits) { near.push(frame) }
   }
 
   near

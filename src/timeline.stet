@@ -70,7 +70,7 @@ fn key(area: Area, axis: Axis) -> Html {
 
 // Each axis's speed. A limit that's far above them all is left off, as it would flatten the curves.
 pub fn speed(area: Area, flown: Flight) -> Html {
-  limits = flown.cue.limits
+  limits = flown.scene.limits
   peak = max(Kind.speed.peak(flown), 1)
   shows_limit = limits.speed <= 4 * peak
   top = 1.15 * F64(if shows_limit { limits.speed } else { peak })
