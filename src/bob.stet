@@ -21,14 +21,14 @@ fn noise_at(seed: u64, periods: F64) -> Vec3 {
 }
 
 // Rises smoothly from 0 to 1 as `progress` does, and then stays there.
-fn fade_in(progress: F64) -> F64 {
+pub fn fade_in(progress: F64) -> F64 {
   t = min(progress, 1.0)
   t * t * (3.0 - 2.0 * t)
 }
 
 // How long the bob takes to fade in, and again to fade out, in a stretch of this length. Any less
 // than a third of a period would make a very brief one twitch.
-fn fade_frames(length: Int, period: Period) -> F64 {
+pub fn fade_frames(length: Int, period: Period) -> F64 {
   (F64(length) / 2.0).clamp(F64(period) / 3.0, F64(period))
 }
 
@@ -65,59 +65,4 @@ pub fn offsets(scene: Scene) -> List<Vec3> {
   }
 
   bob
-}
-
-// The largest share of `extra`, up to all of it, that can be added to `used` within `limit`.
-fn share_that_fits(used: F64, extra: F64, limit: F64) -> F64 {
-  room = max(0.0, limit - if extra < 0.0 { -used } else { used })
-  if extra.abs() <= room { 1.0 } else { room / extra.abs() }
-}
-
-fn step_into(route: [Vec3], frame: Int, axis: Axis) -> F64 {
-  if 1 <= frame < route.size { route[frame].on(axis) - route[frame - 1].on(axis) } else { 0.0 }
-}
-
-fn change_at(route: [Vec3], frame: Int, axis: Axis) -> F64 {
-  step_into(route, frame, axis) - step_into(route, frame - 1, axis)
-}
-
-fn gain_on(axis: Axis, scene: Scene, stretch: Run, route: [Vec3], bob: [Vec3]) -> F64 {
-  (first, last) = scene.frames_of(stretch)
-  var gain = 1.0
-  for frame in first + 1..=last + 1 {
-    by_speed = share_that_fits(
-      step_into(route, frame, axis),
-      step_into(bob, frame, axis),
-      F64(scene.limits.speed),
-    )
-    by_acceleration = share_that_fits(
-      change_at(route, frame, axis),
-      change_at(bob, frame, axis),
-      F64(scene.limits.acceleration),
-    )
-    gain = min(gain, min(by_speed, by_acceleration))
-  }
-
-  gain
-}
-
-// Adds as much of the bob to `route` as each axis can carry, and returns each cue's share, from 0
-// to 1. Shrinking all of an axis's bob keeps it smooth, where cutting off its peaks would show as a
-// jolt.
-pub fn add_to(edit route: List<Vec3>, scene: Scene) -> List<Vec3> {
-  bob = offsets(scene)
-  var shares = List<Vec3>()
-  for stretch in scene.stretches() {
-    share = Vec3 {
-      x: gain_on(:x, scene, stretch, route, bob),
-      y: gain_on(:y, scene, stretch, route, bob),
-      z: gain_on(:z, scene, stretch, route, bob),
-    }
-
-    (first, last) = scene.frames_of(stretch)
-    for frame in first..=last { route[frame] += bob[frame] * share }
-    shares.grow_to(stretch.last + 1, share)
-  }
-
-  shares
 }

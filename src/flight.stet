@@ -3,6 +3,7 @@ import ./bob
 import ./cue { Cue }
 import ./pilot
 import ./scene { Entry, Scene }
+import ./shares
 import ./space { Axis, Vec3 }
 import ./straight
 import ./winch { Frames }
@@ -47,7 +48,7 @@ pub fn Flight.lost_drift(self) -> List<Text> {
       for axis in Axis.all {
         share = @drift_shares[index].on(axis)
         if share < 1.0 {
-          percent = (share * 100.0).floor().to_fixed(0)
+          percent = shares.percent(share).to_fixed(0)
           lines.push(
             entry.message("the limits leave room for {percent}% of the drift on {axis.name}")
           )
@@ -112,7 +113,7 @@ fn fly(scene: Scene) -> Flight {
   claim result.scene == scene
 
   var route = straight.scene_route(scene)
-  drift_shares = bob.add_to(edit route, scene)
+  drift_shares = shares.add_bob(scene, edit route)
   Flight {
     scene,
     x: fly_axis(scene, :x, route),

@@ -42,6 +42,14 @@ pub fn Vec3.times(self, other: Vec3) -> Vec3 {
   Vec3 { x: @x * other.x, y: @y * other.y, z: @z * other.z }
 }
 
+pub fn Axis.unit(self) -> Vec3 {
+  match self {
+    :x => Vec3 { x: 1.0, y: 0.0, z: 0.0 }
+    :y => Vec3 { x: 0.0, y: 1.0, z: 0.0 }
+    :z => Vec3 { x: 0.0, y: 0.0, z: 1.0 }
+  }
+}
+
 pub fn Point.vector(self) -> Vec3 { Vec3 { x: F64(@x), y: F64(@y), z: F64(@z) } }
 
 pub fn Vec3.on(self, axis: Axis) -> F64 {

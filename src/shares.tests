@@ -1,0 +1,150 @@
+import ./cues { SampleScene, vertical }
+import ./scene { Ending }
+import ./straight
+
+// One axis of a scene as it's planned, before it's rounded.
+data Plan { plain: List<F64>, whole_bob: List<F64>, route: List<F64>, shares: List<F64> }
+
+fn along(axis: Axis, vectors: [Vec3]) -> List<F64> { vectors.map(vector => vector.on(axis)) }
+
+fn Plan.new(scene: Scene, axis: Axis) -> Plan {
+  var route = straight.scene_route(scene)
+  plain = along(axis, route)
+  shares = add_bob(scene, edit route)
+  Plan {
+    plain,
+    whole_bob: along(axis, bob.offsets(scene)),
+    route: along(axis, route),
+    shares: along(axis, shares),
+  }
+}
+
+fn Plan.has_share(self, frame: Int, share: F64) -> Bool {
+  (@route[frame] - @plain[frame] - share * @whole_bob[frame]).abs() <= 1e-9
+}
+
+// The largest part of either limit that's used, from the step that leaves `first` to the one that
+// leaves `last`.
+fn load(limits: Limits, first: Int, last: Int, size: Int, height: fn(Int) -> F64) -> F64 {
+  var most = 0.0
+  for frame in first..=last {
+    arriving = height(frame) - height(max(frame - 1, 0))
+    leaving = height(min(frame + 1, size - 1)) - height(frame)
+    most = max(most, leaving.abs() / F64(limits.speed))
+    most = max(most, (leaving - arriving).abs() / F64(limits.acceleration))
+  }
+
+  most
+}
+
+// The load on a cue that has this share of the bob throughout.
+fn Plan.load_with(self, scene: Scene, index: Int, share: F64) -> F64 {
+  (first, last) = scene.frames_of(Run { first: index, last: index })
+  load(scene.limits, first, last, @plain.size, frame => @plain[frame] + share * @whole_bob[frame])
+}
+
+test "the route of any scene fits the limits, easing and all" (sample: SampleScene) {
+  scene = sample.scene()
+  for axis in Axis.all {
+    route = Plan(scene, axis).route
+    expect load(scene.limits, 0, route.size - 1, route.size, frame => route[frame]) <= 1.0 + 1e-9
+  }
+}
+
+test "a cue has no more than its share, and all of it but for a period beside a smaller one" (
+  sample: SampleScene,
+) {
+  scene = sample.scene()
+  for axis in Axis.all {
+    plan = Plan(scene, axis)
+    for stretch in scene.stretches() {
+      for index in stretch.first..=stretch.last {
+        share = plan.shares[index]
+        var from = scene.first_frame(index), to = scene.cues[index].last_frame
+        for frame in from..=to {
+          expect (plan.route[frame] - plan.plain[frame]).abs()
+            <= share * plan.whole_bob[frame].abs() + 1e-9
+        }
+
+        for other in stretch.first..=stretch.last {
+          if plan.shares[other] >= share { continue }
+          if other < index {
+            from = max(from, scene.first_frame(other + 1) + scene.period)
+          }
+
+          if other > index {
+            to = min(to, scene.cues[other - 1].last_frame - scene.period)
+          }
+        }
+
+        for frame in from..=to { expect plan.has_share(frame, share) }
+      }
+    }
+  }
+}
+
+test "a cue's share fits in its own frames, and the least of a stretch is the most that does" (
+  sample: SampleScene,
+) {
+  scene = sample.scene()
+  for axis in Axis.all {
+    plan = Plan(scene, axis)
+    for stretch in scene.stretches() {
+      least = plan.shares[stretch.first..=stretch.last].min() else panic("a stretch has a cue")
+      var is_one_full = least == 1.0
+      for index in stretch.first..=stretch.last {
+        share = plan.shares[index]
+        expect plan.load_with(scene, index, share) <= 1.0 + 1e-9
+        if share == least and plan.load_with(scene, index, share + 0.01) >= 1.0 - 1e-9 {
+          is_one_full = true
+        }
+      }
+
+      expect is_one_full
+    }
+  }
+}
+
+const winch_limits = Limits { speed: 14, acceleration: 3 }
+
+test "a fast fly-in doesn't deaden the hang after it, which eases in over a period" {
+  // However the hang is cut into cues, it eases in the same way.
+  cut = each(1, 10, 149, 600)
+  rows = [
+    (225, -3000, Ending.float),
+    (cut, -3000, Ending.float),
+    (750 - cut, -3000, Ending.float),
+    (1000, 0, :land),
+  ]
+  plan = Plan(vertical(winch_limits, 250, rows), :z)
+  low = plan.shares[0]
+  expect low < 0.2 and plan.shares[1..] == [1.0, 1.0, 1.0]
+  expect plan.has_share(225, low) and plan.has_share(226, low)
+  for frame in 226..1500 {
+    done = min(F64(frame - 226) / 150.0, 1.0)
+    expect plan.has_share(frame, low + (1.0 - low) * (3.0 * done.powi(2) - 2.0 * done.powi(3)))
+  }
+}
+
+test "a short hang between two moves at full speed has all of its drift in the middle" {
+  rows = [(300, 3000, Ending.float), (121, 3000, Ending.float), (301, 0, Ending.land)]
+  plan = Plan(vertical(Limits { speed: 10, acceleration: 10 }, 150, rows), :z)
+  expect plan.shares.map(share => percent(share)) == [0.0, 100.0, 0.0]
+  expect plan.has_share(301, 0.0) and plan.has_share(361, 1.0) and plan.has_share(421, 0.0)
+}
+
+test "each cue has the most that fits in its own frames, however many shares differ" {
+  scene = vertical(winch_limits, 250, [
+    (300, 3000, :float),
+    (400, 0, :float),
+    (500, 3000, :float),
+    (350, 0, :float),
+    (750, 0, :land),
+  ])
+
+  plan = Plan(scene, :z)
+  expect plan.shares.map(share => percent(share)) == [36.0, 51.0, 78.0, 43.0, 100.0]
+  for index in 0..4 {
+    expect plan.load_with(scene, index, plan.shares[index] + 0.01) > 1.0
+  }
+}
