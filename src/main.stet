@@ -1,9 +1,10 @@
 import cli
 import io
 import ./cue { Cue, DriftSize, Period }
-import ./flight { Flight, TooShort }
+import ./cue_sheet { Mistake }
+import ./flight { Flight, ShortCues, TooShort }
 import ./picture
-import ./scene { Scene }
+import ./scene { Entries, Scene }
 import ./sheet
 import ./space { Point }
 import ./winch { Frames, Limit, Limits }
@@ -11,8 +12,9 @@ import ./winch { Frames, Limit, Limits }
 // Adds a gentle bob to a flown prop's move, and writes its position at each frame, in millimetres.
 data Options {
   start: Point,          // where the cue starts: x is across the stage, y is upstage and z is up
-  end: Point,            // where it ends
-  duration: Frames,      // how long it takes
+  end: Point?,           // where it ends (required without --scene)
+  duration: Frames?,     // how long it takes (required without --scene)
+  scene: cli.File?,      // fly the cues in this sheet, whose heading is cue,duration,x,y,z,end
   speed: Limit,          // the most that an axis may move in one frame
   acceleration: Limit,   // the most that an axis's speed may change in one frame
   drift: DriftSize,      // how far it may bob, with half as much sway, or X,Y,Z to set each axis
@@ -21,6 +23,10 @@ data Options {
   csv: cli.File?,        // save the positions here instead of printing them
   svg: cli.File?,        // save a picture of the path and its speed here
 }
+  where scene is none or (end is none and duration is none),
+    "--scene takes the place of --to and --duration",
+    scene is not none or end is not none, "--to is needed",
+    scene is not none or duration is not none, "--duration is needed"
 
 Options is cli.Cli {
   start as "--from X,Y,Z",
@@ -36,8 +42,8 @@ fn Options.cue(self) -> Cue {
   limits = Limits { speed: @speed, acceleration: @acceleration }
   Cue {
     start: @start,
-    end: @end,
-    duration: @duration,
+    end: @end else panic("without --scene, there's a --to"),
+    duration: @duration else panic("without --scene, there's a --duration"),
     limits,
     drift: @drift,
     period: @period,
@@ -45,11 +51,17 @@ fn Options.cue(self) -> Cue {
   }
 }
 
+fn Options.scene_of(self, cues: Entries) -> Scene {
+  limits = Limits { speed: @speed, acceleration: @acceleration }
+  Scene { start: @start, cues, limits, drift: @drift, period: @period, seed: @seed }
+}
+
 spec fn Options.asks_for(self, scene: Scene) -> Bool {
   scene.start == @start
-    and scene.cues.size == 1
-    and scene.cues[0].end == @end
-    and scene.cues[0].last_frame == @duration
+    and (@scene is not none
+      or (scene.cues.size == 1
+        and scene.cues[0].end == @end
+        and scene.cues[0].last_frame == @duration))
     and scene.limits.speed == @speed
     and scene.limits.acceleration == @acceleration
     and scene.drift == @drift
@@ -57,13 +69,21 @@ spec fn Options.asks_for(self, scene: Scene) -> Bool {
     and scene.seed == @seed
 }
 
-// Only a flight of the cue on the command line is ever written, so a refused cue writes nothing.
+// Only a flight of the cue or the sheet on the command line is ever written, so a refusal writes
+// nothing.
 claim before write(flown, _, _) {
-  flight.plan returned _
-    and any cli.read<Options>(_, _, _, _, _) returned options { options.asks_for(flown.scene) }
+  any cli.read<Options>(_, _, _, _, _) returned options {
+    options.asks_for(flown.scene)
+      and if options.scene is none {
+        flight.plan returned _
+      } else {
+        flight.plan_scene returned _
+          and any cue_sheet.read(_) returned cues { flown.scene.cues == cues }
+      }
+  }
 }
 
-claim never uses files except [write]
+claim never uses files except [write, read_cues]
 claim never uses Stdout except [write, cli.read, cli.report]
 
 type SameOutput { are_positions_printed: Bool }
@@ -100,6 +120,35 @@ fn check_outputs_are_apart(csv: Path?, svg: Path) {
   }
 }
 
+type Unreadable { reason: io.Error }
+type SheetIsOutput { output: Literal }
+
+// Only a file can be replaced. A terminal can give the sheet and then show the positions.
+fn check_sheet_is_kept(sheet_path: Path, csv: Path?, svg: Path?) {
+  if io.stat(sheet_path)?.kind != :file { return }
+
+  if csv is some(path) and io.is_same_file(path, sheet_path) {
+    fail SheetIsOutput { output: "--csv" }
+  }
+
+  if svg is some(path) and io.is_same_file(path, sheet_path) {
+    fail SheetIsOutput { output: "--svg" }
+  }
+
+  if csv is none and is_standard_output(sheet_path) {
+    fail SheetIsOutput { output: "standard output" }
+  }
+}
+
+fn read_cues(sheet_path: Path, csv: Path?, svg: Path?) -> Entries {
+  claim never uses files except [files.read]
+
+  contents = io.read(sheet_path) catch reason { fail Unreadable { reason } }
+  cues = cue_sheet.read(contents)
+  check_sheet_is_kept(sheet_path, csv, svg)
+  cues
+}
+
 // The positions go last, so that a run which fails leaves the console's old ones in place.
 fn write(flown: Flight, csv: Path?, svg: Path?) {
   claim before sheet.write(written, _) { identical(written, flown) }
@@ -123,11 +172,19 @@ fn write(flown: Flight, csv: Path?, svg: Path?) {
 fn run(options: Options) {
   // Nothing but the planner calls a cue too short, and the duration that it names is passed on.
   claim if fails TooShort { shortest } {
-    options.duration < shortest and shortest == options.cue().shortest_duration()
+    options.duration is some(duration)
+      and duration < shortest
+      and shortest == options.cue().shortest_duration()
   }
 
-  flown = flight.plan(options.cue())
-  write(flown, options.csv?.path(), options.svg?.path())
+  (csv, svg) = (options.csv?.path(), options.svg?.path())
+  flown = if options.scene is some(file) {
+    flight.plan_scene(options.scene_of(read_cues(file.path(), csv, svg)))
+  } else {
+    flight.plan(options.cue())
+  }
+
+  write(flown, csv, svg)
   for line in flown.lost_drift() { io.print_error("cloud-drift: {line}") }
 }
 
@@ -139,6 +196,14 @@ fn main() -> u8 {
   run(options) catch e {
     return match e {
       TooShort(refusal) => io.report(1, "cloud-drift: {refusal}")
+      ShortCues(refusal) => {
+        for short in refusal.cues { io.print_error("cloud-drift: {short.message()}") }
+        1
+      }
+      Mistake(mistake) => io.report(2, "cloud-drift: {mistake}")
+      SheetIsOutput(clash) =>
+        cli.report(cli.invalid("cloud-drift", "{clash.output} is the cue sheet"))
+      Unreadable(unread) => io.report(3, "cloud-drift: can't read {unread.reason}")
       SameOutput(clash) => cli.report(cli.invalid("cloud-drift", "{clash}"))
       io.Error(reason) => io.report(3, "cloud-drift: can't write {reason}")
     }

@@ -1,10 +1,10 @@
 // These tests run the real main on a simulated machine.
 import codec
 import sha256
-import server/scenarios { CommandResult, main_host, read_file, run_command }
+import server/scenarios { CommandResult, main_host, read_file, run_command, write_file }
 import ./bob
 import ./checks
-import ./cues { Sample, SamplePeriod }
+import ./cues { Sample, SamplePeriod, SampleScene }
 import ./reading
 import ./scene { Run }
 import ./space { Axis }
@@ -395,9 +395,7 @@ test "the picture of any cue says the same about lost drift as standard error" (
   with_tool(() => {
     flown = run_command("{command_for(Cue { ..cue, period })} --svg cue.svg")
     svg = read_file("cue.svg") else panic("the picture was saved")
-    shown = reading.labels(svg).filter(label => label.is_about_lost_drift())
-    expect shown.sorted_by(label => label.y).map(label => "cloud-drift: {label.words}\n").join("")
-      == flown.stderr
+    expect lost_drift_in(svg) == flown.stderr
   })
 }
 
@@ -433,5 +431,240 @@ test "nor can it on a disk that ignores case" with scenarios {
     }
 
     expect (read_file("cue") else "").starts_with("<svg ")
+  })
+}
+
+test "without a scene, a cue still needs its end and its duration" with scenarios {
+  (options, missing) = each(("", "--to"), ("--duration 5", "--to"), ("--to 0,0,0", "--duration"))
+  with_tool(() => {
+    expect run_command("--from 0,0,0 {roomy} --drift 0 {options}")
+      == CommandResult { exit_code: 2, stderr: "cloud-drift: {missing} is needed (see --help)\n" }
+  })
+}
+
+const sheet_heading = "cue,duration,x,y,z,end\n"
+
+fn run_scene(rows: Str, options: Str) -> CommandResult {
+  write_file("scene.csv", "{sheet_heading}{rows}")
+  run_command("--scene scene.csv {options}")
+}
+
+// The table of these positions, which have spaces between them.
+fn table_of(positions: Str) -> Text {
+  var csv = "frame,x,y,z\n"
+  for frame, position in positions.words() { csv.add("{frame},{position}\n") }
+  csv
+}
+
+test "each later cue of a scene rests for a frame, and then moves" with scenarios {
+  stdout = table_of(
+    "0,0,0 0,0,1 0,0,3 0,0,6 0,0,9 0,0,11 0,0,12 0,0,12 0,0,11 0,0,9 0,0,6 0,0,3 0,0,1 0,0,0 "
+      + "0,0,0 1,0,0 3,0,0 4,0,0"
+  )
+
+  with_tool(() => {
+    expect run_scene(
+      "up,6,0,0,12,float\ndown,7,0,0,0,land\nover,4,4,0,0,land\n",
+      "--from 0,0,0 --speed 3 --accel 1 --drift 0,0,0 --period 150 --seed 0",
+    ) == CommandResult { stdout }
+  })
+}
+
+test "the bob carries on through a float, in a sheet from Windows" with scenarios {
+  heights = "6000 6003 6023 6037 5910 5836 5812 5773 5937 6104 6038 5989 6000"
+  with_tool(() => {
+    write_file(
+      "scene.csv",
+      "\u{feff}cue,duration,x,y,z,end\r\nverse, 5, 0, 0, 6000, float\r\n\r\n"
+        + " chorus & <bows> ,7,0,0,6000,land",
+    )
+
+    options = "--from 0,0,6000 {roomy} --drift 0,0,250 --period 5 --seed 7 --svg scene.svg"
+    expect run_command("--scene scene.csv {options}")
+      == CommandResult { stdout: table_of(heights.words().map(z => "0,0,{z}").join(" ")) }
+  })
+}
+
+test "a landing is held for a frame, and the bob then fades in again" with scenarios {
+  stdout = table_of(
+    "0,0,6000 17,13,5966 48,12,5948 112,-51,5799 196,-95,5630 268,-39,5534 317,61,5524 "
+      + "288,118,5820 193,93,5792 156,19,5638 184,-10,5699 200,0,5700 200,0,5700 192,0,5735 "
+      + "197,21,5890 104,-33,6055 0,-69,5989 -5,-17,5906 0,0,6000"
+  )
+
+  with_tool(() => {
+    expect run_scene(
+      "in,6,200,0,5700,float\nhang,5,200,0,5700,land\nout,7,0,0,6000,land\n",
+      "--from 0,0,6000 {roomy} --drift 125,125,250 --period 4 --seed 7",
+    ) == CommandResult { stdout }
+  })
+}
+
+fn rows_of(scene: Scene) -> Text {
+  var rows = "", frames = 0
+  for cue in scene.cues {
+    rows.add("{cue.name},{cue.last_frame - frames},{cue.end},{cue.ending.name}\n")
+    frames = cue.last_frame
+  }
+
+  rows
+}
+
+fn options_for(scene: Scene) -> Text {
+  "--from {scene.start} --speed {scene.limits.speed} --accel {scene.limits.acceleration} "
+    + "--drift {scene.drift} --period {scene.period} --seed {scene.seed}"
+}
+
+fn lost_drift_in(svg: Str) -> Text {
+  shown = reading.labels(svg).filter(label => label.is_about_lost_drift())
+  shown.sorted_by(label => label.y).map(label => "cloud-drift: {label.words}\n").join("")
+}
+
+test "the rows of any scene keep the rules, and its picture says what standard error does" (
+  sample: SampleScene,
+) with scenarios {
+  scene = sample.scene()
+  with_tool(() => {
+    flown = run_scene(rows_of(scene), "{options_for(scene)} --svg scene.svg")
+    expect flown.exit_code == 0
+    for index, track in tracks_in(flown.stdout) {
+      checks.expect_scene_is_kept(scene, Axis.all[index], track)
+    }
+
+    expect lost_drift_in(read_file("scene.svg") else "") == flown.stderr
+  })
+}
+
+test "a sheet of one cue gives that cue's rows, and its lines with its name" (sample: Sample)
+    with scenarios {
+  cue = sample.cue()
+  with_tool(() => {
+    alone = run_command(command_for(cue))
+    expect run_scene("solo,{cue.duration},{cue.end},land", options_for(Scene.of(cue)))
+      == CommandResult {
+        ..alone,
+        stderr: alone.stderr.replace("cloud-drift: ", "cloud-drift: solo: "),
+      }
+  })
+}
+
+const stage = "--from 0,0,9000 --speed 14 --accel 3 --drift 125,125,250 --period 150"
+const outputs = "--csv old.csv --svg new.svg"
+
+fn is_nothing_written() -> Bool {
+  read_file("old.csv") == "last night's cue\n" and read_file("new.svg") is none
+}
+
+test "only the fast fly-in loses drift" with scenarios {
+  with_tool(() => {
+    expect run_scene(
+      "fly in,225,0,0,6000,float\nhang,750,0,0,6000,float\nfly out,1000,0,0,9000,land\n",
+      "{stage} --seed 7 {outputs}",
+    )
+      == CommandResult {
+        stderr: "cloud-drift: fly in: the limits leave room for 8% of the drift on z\n",
+      }
+  })
+}
+
+test "a brief stretch is reported under its last cue" with scenarios {
+  with_tool(() => {
+    expect run_scene(
+      "wait,300,0,0,6000,land\ndip,30,0,0,5900,float\nrise,40,0,0,6000,land\n",
+      "--from 0,0,6000 --speed 40 --accel 3 --drift 125,125,250 --period 150 --seed 7 --csv out.csv",
+    ) == CommandResult { stderr: brief_line(71).replace("cloud-drift: ", "cloud-drift: rise: ") }
+  })
+}
+
+test "the lines come in cue order, with a brief stretch's ahead of its last cue's others"
+    with scenarios {
+  with_tool(() => {
+    flown = run_scene(
+      "a,10,20,0,0,float\nb,11,0,0,0,land\nc,11,0,20,0,land\n",
+      "--from 0,0,0 --speed 2 --accel 2 --drift 250",
+    )
+
+    expect flown.stderr.lines() == [
+      "cloud-drift: a: the limits leave room for 0% of the drift on x",
+      "cloud-drift: b: the cue is too brief for all of the drift: give it 90 frames, or a shorter --period",
+      "cloud-drift: b: the limits leave room for 0% of the drift on x",
+      "cloud-drift: c: the cue is too brief for all of the drift: give it 101 frames, or a shorter --period",
+      "cloud-drift: c: the limits leave room for 0% of the drift on y",
+    ]
+  })
+}
+
+test "a name can't act on the terminal, and reads the same in the picture" with scenarios {
+  with_tool(() => {
+    flown = run_scene("\u{1b}[31mé\ra\tb\u{ffff},9,0,0,9000,land", "{stage} --svg scene.svg")
+    expect flown.stderr.starts_with(
+      "cloud-drift: \u{fffd}[31mé\u{fffd}a\tb\u{fffd}: the cue is too brief"
+    )
+    expect lost_drift_in(read_file("scene.svg") else "") == flown.stderr
+  })
+}
+
+test "each cue that's too short gets a line, and nothing is written" with scenarios {
+  refusal = "the cue is too short for these limits: the shortest that would work is"
+  with_tool(() => {
+    expect run_scene(
+      "fly in,100,0,0,3000,float\nhang,750,0,0,3000,float\nfly out,169,0,0,9000,land\n",
+      "--from 0,0,9000 --speed 40 --accel 2 --drift 125,125,250 {each("", outputs)}",
+    )
+      == CommandResult {
+        exit_code: 1,
+        stderr: "cloud-drift: fly in: {refusal} 169 frames\ncloud-drift: fly out: {refusal} 170 frames\n",
+      }
+
+    expect is_nothing_written()
+  })
+}
+
+test "a bad sheet or bad options come ahead of a cue that's too short, and nothing is written"
+    with scenarios {
+  short = "fly in,3,0,0,6000,land\n"
+  (rows, options, message) = each(
+    (
+      "fly in,300,0,0,6000,land\n\nhang,750,0,0,6000,float\n",
+      "",
+      "line 4 of the cue sheet: the last cue has to land",
+    ),
+    (
+      "{short}hang,750,0,0,6000,stop\n",
+      "",
+      "line 3 of the cue sheet: the end has to be float or land",
+    ),
+    ("", "", "the cue sheet has no cues"),
+    (short, "--to 0,0,0", "--scene takes the place of --to and --duration (see --help)"),
+    (short, "--duration 0", "--scene takes the place of --to and --duration (see --help)"),
+    (short, "--csv ./scene.csv", "--csv is the cue sheet (see --help)"),
+    (short, "--svg scene.csv", "--svg is the cue sheet (see --help)"),
+  )
+
+  with_tool(() => {
+    expect run_scene(rows, "{stage} {outputs} {options}")
+      == CommandResult { exit_code: 2, stderr: "cloud-drift: {message}\n" }
+    expect is_nothing_written() and read_file("scene.csv") == "{sheet_heading}{rows}"
+  })
+}
+
+test "an output can't replace the sheet, even on a disk that ignores case" with scenarios {
+  rows = "fly in,300,0,0,6000,land\n"
+  with_tool(() => {
+    main_host().edit_disk(disk => { disk.ignores_case = true })
+    refused = run_scene(rows, "{stage} {each("--csv", "--svg")} {each("./scene.csv", "SCENE.csv")}")
+    expect refused.exit_code == 2 and refused.stdout == ""
+    expect read_file("scene.csv") == "{sheet_heading}{rows}"
+  })
+}
+
+test "a sheet that can't be read is reported, and nothing is written" with scenarios {
+  with_tool(() => {
+    expect run_command("--scene missing.csv {stage} {outputs}") == CommandResult {
+      exit_code: 3,
+      stderr: "cloud-drift: can't read \"missing.csv\": no such file or folder\n",
+    }
+
+    expect is_nothing_written()
   })
 }
