@@ -80,4 +80,9 @@ None.
 - The easing is all on the side of the larger share. Neighboring cues that have more than the smaller
   share ease as one, over as many frames as a cue of their total length takes to fade. So it can run
   on through a short cue into the next, and a cue that's all within it gets no line for that.
+- After a move near its shortest duration, an axis can be lagging as it floats, and make that up at 1 mm a
+  frame. Over a chain of such moves, the lag that's been measured is up to twice the bound for one.
+- If that lag, or rounding, would break a rule that must always hold, that axis lands at the float
+  instead, and at as few of the floats before it as it takes. No line says so. In scenes made of the
+  quickest moves, that has cost up to 4 cm of the bob, and usually under 3 mm.
 - A name is shown on a chart if it fits between its cue's two joins.

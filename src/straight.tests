@@ -1,8 +1,10 @@
 // How straight the move is once it's flown, in whole millimetres.
 import random
 import ./cue { DriftSize }
-import ./cues { Sample, crossing }
+import ./cues { Sample, crossing, vertical }
 import ./flight
+import ./scene { Ending }
+import ./shares
 import ./space { Point }
 import ./winch { Frames, Limit, Limits }
 
@@ -97,6 +99,34 @@ test "the bob takes no axis further from the move than its drift and its lag" (s
     allowed = F64(cue.drift.on(axis)) + 1.0 + run_up_frames(cue)
     for frame, position in flown.track(axis) {
       expect (F64(position) - planned[frame].on(axis)).abs() <= allowed
+    }
+  }
+}
+
+// The worst scenes are chains of the quickest moves, where a cue can't make up the lag of the one
+// before.
+test "through floats, an axis lags its route by no more than twice what it can in one cue" {
+  for seed in 0..200 {
+    var rng = random.new(u64(seed))
+    limits = Limits { speed: 5 + rng.below(200), acceleration: 1 + rng.below(3) }
+    var rows = List<(Int, Int, Ending)>(), height = 0, run_up = 0.0
+    for index in 0..12 {
+      cue = quickest(
+        Point { x: 0, y: 0, z: rng.below(6001) - 3000 },
+        limits.speed,
+        limits.acceleration,
+        rng.below(3),
+      )
+      height += cue.end.z
+      rows.push((cue.duration + 1, height, if index < 11 { :float } else { :land }))
+      run_up = max(run_up, run_up_frames(cue))
+    }
+
+    scene = Scene { ..vertical(limits, rng.below(1001), rows), seed: u64(seed) }
+    var planned = scene_route(scene)
+    _ = shares.add_bob(scene, edit planned)
+    for frame, position in flight.plan_scene(scene).z {
+      expect (F64(position) - planned[frame].z).abs() <= 2.0 * (1.0 + run_up)
     }
   }
 }
