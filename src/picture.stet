@@ -1,6 +1,7 @@
 // Lays out the SVG of a flight.
 import markup
 import ./flight { Flight }
+import ./landmarks
 import ./plot { Area }
 import ./strain { Marks, near_percent }
 import ./timeline
@@ -48,10 +49,13 @@ pub fn draw(flown: Flight) -> Text {
   shift = row_height * lost_drift.size
   page_height = 1030 + shift
 
+  // A cue's name can make a line of any length. The type averages under 10 pixels a column.
+  page_width = max(1110, 120 + 10 * (lost_drift.map(line => landmarks.columns(line)).max() else 0))
+
   front_area = Area { left: 80.0, top: F64(160 + shift), width: 460.0, height: 280.0 }
   plan_area = Area { ..front_area, left: 610.0 }
-  front = view.draw(front_area, "From the front", "x and z, mm", flown.x, flown.z, marks)
-  plan = view.draw(plan_area, "From above", "x and y, mm", flown.x, flown.y, marks)
+  front = view.draw(front_area, "From the front", flown, :z, marks)
+  plan = view.draw(plan_area, "From above", flown, :y, marks)
 
   height = timeline.height(full_width(F64(500 + shift), 140.0), flown)
   speed = timeline.speed(full_width(F64(700 + shift), 240.0), flown)
@@ -61,13 +65,24 @@ pub fn draw(flown: Flight) -> Text {
     strips.push(timeline.strip(area, flown, kind_marks))
   }
 
+  var length = scene.last_frame().with_noun("frame", "frames")
+  var styles: List<Html> = [style], endings = List<Html>()
+  if scene.is_from_sheet() {
+    length = "{scene.cues.size.with_noun("cue", "cues")} and {length}"
+    styles.push(landmarks.style)
+    endings = [
+      landmarks.key(:land, 920.0, F64(92 + shift)),
+      landmarks.key(:float, 920.0, F64(92 + shift + row_height)),
+    ]
+  }
+
   page: Html = """
-    <svg xmlns="http://www.w3.org/2000/svg" width="1110" height="{page_height}" viewBox="0 0 1110 {page_height}">
+    <svg xmlns="http://www.w3.org/2000/svg" width="{page_width}" height="{page_height}" viewBox="0 0 {page_width} {page_height}">
     <title>Cloud drift</title>
-    {style}<rect class="page" width="100%" height="100%"/>
+    {styles}<rect class="page" width="100%" height="100%"/>
     <text class="heading" x="80" y="42">Cloud drift</text>
-    <text x="80" y="66">From {scene.start.text()} to {end.text()} in {scene.last_frame().with_noun("frame", "frames")} · drift {scene.drift.text()} · period {scene.period} · seed {scene.seed}</text>
-    {warnings(86, lost_drift)}{legend(92 + shift, flown, marks)}{front}{plan}{height}{speed}{strips}</svg>
+    <text x="80" y="66">From {scene.start.text()} to {end.text()} in {length} · drift {scene.drift.text()} · period {scene.period} · seed {scene.seed}</text>
+    {warnings(86, lost_drift)}{legend(92 + shift, flown, marks)}{endings}{front}{plan}{height}{speed}{strips}</svg>
 
     """
 

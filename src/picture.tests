@@ -1,7 +1,8 @@
 import ./checks
 import ./cue { Cue, DriftSize }
-import ./cues { Sample, crossing }
+import ./cues { Sample, SampleScene, crossing, vertical }
 import ./reading { Panel, Pixel, between }
+import ./scene { Ending, Entry, Scene }
 import ./space { Axis }
 import ./winch
 
@@ -285,4 +286,114 @@ test "the views of any cue show its path, its start and its end" (sample: Sample
   svg = draw(flown)
   expect_path(Panel(svg, "From the front"), flown.x, flown.z)
   expect_path(Panel(svg, "From above"), flown.x, flown.y)
+}
+
+test "any scene has the marks, curves and paths of a cue" (sample: SampleScene) {
+  flown = flight.plan_scene(sample.scene())
+  expect_marks(flown)
+  expect_charts(flown)
+
+  svg = draw(flown)
+  expect_path(Panel(svg, "From the front"), flown.x, flown.z)
+  expect_path(Panel(svg, "From above"), flown.x, flown.y)
+}
+
+// Whether each of either list is beside one of the other.
+fn are_same_places(drawn: [Pixel], actual: [Pixel]) -> Bool {
+  drawn.all(a => actual.any(b => is_beside(a, b)))
+    and actual.all(a => drawn.any(b => is_beside(a, b)))
+}
+
+test "any scene shows each join and each position, as a float or a landing" (sample: SampleScene) {
+  scene = sample.scene()
+  svg = draw(flight.plan_scene(scene))
+  for title in ["Height", "Speed"] {
+    chart = Panel(svg, title)
+    for ending in Ending.all {
+      joins = scene.cues[..scene.cues.size - 1].filter(cue => cue.ending == ending)
+      expect are_same_places(
+        chart.starts("join {ending.name}").map(((x, _)) => (x, 0.0)),
+        joins.map(cue => (chart.place(cue.last_frame, 0).0, 0.0)),
+      )
+    }
+  }
+
+  for (title, upward) in [("From the front", Axis.z), ("From above", Axis.y)] {
+    view = Panel(svg, title)
+    corners = [scene.start] + scene.cues.map(cue => cue.end)
+    expect are_same_places(
+      view.straight(),
+      corners.map(point => view.place(point.x, point.on(upward))),
+    )
+    for ending in Ending.all {
+      drawn = view.starts("position {ending.name}")
+      cues = scene.cues.filter(cue => cue.ending == ending)
+      expect view.shows(drawn)
+      expect are_same_places(drawn, cues.map(cue => view.place(cue.end.x, cue.end.on(upward))))
+    }
+  }
+}
+
+// A hang of 990 frames in all has a frame to each pixel.
+fn hangs(rows: [(Str, Int)]) -> Scene {
+  limits = winch.Limits { speed: 40, acceleration: 3 }
+  scene = vertical(limits, 250, rows.map(((_, duration)) => (duration, 0, Ending.land)))
+  var cues = List<Entry>()
+  for index, cue in scene.cues { cues.push(Entry { ..cue, name: rows[index].0 }) }
+  Scene { ..scene, cues }
+}
+
+test "a name is shown in the middle of its cue, if it fits between the joins" {
+  scene = hangs([("облако", 45), ("fly up", 44), ("雲雲雲", 44), ("a & <b>", 457), ("out", 400)])
+  chart = Panel(draw(flight.plan_scene(scene)), each("Height", "Speed"))
+  expect chart.names().map(name => (name.words, name.x))
+    == [("облако", 102.5), ("a &amp; &lt;b&gt;", 441.5), ("out", 870.0)]
+  expect chart.shows(chart.names().map(name => (name.x, name.y)))
+}
+
+test "a scene's heading counts its cues and frames, and a legend tells the endings apart" {
+  (scene, length) = each(
+    (hangs([("a", 300)]), "1 cue and 300 frames"),
+    (hangs([("a", 300), ("b", 750), ("c", 300)]), "3 cues and 1,350 frames"),
+  )
+
+  svg = draw(flight.plan_scene(scene))
+  expect svg.contains(">From 0,0,0 to 0,0,0 in {length} · drift 0,0,250 · ")
+
+  legend = svg.cut_text(`<text class="title"`).0
+  for ending in Ending.all {
+    [words] = reading.labels(legend).filter(label => label.words == "a cue that {ending.name}s")
+      else panic("the legend has a row for each ending")
+    expect reading.starts(legend, "position {ending.name}") == [(words.x - 18.0, words.y - 4.0)]
+    expect reading.starts(legend, "join {ending.name}") == [(words.x - 38.0, words.y - 12.0)]
+  }
+}
+
+test "the style sheet tells floats from landings, and doesn't fill in the dashed line" {
+  expect draw(flight.plan_scene(hangs([("a", 300)]))).contains(
+    each(
+      ".straight \{ fill: none }",
+      ".join \{ stroke: #25364d;",
+      ".join.float \{ stroke-dasharray: 2 3 }",
+      ".position.land \{ fill: #25364d;",
+      ".position.float \{ fill: none; stroke: #12a08c;",
+    )
+  )
+}
+
+test "a cue by itself has none of a scene's extras" {
+  expect not picture_of(crossing(300))
+    .contains(each(`class="join`, "position", "cue", `class="name"`))
+}
+
+test "the page grows to hold every line about lost drift, however long its name" {
+  name = "a very long name ".repeat(20)
+  svg = draw(flight.plan_scene(hangs(List.filled(30, ("short", 9)) + [(name[..], 9)])))
+  (width, height) = reading.page_size(svg)
+  lines = reading.labels(svg).filter(label => label.is_about_lost_drift())
+  expect lines.size == 31 and height == 1030.0 + 31.0 * 20.0
+  for line in lines {
+    expect line.x + 9.0 * F64(line.words.size) <= width
+    expect reading.shape_heights(svg).all(((top, _)) => top >= line.y + 8.0)
+  }
 }

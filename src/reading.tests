@@ -95,6 +95,24 @@ pub fn Panel.circle(self, class: Str) -> Pixel {
   (attribute(tag, "cx"), attribute(tag, "cy"))
 }
 
+// Where each path of this class starts.
+pub fn starts(source: Str, class: Str) -> List<Pixel> {
+  between(source, "<path class=\"{class}\" d=\"M", `"`)
+    .map(path => pixel(path.cut('v').0.cut('m').0, " "))
+}
+
+pub fn Panel.starts(self, class: Str) -> List<Pixel> { starts(@source, class) }
+
+// The cues' names, each with the middle of its baseline.
+pub fn Panel.names(self) -> List<Label> {
+  between(@source, `<text class="name"`, "\n").flat_map(rest => labels("<text{rest}"))
+}
+
+// The corners of the dashed line.
+pub fn Panel.straight(self) -> List<Pixel> {
+  between(@source, `<path class="straight" d="M`, `"`)[0].split('L').map(point => pixel(point, " "))
+}
+
 // A bar's edges, and the frames in its tooltip.
 pub data Bar { left: F64, right: F64, first: Int, last: Int }
 

@@ -49,6 +49,8 @@ pub fn Scene.of(cue: Cue) -> Scene {
   }
 }
 
+pub fn Scene.is_from_sheet(self) -> Bool { not @cues[0].name.is_empty() }
+
 pub fn Scene.last_frame(self) -> Frames { @cues[@cues.size - 1].last_frame }
 
 // Where a cue's straight move has its frame 0. After the first cue, this is the frame of rest.

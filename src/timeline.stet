@@ -1,6 +1,7 @@
 // The panels that run from the first frame to the last.
 import markup
 import ./flight { Flight }
+import ./landmarks
 import ./plot { Area, Plot, px }
 import ./space { Axis }
 import ./strain { Kind, Marks }
@@ -47,11 +48,17 @@ fn curve(panel: Plot, axis: Axis, values: [Int]) -> Html {
   plot.line(axis.name, frames.size, index => panel.place(frames[index], values[frames[index]]))
 }
 
+fn cues_on(panel: Plot, flown: Flight) -> List<Html> {
+  if flown.scene.is_from_sheet() { landmarks.on_chart(panel, flown.scene) } else { [] }
+}
+
 pub fn height(area: Area, flown: Flight) -> Html {
   (lowest, highest) = plot.extent(flown.z)
-  margin = max((highest - lowest) * 0.1, 2.0)
+
+  // A scene's names go above the curve.
+  margin = max((highest - lowest) * if flown.scene.is_from_sheet() { 0.16 } else { 0.1 }, 2.0)
   panel = Plot(area, frame_range(flown), (lowest - margin, highest + margin))
-  "{panel.backdrop("Height", "z in mm, by frame")}{curve(panel, :z, flown.z)}"
+  "{panel.backdrop("Height", "z in mm, by frame")}{cues_on(panel, flown)}{curve(panel, :z, flown.z)}"
 }
 
 fn limit_line(panel: Plot, speed: Int) -> Html {
@@ -77,6 +84,7 @@ pub fn speed(area: Area, flown: Flight) -> Html {
   panel = Plot(area, frame_range(flown), (-top, top))
 
   var parts: List<Html> = [panel.backdrop("Speed", "mm per frame, by frame")]
+  parts.append(cues_on(panel, flown))
   if shows_limit {
     parts.extend([limit_line(panel, limits.speed), limit_line(panel, -limits.speed)])
   }
