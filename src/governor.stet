@@ -153,6 +153,11 @@ pub fn Move.can_take_over(self, track: [Int]) -> Bool {
   proved require @takes_in(track)
   claim result == @state_after(track).can_land()
 
+  // From rest on the start, all that it takes is the time.
+  claim if track[track.size - 1] == @start and winch.step_into(track, track.size - 1) == 0 {
+    result == (@limits.farthest(0, @deadline + 1 - track.size) >= (@end - @start).abs())
+  }
+
   State { limits, speed, frames_left, to_end, room_ahead, room_behind } = @state_after(track)
   speed.abs() <= (frames_left + 1) * limits.acceleration
     and -limits.reach(-speed, frames_left) <= to_end <= limits.reach(speed, frames_left)

@@ -3,6 +3,8 @@
 // At a float the winch is still moving, and off its position, so the next cue may turn out not to
 // have the time or the room to take over from there. Then the pilot goes back and lands instead,
 // since every cue can be flown from rest.
+part proofs/pilot
+
 import ./governor { Move }
 import ./scene { Ending, Scene }
 import ./space { Axis }
@@ -43,41 +45,115 @@ fn move_for(scene: Scene, axis: Axis, index: Int, ending: Ending) -> Move {
   }
 }
 
-fn rest(edit track: List<Int>) { track.push(track[track.size - 1]) }
+// Holds the landing of the cue before this one for a frame.
+fn rest(scene: Scene, axis: Axis, edit track: List<Int>, index: Int) {
+  proved require 0 < index < scene.cues.size and has_flown(scene, axis, track, index)
+  proved require has_landed(scene, axis, track, index - 1)
+  claim is_ready(scene, axis, track, index) and is_at_rest(scene, axis, track, index)
+
+  track.push(scene.start_of(index).on(axis))
+  proof cues_stay_flown(scene, axis, old track, track, index)
+}
 
 // Cuts the track back to where this cue takes over.
-fn rewind(scene: Scene, edit track: List<Int>, index: Int) {
-  if index == 0 {
-    track.truncate(1)
-  } else {
-    track.truncate(scene.first_frame(index))
-    if scene.cues[index - 1].ending == :land { rest(edit track) }
+fn rewind(scene: Scene, axis: Axis, edit track: List<Int>, index: Int) {
+  proved require index < scene.cues.size and has_flown(scene, axis, track, index)
+  claim is_ready(scene, axis, track, index)
+
+  track.truncate(if index == 0 { 1 } else { scene.first_frame(index) })
+  proof cues_stay_flown(scene, axis, old track, track, index)
+  if index > 0 and scene.cues[index - 1].ending == :land {
+    prove has_flown_cue(scene, axis, track, index - 1)
+    rest(scene, axis, edit track, index)
   }
+}
+
+// Flies a cue to its last frame, and returns whether it ends within the drift of its position.
+fn fly_cue(
+  scene: Scene,
+  axis: Axis,
+  route: [F64],
+  edit track: List<Int>,
+  index: Int,
+  ending: Ending,
+) -> Bool {
+  proved require scene.has_time() and is_ready(scene, axis, track, index)
+  proved require ending == :land or scene.cues[index].ending == :float
+  proved require move_for(scene, axis, index, ending).takes_in(track)
+    and move_for(scene, axis, index, ending).can_take_over(track)
+  claim has_flown(scene, axis, track, index) and track.size == size_after(scene, index + 1)
+  claim if result { has_flown(scene, axis, track, index + 1) }
+  claim if ending == :land { result and has_landed(scene, axis, track, index) }
+
+  last = scene.cues[index].last_frame
+  move = move_for(scene, axis, index, ending)
+  proof can_set_off(scene, axis, track, index, ending)
+  move.follow(route, edit track, last)
+  proof cues_stay_flown(scene, axis, old track, track, index)
+  is_near = (track[last] - move.end).abs() <= move.drift
+  prove every frame in 1..=last { scene.limits.allow_frame(track, frame) }
+  prove if is_near { has_flown_cue(scene, axis, track, index) }
+  is_near
 }
 
 // Flies a cue with the ending that it asks for, and returns whether that worked.
 fn attempt(scene: Scene, axis: Axis, route: [F64], edit track: List<Int>, index: Int) -> Bool {
-  last = scene.cues[index].last_frame
-  move = move_for(scene, axis, index, scene.cues[index].ending)
-  rewind(scene, edit track, index)
-  if not move.can_take_over(track) { return false }
+  proved require scene.has_time()
+    and index < scene.cues.size
+    and has_flown(scene, axis, track, index)
+  claim has_flown(scene, axis, track, index)
+  claim if result {
+    has_flown(scene, axis, track, index + 1) and track.size == size_after(scene, index + 1)
+  }
 
-  move.follow(route, edit track, last)
-  (track[last] - move.end).abs() <= move.drift
+  ending = scene.cues[index].ending
+  rewind(scene, axis, edit track, index)
+  proof can_set_off(scene, axis, track, index, ending)
+  move_for(scene, axis, index, ending).can_take_over(track)
+    and fly_cue(scene, axis, route, edit track, index, ending)
+}
+
+// Cuts the track back to the latest cue that can land, up to this one, and returns its index.
+fn go_back(scene: Scene, axis: Axis, edit track: List<Int>, index: Int) -> Int {
+  proved require scene.has_time()
+    and index < scene.cues.size
+    and has_flown(scene, axis, track, index)
+  claim result <= index and is_ready(scene, axis, track, result)
+  claim move_for(scene, axis, result, :land).takes_in(track)
+    and move_for(scene, axis, result, :land).can_take_over(track)
+
+  var earliest = index
+  loop {
+    invariant earliest <= index and has_flown(scene, axis, track, earliest)
+
+    rewind(scene, axis, edit track, earliest)
+    proof can_set_off(scene, axis, track, earliest, :land)
+    if move_for(scene, axis, earliest, :land).can_take_over(track) { return earliest }
+
+    prove earliest > 0 by {
+      if earliest == 0 { can_land_from_rest(scene, axis, track, 0) }
+    }
+
+    proof one_fewer_is_flown(scene, axis, track, earliest)
+    earliest -= 1
+  }
 }
 
 // Lands this cue, and as few of those before it as that takes.
 fn settle(scene: Scene, axis: Axis, route: [F64], edit track: List<Int>, index: Int) {
-  var earliest = index
-  rewind(scene, edit track, earliest)
-  while not move_for(scene, axis, earliest, :land).can_take_over(track) {
-    earliest -= 1
-    rewind(scene, edit track, earliest)
-  }
+  proved require scene.has_time()
+    and index < scene.cues.size
+    and has_flown(scene, axis, track, index)
+  claim has_flown(scene, axis, track, index + 1) and track.size == size_after(scene, index + 1)
 
-  for landed in earliest..=index {
-    if landed > earliest { rest(edit track) }
-    move_for(scene, axis, landed, :land).follow(route, edit track, scene.cues[landed].last_frame)
+  earliest = go_back(scene, axis, edit track, index)
+  _ = fly_cue(scene, axis, route, edit track, earliest, :land)
+  for later in earliest + 1..index + 1 {
+    invariant has_flown(scene, axis, track, later) and has_landed(scene, axis, track, later - 1)
+
+    rest(scene, axis, edit track, later)
+    proof can_land_from_rest(scene, axis, track, later)
+    _ = fly_cue(scene, axis, route, edit track, later, :land)
   }
 }
 
@@ -89,10 +165,13 @@ pub fn fly(scene: Scene, axis: Axis, route: [F64]) -> List<Int> {
 
   var track: List<Int> = [scene.start.on(axis)]
   for index in 0..scene.cues.size {
+    invariant has_flown(scene, axis, track, index) and track.size == size_after(scene, index)
+
     if not attempt(scene, axis, route, edit track, index) {
       settle(scene, axis, route, edit track, index)
     }
   }
 
+  prove has_flown_cue(scene, axis, track, scene.cues.size - 1)
   track
 }
