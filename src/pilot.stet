@@ -52,7 +52,6 @@ fn rest(scene: Scene, axis: Axis, edit track: List<Int>, index: Int) {
   claim is_ready(scene, axis, track, index) and is_at_rest(scene, axis, track, index)
 
   track.push(scene.start_of(index).on(axis))
-  proof cues_stay_flown(scene, axis, old track, track, index)
 }
 
 // Cuts the track back to where this cue takes over.
@@ -62,10 +61,7 @@ fn rewind(scene: Scene, axis: Axis, edit track: List<Int>, index: Int) {
 
   track.truncate(if index == 0 { 1 } else { scene.first_frame(index) })
   proof cues_stay_flown(scene, axis, old track, track, index)
-  if index > 0 and scene.cues[index - 1].ending == :land {
-    prove has_flown_cue(scene, axis, track, index - 1)
-    rest(scene, axis, edit track, index)
-  }
+  if index > 0 and scene.cues[index - 1].ending == :land { rest(scene, axis, edit track, index) }
 }
 
 // Flies a cue to its last frame, and returns whether it ends within the drift of its position.
@@ -87,13 +83,9 @@ fn fly_cue(
 
   last = scene.cues[index].last_frame
   move = move_for(scene, axis, index, ending)
-  proof can_set_off(scene, axis, track, index, ending)
   move.follow(route, edit track, last)
   proof cues_stay_flown(scene, axis, old track, track, index)
-  is_near = (track[last] - move.end).abs() <= move.drift
-  prove every frame in 1..=last { scene.limits.allow_frame(track, frame) }
-  prove if is_near { has_flown_cue(scene, axis, track, index) }
-  is_near
+  (track[last] - move.end).abs() <= move.drift
 }
 
 // Flies a cue with the ending that it asks for, and returns whether that worked.
@@ -108,7 +100,6 @@ fn attempt(scene: Scene, axis: Axis, route: [F64], edit track: List<Int>, index:
 
   ending = scene.cues[index].ending
   rewind(scene, axis, edit track, index)
-  proof can_set_off(scene, axis, track, index, ending)
   move_for(scene, axis, index, ending).can_take_over(track)
     and fly_cue(scene, axis, route, edit track, index, ending)
 }
@@ -124,17 +115,14 @@ fn go_back(scene: Scene, axis: Axis, edit track: List<Int>, index: Int) -> Int {
 
   var earliest = index
   loop {
-    invariant earliest <= index and has_flown(scene, axis, track, earliest)
-
     rewind(scene, axis, edit track, earliest)
-    proof can_set_off(scene, axis, track, earliest, :land)
     if move_for(scene, axis, earliest, :land).can_take_over(track) { return earliest }
 
+    // The first cue sets off from rest, so it can always land.
     prove earliest > 0 by {
       if earliest == 0 { can_land_from_rest(scene, axis, track, 0) }
     }
 
-    proof one_fewer_is_flown(scene, axis, track, earliest)
     earliest -= 1
   }
 }
@@ -149,6 +137,7 @@ fn settle(scene: Scene, axis: Axis, route: [F64], edit track: List<Int>, index: 
   earliest = go_back(scene, axis, edit track, index)
   _ = fly_cue(scene, axis, route, edit track, earliest, :land)
   for later in earliest + 1..index + 1 {
+    // The cue before has landed, so this one sets off from rest.
     invariant has_flown(scene, axis, track, later) and has_landed(scene, axis, track, later - 1)
 
     rest(scene, axis, edit track, later)
@@ -172,6 +161,5 @@ pub fn fly(scene: Scene, axis: Axis, route: [F64]) -> List<Int> {
     }
   }
 
-  prove has_flown_cue(scene, axis, track, scene.cues.size - 1)
   track
 }

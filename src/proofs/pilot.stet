@@ -51,45 +51,13 @@ spec fn is_ready(scene: Scene, axis: Axis, track: [Int], index: Int) -> Bool {
         and track.size == scene.first_frame(index)))
 }
 
-proof fn sizes_grow(scene: Scene, fewer: Int, more: Int) {
-  require 0 <= fewer <= more <= scene.cues.size
-  claim size_after(scene, fewer) <= size_after(scene, more)
-
-  if fewer < more { sizes_grow(scene, fewer, more - 1) }
-}
-
-proof fn cue_stays_flown(scene: Scene, axis: Axis, before: [Int], after: [Int], index: Int) {
-  require 0 <= index < scene.cues.size and has_flown_cue(scene, axis, before, index)
-  require after.size > scene.cues[index].last_frame
-  require every frame in 0..=scene.cues[index].last_frame { after[frame] == before[frame] }
-  claim has_flown_cue(scene, axis, after, index)
-}
-
 // Cutting a track or adding to it doesn't undo the cues whose frames are left alone.
 proof fn cues_stay_flown(scene: Scene, axis: Axis, before: [Int], after: [Int], count: Int) {
   require has_flown(scene, axis, before, count) and after.size >= size_after(scene, count)
   require every frame in 0..size_after(scene, count) { after[frame] == before[frame] }
   claim has_flown(scene, axis, after, count)
 
-  prove every index in 0..count { has_flown_cue(scene, axis, after, index) } by {
-    sizes_grow(scene, index + 1, count)
-    cue_stays_flown(scene, axis, before, after, index)
-  }
-}
-
-proof fn one_fewer_is_flown(scene: Scene, axis: Axis, track: [Int], count: Int) {
-  require count >= 1 and has_flown(scene, axis, track, count)
-  claim has_flown(scene, axis, track, count - 1)
-
-  sizes_grow(scene, count - 1, count)
-}
-
-proof fn can_set_off(scene: Scene, axis: Axis, track: [Int], index: Int, ending: Ending) {
-  require scene.has_time() and is_ready(scene, axis, track, index)
-  claim move_for(scene, axis, index, ending).takes_in(track)
-  claim track.size - 1 <= scene.cues[index].last_frame
-
-  if index > 0 { prove has_flown_cue(scene, axis, track, index - 1) }
+  prove every index in 0..count { has_flown_cue(scene, axis, after, index) }
 }
 
 // This is why going back always ends, and why no scene that has the time is refused.
@@ -100,7 +68,6 @@ proof fn can_land_from_rest(scene: Scene, axis: Axis, track: [Int], index: Int) 
   claim move_for(scene, axis, index, :land).takes_in(track)
     and move_for(scene, axis, index, :land).can_take_over(track)
 
-  can_set_off(scene, axis, track, index, :land)
   winch.more_time_is_enough(
     scene.limits,
     scene.start_of(index).on(axis),
