@@ -1,20 +1,22 @@
 # Notes
 
 ## Open questions about the spec
-None.
+- In a scene of moves that are about as quick as they can be, an axis now and then has to land at a
+  float to keep the rules (see the rules of scenes, below). Should standard error say so? For now it
+  doesn't, since the ticket has no line for it.
 
 ## Rules that must always hold
 1. No winch is asked to move further in one frame than its speed limit.
-2. No winch is asked to change speed by more than its acceleration limit, even as it starts and stops,
-   or at a join between two cues of a scene.
+2. No winch is asked to change speed by more than its acceleration limit, even as it starts and
+   stops, or at a join between two cues of a scene.
 3. The first frame is exactly the start, and the last is exactly the end, on time. In a scene, a cue
    that lands is exactly on its position at its last frame, and at the next if there is one.
 4. A cue is refused only if no motion could fly it, and the duration that I'm told is the shortest
    that works. In a scene, that's a motion from rest to rest, after one frame of rest in every cue
    but the first, whatever floats or lands.
 5. A refused cue or scene writes nothing.
-6. During a cue, on no axis does the prop go past that cue's start or end by more than the drift that
-   I asked for. A cue that floats ends within the drift of its position.
+6. During a cue, on no axis does the prop go past that cue's start or end by more than the drift
+   that I asked for. A cue that floats ends within the drift of its position.
 7. Every frame that came near a limit is marked in the picture.
 8. In a run that succeeds, the picture and standard error say the same about drift that was lost, in
    the same words and order.
@@ -35,6 +37,8 @@ None.
 - The line for a cue that's too brief comes ahead of those about the limits. It names two thirds of
   the period, rounded up, and always in the same words, so `--period 1` gets "give it 1 frames". A
   cue with no drift on any axis doesn't get it.
+- If several options are missing, `--speed`, `--accel` and `--drift` are named ahead of `--to` and
+  `--duration`.
 - A run that's refused or can't write its files prints no line about the drift.
 - Sideways the drift wanders more slowly than it bobs. Each axis is scaled down by itself, so under
   tight limits the prop can sway further than it bobs.
@@ -68,21 +72,28 @@ None.
 ## Other rules of scenes
 - The heading and the words `float` and `land` are in lower case. Names that differ only in case are
   different. Tabs count as spaces, and a line of only spaces is blank.
-- A line that isn't UTF-8 is a mistake in the sheet. A repeated name is a mistake on its second line,
-  and durations that total too much on the line that takes them over. An empty sheet has no cues.
-- A cue after the first with a duration of 0 is too short, and not a mistake. The refusal is always in
-  the same words, so it can say "1 frames".
+- A line that isn't UTF-8 is a mistake in the sheet. A repeated name is a mistake on its second
+  line, and durations that total too much on the line that takes them over. An empty sheet has no
+  cues.
+- A cue after the first with a duration of 0 is too short, and not a mistake. The refusal is always
+  in the same words, so it can say "1 frames".
 - A duration that a message names isn't checked against the scene's total of two billion frames.
 - The sheet is read before the outputs are compared with it, so a missing sheet exits with 3 even if
   an output has its name. Printing the positions onto the sheet, as with `>>`, is refused too.
 - A cue's share of the drift is the most that fits in its own frames. It's less if the easing that
-  falls in those frames needs more room.
-- The easing is all on the side of the larger share. Neighboring cues that have more than the smaller
-  share ease as one, over as many frames as a cue of their total length takes to fade. So it can run
-  on through a short cue into the next, and a cue that's all within it gets no line for that.
-- After a move near its shortest duration, an axis can be lagging as it floats, and make that up at 1 mm a
-  frame. Over a chain of such moves, the lag that's been measured is up to twice the bound for one.
+  falls in those frames needs more room. Cues of one stretch whose shares are in the same whole
+  percent can all get the least of them.
+- The easing is all on the side of the larger share. Neighboring cues that have more than the
+  smaller share ease as one, over as many frames as a cue of their total length takes to fade. So it
+  can run on through a short cue into the next, and a cue that's all within it gets no line for
+  that.
+- After a move near its shortest duration, an axis can be lagging as it floats, and make that up at
+  1 mm a frame. Over a chain of such moves, the lag that's been measured is up to twice the bound
+  for one.
 - If that lag, or rounding, would break a rule that must always hold, that axis lands at the float
   instead, and at as few of the floats before it as it takes. No line says so. In scenes made of the
   quickest moves, that has cost up to 4 cm of the bob, and usually under 3 mm.
-- A name is shown on a chart if it fits between its cue's two joins.
+- A name is shown on a chart if it fits between its cue's two joins. A long name in a line about
+  lost drift makes the page wider.
+- In messages and in the picture, a name has U+FFFD in place of each control character but a tab,
+  each direction mark and each character that an SVG can't hold.

@@ -1,8 +1,8 @@
 # Floating Cloud Drift
 
 Adds a gentle, never-repeating bob to a flown prop's move. It writes the position at each frame for
-the console, keeps within the winches' limits, and lands exactly on the cue's end. It can also draw
-the path and its speed as an SVG.
+the console, keeps within the winches' limits, and lands exactly on the cue's end. It can fly a
+whole scene from a cue sheet, and draw the path and its speed as an SVG.
 
 ## Running it
 `stet build` writes the program to tmp/main.
@@ -18,6 +18,7 @@ axis is a winch, and the limits apply to each by itself. At 25 frames a second, 
 |-|-|
 | `--from X,Y,Z`, `--to X,Y,Z` | Where the cue starts and ends. The prop is at rest at both. |
 | `--duration FRAMES` | The last frame's number. The first is frame 0. |
+| `--scene PATH` | A cue sheet to fly, in place of `--to` and `--duration`. |
 | `--speed MM` | The most that an axis may move in one frame. |
 | `--accel MM` | The most that an axis's speed may change in one frame. |
 | `--drift MM` | How far the prop may bob up and down. It sways half as far. `X,Y,Z` sets each axis, so `0,0,250` suits a prop on one line, and `0` gives a plain move. |
@@ -40,33 +41,78 @@ If the limits leave no room for the move, nothing is written:
 
 The exit code is 1 for that, 2 for a mistake in the options, and 3 if a file can't be written.
 
+## Flying a scene
+    tmp/main --scene scene.csv --from 0,0,9000 --speed 14 --accel 3 --drift 250 --seed 7
+
+The sheet has this heading, and then a line for each cue:
+
+    cue,duration,x,y,z,end
+    fly in,225,0,0,6000,float
+    hang,750,0,0,6000,float
+    fly out,1000,0,0,9000,land
+
+Each cue goes from the position before it, or `--from`, to its own. Names are any text without a
+comma, not empty and all different. Nothing is quoted. Spaces around fields, blank lines, Windows
+line ends and a byte-order mark are ignored. The other options apply to the whole scene.
+
+- **Time.** The output is one table, from frame 0 to the sum of the durations, which can be two
+  billion at most. Each cue after the first rests for a frame before it moves, so its shortest
+  duration is one more than it would be alone.
+- **`land`** puts the prop exactly on the position at the cue's last frame, and at the next. The
+  last cue has to land.
+- **`float`** only stops the straight move. The bob carries on through the join, so the cue ends
+  within the drift of its position.
+- **The bob** fades in and out once in each stretch, which runs from the start or a landing to the
+  next landing. Each cue gets its own share of the drift on each axis. Where shares differ at a
+  float, the larger eases to the smaller within a period of the join.
+- **The picture** adds the joins and the names that fit to the charts, and each cue's position to
+  the views. A landing is a solid line and a square, and a float is a dotted line and a diamond.
+
+The lines about lost drift come in cue order, each with its cue's name. A stretch that's too brief
+is reported under its last cue, with the duration to give that cue. Each cue that's too short gets a
+line:
+
+    cloud-drift: fly in: the limits leave room for 8% of the drift on z
+    cloud-drift: fly out: the cue is too short for these limits: the shortest that would work is 170 frames
+
+The exit code is 1 if a cue is too short. Ahead of that, it's 3 if the sheet can't be read, and 2 if
+it has a mistake, which is named by its line, or has no cues, or if an output would replace it. None
+of these runs writes anything.
+
 ## Two warnings for riggers
 - **A move near its shortest duration can be some centimetres off the line, even with `--drift 0`.**
   That's up to 7 cm in a move of 20 m, and more in a longer one. Give a cue that passes close to
   scenery more time: with twice its shortest duration, the move stays within 2 mm of the line.
-- **Cues played back to back keep to the acceleration limit only if the console plays each frame 0.**
-  It repeats the last position of the cue before. If the console drops it, a prop that turns round
-  there can be asked for twice the limit.
+- **Cues played back to back keep to the acceleration limit only if the console plays each frame
+  0.** It repeats the last position of the cue before. If the console drops it, a prop that turns
+  round there can be asked for twice the limit. A scene has those frames in its one table.
 
 ## What's proved
-For every cue and seed, of the positions:
-- No axis goes over the speed limit or the acceleration limit, counting the start from rest and the
-  stop at the end.
+For every cue, scene and seed, of the positions:
+- No axis goes over the speed limit or the acceleration limit, counting the start from rest, every
+  join and the stop at the end.
 - The first frame is exactly the start, and the last is exactly the end, at the duration asked for.
-- No axis goes past the start or the end by more than its drift.
-- A cue is refused as too short only if no whole-millimetre motion could fly it, and the refusal has
-  the shortest duration that works. Wording it, and its exit code, are only tested.
-- A cue is found too brief for its drift just when it has some drift and is under two thirds of a
-  period, and the duration that's worked out for it is the least that isn't. Putting that on
-  standard error and in the picture is only tested.
+- A cue that lands is exactly on its position at its last frame, and at the next if there is one. A
+  cue that floats ends within the drift of its position.
+- During a cue, no axis goes past that cue's start or end by more than its drift.
+- A cue by itself is refused as too short only if no whole-millimetre motion could fly it, and the
+  refusal has the shortest duration that works. A scene is refused just when a cue has less than
+  that, plus one frame after the first cue, and the refusal lists each such cue in order, with that
+  duration. Wording a refusal, and its exit code, are only tested.
+- A cue or a stretch is found too brief for its drift just when it has some drift and is under two
+  thirds of a period, and the duration that's worked out for its last cue is the least that cures
+  that. Dividing a scene into stretches, and putting the line on standard error and in the picture,
+  are only tested.
 
 Of what's written:
-- What's written and drawn is a flight of the cue in the options, so no positions or picture are
-  saved or printed for a cue that's refused. Reading the options from their text is only tested.
+- What's written and drawn is a flight of the cue in the options, or of the cues that were read from
+  the sheet, so no positions or picture are saved or printed for a cue or a scene that's refused.
+  Reading the options and the sheet from their text, which includes adding up the durations, is only
+  tested.
 - The CSV that's printed is exactly the heading and then each frame's position, in order. The same
   code writes the `--csv` file, but that file's contents are only tested.
-- A run that plans a cue exits with 0 only after it has handed over the positions to be saved or
-  printed. That they arrive is only tested.
+- A run that plans a cue or a scene exits with 0 only after it has handed over the positions to be
+  saved or printed. That they arrive is only tested.
 
 Of the picture:
 - The frames that are picked for marking are exactly those at 90% or more of a limit, in order.
@@ -79,14 +125,16 @@ These stop at frame numbers. Turning them into pixels and putting them in the SV
 The proofs are about runs that finish. They don't rule out a crash, or running out of memory.
 
 ## What's only tested
-- Reading the options, the messages and the exit codes.
+- Reading the options and the sheet, the messages and the exit codes.
 - The saved CSV. For generated cues it's the same as the printed one, which is read back and checked
-  against the rules. A script checks it at the largest numbers, and at a million frames.
+  against the rules. Scripts check it at the largest numbers, at a million frames and at
+  20,000 cues.
 - The picture. Its dots, bars, legend, paths and curves are read back by the numbers on its grids,
   for generated cues. So are the marks of cues of up to 20,000 frames, and the curves up to 50,000.
   No test opens it in a browser.
 - That the move is straight, within the bounds in NOTES.md. Those come from measuring many cues.
-- That the share of the drift that's reported is the most that fits, and is the share that's flown.
+- That the share of the drift that's reported for a cue by itself is the most that fits, and is the
+  share that's flown.
 - That the picture has the same lines about lost drift as standard error, each on the page and in a
   clear row.
 - The length and the shape of the fade, and that the bob fades in fully unless the cue is too brief.
@@ -98,8 +146,16 @@ The proofs are about runs that finish. They don't rule out a crash, or running o
 - That a kill, a power cut or a failing disk leaves the old `--csv` file or the new, and never a part.
 - That one output doesn't replace the other or get mixed in with it, and that both arrive, in files,
   in pipes and on standard output.
+- That no output replaces the sheet, by any of its names.
+- That a scene of one cue has that cue's positions, and that with no drift a scene is its cues'
+  moves with a frame of rest between them.
+- That the bob carries on through a float, and fades over a stretch as over one cue. The proofs
+  would allow a prop that landed at every float.
+- That each cue's share fits the limits with its easing, and that the easing stays within a period
+  of the join. So is the lag through floats that NOTES.md gives.
+- A scene's joins, names, positions and legend in the picture.
 - That shaping the route and drawing never crash.
 
 ## What's checked as it runs
-- Each number in the options is in its range, or the run is refused.
+- Each number in the options and the sheet is in its range, or the run is refused.
 - No file is written but those that `--csv` and `--svg` name.
