@@ -1,9 +1,7 @@
 # Notes
 
 ## Open questions about the spec
-- In a scene of moves that are about as quick as they can be, an axis now and then has to land at a
-  float to keep the rules (see the rules of scenes, below). Should standard error say so? For now it
-  doesn't, since the ticket has no line for it.
+None.
 
 ## Rules that must always hold
 1. No winch is asked to move further in one frame than its speed limit.
@@ -15,13 +13,16 @@
    that works. In a scene, that's a motion from rest to rest, after one frame of rest in every cue
    but the first, whatever floats or lands.
 5. A refused cue or scene writes nothing.
-6. During a cue, on no axis does the prop go past that cue's start or end by more than the drift
-   that I asked for. A cue that floats ends within the drift of its position.
+6. During a cue, on no axis does the prop go past that cue's start or end by more than that cue's
+   own drift. A cue that floats ends within its own drift of its position.
 7. Every frame that came near a limit is marked in the picture.
 8. In a run that succeeds, the picture and standard error say the same about drift that was lost, in
    the same words and order.
 9. A scene of one cue has the same positions as that cue alone.
 10. No output replaces the cue sheet.
+11. A drift column that's all empty changes nothing, and giving every cue one drift in the sheet is
+    the same as giving it by `--drift`.
+12. A cue's drift never changes which scenes are refused as too short.
 
 ## Other rules
 - The limits are the winch's, so they apply to each of x, y and z by itself. On a diagonal the prop
@@ -60,8 +61,9 @@
   bits. A cue is planned in memory, at about 55 bytes a frame, so memory runs out well before that.
 - The picture is saved before the positions, so a run that can't save it leaves the old positions
   alone. A run that then can't save the positions leaves the new picture beside the old ones.
-- The picture's heading gives the drift that was asked for. Each line about lost drift gets a row
-  under it, without "cloud-drift: ", and makes the page 20 pixels taller.
+- The picture's heading gives the drift that was asked for, or says `drift by cue` if two cues differ
+  on any axis. Each line about lost drift gets a row under it, without "cloud-drift: ", and makes
+  the page 20 pixels taller.
 - The positions and the picture can't go to the same file or pipe, other than /dev/null. Without
   `--csv`, that means `--svg` can't be wherever standard output goes. If a clash only shows once the
   picture is saved, as with a link to a new file, the picture stays and the positions aren't written.
@@ -75,24 +77,30 @@
 - A line that isn't UTF-8 is a mistake in the sheet. A repeated name is a mistake on its second
   line, and durations that total too much on the line that takes them over. An empty sheet has no
   cues.
+- A cue's three drifts can have any number of spaces between them. The message for a wrong heading
+  names the drift column only if that heading has the word in it.
 - A cue after the first with a duration of 0 is too short, and not a mistake. The refusal is always
   in the same words, so it can say "1 frames".
 - A duration that a message names isn't checked against the scene's total of two billion frames.
 - The sheet is read before the outputs are compared with it, so a missing sheet exits with 3 even if
   an output has its name. Printing the positions onto the sheet, as with `>>`, is refused too.
-- A cue's share of the drift is the most that fits in its own frames. It's less if the easing that
-  falls in those frames needs more room. Cues of one stretch whose shares are in the same whole
-  percent can all get the least of them.
-- The easing is all on the side of the larger share. Neighboring cues that have more than the
-  smaller share ease as one, over as many frames as a cue of their total length takes to fade. So it
-  can run on through a short cue into the next, and a cue that's all within it gets no line for
-  that.
+- A cue's share of its drift is the most that fits in its own frames. It's less if the easing that
+  falls in those frames needs more room. A cue that the limits hold back can get the smaller bob of
+  another cue in its stretch, if that comes to the same whole percent of its own drift.
+- At a float, each axis eases between the sizes that the two cues really get, which is each one's
+  share of its own drift. The easing is all on the side of the larger, so a cue with no drift is
+  still from its first frame to its last, unless it moves.
+- Neighboring cues that have more than the smaller size ease as one, over as many frames as a cue of
+  their total length takes to fade. So the easing can run on through a short cue into the next, and
+  a cue that's all within it gets no line for that.
+- A stretch that's too brief is reported under its last cue even if that cue has no drift itself.
 - After a move near its shortest duration, an axis can be lagging as it floats, and make that up at
-  1 mm a frame. Over a chain of such moves, the lag that's been measured is up to twice the bound
-  for one.
+  1 mm a frame. Over a chain of such moves, the owner has accepted a measured lag of up to twice the
+  bound for one.
 - If that lag, or rounding, would break a rule that must always hold, that axis lands at the float
-  instead, and at as few of the floats before it as it takes. No line says so. In scenes made of the
-  quickest moves, that has cost up to 4 cm of the bob, and usually under 3 mm.
+  instead, and at as few of the floats before it as it takes. No line says so, and the owner has ruled
+  that none is needed. In scenes made of the quickest moves, that has cost up to 4 cm of the bob,
+  and usually under 3 mm.
 - A name is shown on a chart if it fits between its cue's two joins. A long name in a line about
   lost drift makes the page wider.
 - In messages and in the picture, a name has U+FFFD in place of each control character but a tab,
