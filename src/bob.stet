@@ -37,26 +37,30 @@ pub fn fade_frames(length: Int, period: Period) -> F64 {
 pub fn duration_needed(scene: Scene, stretch: Run) -> Int? {
   spec length = scene.cues[stretch.last].last_frame - scene.first_frame(stretch.first)
   spec others = length - scene.duration_of(stretch.last)
-  claim (result is not none)
-    == (3 * length < 2 * scene.period and scene.drift.x + scene.drift.y + scene.drift.z > 0)
+  spec drifts = any index in stretch.first..=stretch.last {
+    scene.cues[index].drift.x + scene.cues[index].drift.y + scene.cues[index].drift.z > 0
+  }
+
+  claim (result is not none) == (3 * length < 2 * scene.period and drifts)
   claim if result is some(frames) {
     3 * (others + frames - 1) < 2 * scene.period <= 3 * (others + frames)
   }
 
   (first, last) = scene.frames_of(stretch)
   missing = (2 * scene.period).ceil_div(3) - (last - first)
-  has_drift = Axis.all.any(axis => scene.drift.on(axis) > 0)
+  largest = scene.largest_drift(stretch)
+  has_drift = Axis.all.any(axis => largest.on(axis) > 0)
   if has_drift and missing > 0 { scene.duration_of(stretch.last) + missing } else { none }
 }
 
-// Returns an offset for each frame, at the full size that the scene asks for. The first and the
-// last of each stretch are zero.
+// Returns an offset for each frame, at the largest size that a cue of its stretch asks for. The
+// first and the last of each stretch are zero.
 pub fn offsets(scene: Scene) -> List<Vec3> {
-  size = scene.drift.vector()
   var bob = List<Vec3>()
   bob.reserve(scene.last_frame() + 1)
   for stretch in scene.stretches() {
     (first, last) = scene.frames_of(stretch)
+    size = scene.largest_drift(stretch).vector()
     fade_length = fade_frames(last - first, scene.period)
     for frame in first..=last {
       fade = fade_in(F64(frame - first) / fade_length) * fade_in(F64(last - frame) / fade_length)

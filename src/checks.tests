@@ -28,11 +28,10 @@ pub fn changes_of(track: [Int]) -> List<Int> {
 
 pub fn expect_scene_is_kept(scene: Scene, axis: Axis, track: [Int]) {
   expect keeps_to_limits(track, scene.limits.speed, scene.limits.acceleration)
-  drift = scene.drift.on(axis)
   var start = scene.start.on(axis), frame = 0
   expect track[0] == start
   for cue in scene.cues {
-    end = cue.end.on(axis)
+    (end, drift) = (cue.end.on(axis), cue.drift.on(axis))
     while frame <= cue.last_frame {
       expect min(start, end) - drift <= track[frame] <= max(start, end) + drift
       frame += 1

@@ -1,4 +1,5 @@
 // Reads the designer's list of cues.
+import ./cue { DriftSize }
 import ./scene { Ending, Entries, Entry }
 import ./space { Point }
 import ./winch { Frames }
@@ -35,7 +36,12 @@ fn fields_in(line: [u8]) -> List<Str> {
   text.split(',').map(field => field.trim())
 }
 
-fn read_entry(line: [u8], frames_before: Frames, names: Set<Text>) -> Entry {
+fn read_entry(
+  line: [u8],
+  frames_before: Frames,
+  names: Set<Text>,
+  usual_drift: DriftSize,
+) -> Entry {
   [name, frames, x, y, z, word] = fields_in(line) else fail Problem.bad_field_count
   if name.is_empty() { fail Problem.no_name }
   if names.has(name) { fail Problem.repeated_name }
@@ -45,15 +51,15 @@ fn read_entry(line: [u8], frames_before: Frames, names: Set<Text>) -> Entry {
   last_frame = Frames.of(frames_before + duration) else fail Problem.too_long
   end = Point.of_fields(x, y, z) else fail Problem.bad_position
   ending = Ending.from_name(word) else fail Problem.bad_ending
-  Entry { name, last_frame, end, ending }
+  Entry { name, last_frame, end, ending, drift: usual_drift }
 }
 
 fn check_heading(line: [u8]) {
   if fields_in(line).join(",") != heading { fail Problem.bad_heading }
 }
 
-// Fails with the first mistake.
-pub fn read(sheet: [u8]) -> Entries {
+// A cue with no drift of its own gets `usual_drift`. Fails with the first mistake.
+pub fn read(sheet: [u8], usual_drift: DriftSize) -> Entries {
   var cues = List<Entry>(), names = Set<Text>(), has_heading = false, last_line = 0
   for index, line in (sheet.strip_prefix(byte_order_mark) else sheet).split('\n').list() {
     if line.trim().is_empty() { continue }
@@ -61,7 +67,7 @@ pub fn read(sheet: [u8]) -> Entries {
     last_line = index + 1
     {
       if has_heading {
-        entry = read_entry(line, cues.last()?.last_frame else 0, names)
+        entry = read_entry(line, cues.last()?.last_frame else 0, names, usual_drift)
         names.add(entry.name)
         cues.push(entry)
       } else {

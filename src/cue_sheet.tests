@@ -1,13 +1,17 @@
 import ./winch { Position }
 
+const usual = DriftSize { x: 11, y: 22, z: 33 }
+
+fn read_sheet(sheet: [u8]) -> Entries { read(sheet, usual) }
+
 fn entry(name: Str, last_frame: Frames, z: Position, ending: Ending) -> Entry {
-  Entry { name, last_frame, end: Point { x: 0, y: 0, z }, ending }
+  Entry { name, last_frame, end: Point { x: 0, y: 0, z }, ending, drift: usual }
 }
 
 test "a sheet's cues are read in order, each up to the total of the durations so far" {
   sheet =
     "{heading}\nfly in,300,0,0,6000,float\nhang,750,0,0,6000,float\nfly out,300,0,0,9000,land\n"
-  expect read(sheet) == [
+  expect read_sheet(sheet) == [
     entry("fly in", 300, 6000, :float),
     entry("hang", 1050, 6000, :float),
     entry("fly out", 1350, 9000, :land),
@@ -17,7 +21,7 @@ test "a sheet's cues are read in order, each up to the total of the durations so
 test "spaces, blank lines, Windows line ends and a byte-order mark are ignored" {
   sheet = "\u{feff}\r\n cue , duration,x,y,z,\tend \r\nverse, 5, 0, 0, 6000, float\r\n \t\r\n\n"
     + " \"chorus\"  & <bows> ,7,0,0,6000,land{each("", "\r\n", "\n\n ")}"
-  expect read(sheet)
+  expect read_sheet(sheet)
     == [entry("verse", 5, 6000, :float), entry("\"chorus\"  & <bows>", 12, 6000, :land)]
 }
 
@@ -26,14 +30,14 @@ test "any cues that are written down are read back" (rows: List<(u16, Point, End
   for index, (duration, end, ending) in rows + [(0, Point { x: 1, y: 2, z: 3 }, :land)] {
     sheet.add("nº {index},{duration},{end.x},{end.y},{end.z},{ending.name}\n")
     last_frame += duration
-    expected.push(Entry { name: "nº {index}", last_frame, end, ending })
+    expected.push(Entry { name: "nº {index}", last_frame, end, ending, drift: usual })
   }
 
-  expect read(sheet) == expected
+  expect read_sheet(sheet) == expected
 }
 
 test "the largest numbers are accepted" {
-  expect read("{heading}\na,1999999999,0,0,1000000000,float\nA,1,0,0,-1000000000,land") == [
+  expect read_sheet("{heading}\na,1999999999,0,0,1000000000,float\nA,1,0,0,-1000000000,land") == [
     entry("a", 1_999_999_999, 1_000_000_000, :float),
     entry("A", 2_000_000_000, -1_000_000_000, :land),
   ]
@@ -60,31 +64,36 @@ test "the first mistake is named by its line, counting blank ones" {
   )
 
   sheet = "\n{heading}\na,5,0,0,0,float\r\n\r\n{line}\n{each("", "nonsense\n")}"
-  expect read(sheet) fails Mistake.on_line(5, found) and found == problem
+  expect read_sheet(sheet) fails Mistake.on_line(5, found) and found == problem
 }
 
 test "a line that isn't UTF-8 is a mistake, in its turn" {
   latin: List<u8> = ['c', 'a', 'f', 0xe9]
-  expect read(concat(["{heading}\n", latin, ",5,0,0,0,land"])) fails Mistake.on_line(2, :not_utf8)
-  expect read(concat(["{heading}\na\n", latin])) fails Mistake.on_line(2, :bad_field_count)
+  expect read_sheet(concat(["{heading}\n", latin, ",5,0,0,0,land"])) fails Mistake.on_line(
+    2,
+    :not_utf8,
+  )
+  expect read_sheet(concat(["{heading}\na\n", latin])) fails Mistake.on_line(2, :bad_field_count)
 }
 
 test "the heading is required" {
   first = each("a,5,0,0,0,land", "cue,duration,x,z,y,end", "Cue,duration,x,y,z,end", "{heading},")
-  expect read("\n{first}\nb,5,0,0,0,land\n") fails Mistake.on_line(2, :bad_heading)
+  expect read_sheet("\n{first}\nb,5,0,0,0,land\n") fails Mistake.on_line(2, :bad_heading)
 }
 
 test "a last cue that floats is a mistake on its own line" {
-  expect read("{heading}\na,5,0,0,0,land\n\nb,5,0,0,0,float\n\n\n") fails Mistake.on_line(
+  expect read_sheet("{heading}\na,5,0,0,0,land\n\nb,5,0,0,0,float\n\n\n") fails Mistake.on_line(
     4,
     :last_floats,
   )
 }
 
 test "a sheet has to have a cue" {
-  expect read(each("", "\u{feff}", " \n", "{heading}", "{heading}\r\n\r\n")) fails Mistake.no_cues
+  expect read_sheet(
+    each("", "\u{feff}", " \n", "{heading}", "{heading}\r\n\r\n")
+  ) fails Mistake.no_cues
 }
 
 test "no sheet crashes the reader" (bytes: List<u8>) {
-  _ = read(concat([each("", "{heading}\n", "{heading}\na,1,0,0,"), bytes])) catch _ { return }
+  _ = read_sheet(concat([each("", "{heading}\n", "{heading}\na,1,0,0,"), bytes])) catch _ { return }
 }

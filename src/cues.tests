@@ -58,7 +58,9 @@ pub data SampleScene { first: Sample, floats: Bool, later: List<SampleCue> } whe
 pub fn SampleScene.scene(self) -> Scene {
   var cue = @first.cue(), last_frame = cue.duration
   ending: Ending = if @floats and not @later.is_empty() { :float } else { :land }
-  var cues: List<Entry> = [Entry { name: "cue 0", last_frame, end: cue.end, ending }]
+  var cues: List<Entry> = [
+    Entry { name: "cue 0", last_frame, end: cue.end, ending, drift: cue.drift },
+  ]
   for index, next in @later {
     end = next.end.map(([x, y, z]) => Point { x, y, z }) else cue.end
     cue = Cue { ..cue, start: cue.end, end }
@@ -70,10 +72,34 @@ pub fn SampleScene.scene(self) -> Scene {
       last_frame,
       end,
       ending: if lands { :land } else { :float },
+      drift: cue.drift,
     })
   }
 
   Scene { ..Scene.of(@first.cue()), cues }
+}
+
+// The same scene, with each cue's drift chosen by its index.
+pub fn with_drifts(scene: Scene, drift_of: fn(Int) -> DriftSize) -> Scene {
+  cues =
+    List.filled_by(scene.cues.size, index => Entry { ..scene.cues[index], drift: drift_of(index) })
+  Scene { ..scene, cues }
+}
+
+// A sample scene in which each cue may have a drift of its own.
+pub data MixedScene { usual: SampleScene, drifts: [[SampleDrift; 3]?; 7] }
+
+pub fn MixedScene.scene(self) -> Scene {
+  scene = @usual.scene()
+  with_drifts(
+    scene,
+    index => @drifts[index].map(([x, y, z]) => DriftSize { x, y, z }) else scene.cues[index].drift,
+  )
+}
+
+// The same scene, with these drifts up and down and none sideways.
+pub fn with_heights(scene: Scene, drifts: [Int]) -> Scene {
+  with_drifts(scene, index => DriftSize { x: 0, y: 0, z: drifts[index] })
 }
 
 // Straight up and down. Each row is a cue's duration, height and ending.
@@ -81,15 +107,14 @@ pub fn vertical(limits: Limits, drift: SampleDrift, rows: [(Int, Int, Ending)]) 
   var cues = List<Entry>(), last_frame = 0
   for index, (duration, z, ending) in rows {
     last_frame += duration
-    cues.push(Entry { name: "cue {index}", last_frame, end: Point { x: 0, y: 0, z }, ending })
+    cues.push(Entry {
+      name: "cue {index}",
+      last_frame,
+      end: Point { x: 0, y: 0, z },
+      ending,
+      drift: DriftSize { x: 0, y: 0, z: drift },
+    })
   }
 
-  Scene {
-    start: Point { x: 0, y: 0, z: 0 },
-    cues,
-    limits,
-    drift: DriftSize { x: 0, y: 0, z: drift },
-    period: 150,
-    seed: 7,
-  }
+  Scene { start: Point { x: 0, y: 0, z: 0 }, cues, limits, period: 150, seed: 7 }
 }

@@ -1,6 +1,6 @@
 import ./checks
 import ./cue { DriftSize }
-import ./cues { Sample, SampleScene, crossing, vertical }
+import ./cues { Sample, SampleScene, crossing, vertical, with_drifts, with_heights }
 import ./scene { Ending }
 import ./winch { Limits }
 
@@ -93,7 +93,8 @@ test "a seed always gives the same motion, and another seed gives its own" (seed
 test "each axis's drift depends on the seed" (seed: u64) {
   (first, second) = (plan(hover(3000, seed)), plan(hover(3000, seed +% 1)))
   for axis in Axis.all {
-    expect widest_gap(first.track(axis), second.track(axis)) > first.scene.drift.on(axis) / 2
+    expect widest_gap(first.track(axis), second.track(axis))
+      > first.scene.cues[0].drift.on(axis) / 2
   }
 }
 
@@ -137,8 +138,9 @@ test "a scene of one cue has the positions of that cue alone" (sample: Sample) {
 test "with no drift, each later cue rests for a frame and then moves as it would alone" (
   sample: SampleScene,
 ) {
-  scene = Scene { ..sample.scene(), drift: DriftSize { x: 0, y: 0, z: 0 } }
-  var cue = Cue { ..sample.first.cue(), drift: scene.drift }
+  drift = DriftSize { x: 0, y: 0, z: 0 }
+  scene = with_drifts(sample.scene(), _ => drift)
+  var cue = Cue { ..sample.first.cue(), drift }
   var stitched: List<Flight> = [plan(cue)]
   for index in 1..scene.cues.size {
     duration = scene.cues[index].last_frame - scene.cues[index - 1].last_frame
@@ -206,4 +208,17 @@ test "a brief stretch is reported under its last cue, with the least duration th
   ]
   expect plan_scene(vertical(Limits { speed: 40, acceleration: 3 }, 250, rows)).lost_drift()
     == expected
+}
+
+test "a stretch is only too brief if one of its own cues has some drift" {
+  (drifts, expected) = each(
+    ([0, 0, 0, 250], []),
+    ([250, 0, 0, 250], []),
+    ([0, 1, 0, 0], [brief_line("cue 2", 71)][..]),
+    ([0, 0, 1, 0], [brief_line("cue 2", 71)][..]),
+  )
+
+  rows = [(300, 0, Ending.land), (30, 0, Ending.float), (40, 0, Ending.land), (300, 0, Ending.land)]
+  scene = with_heights(vertical(Limits { speed: 40, acceleration: 3 }, 0, rows), drifts)
+  expect plan_scene(scene).lost_drift() == expected
 }

@@ -127,10 +127,11 @@ fn last_step(track: [Int]) -> Int {
   if track.size == 1 { 0 } else { track[track.size - 1] - track[track.size - 2] }
 }
 
-// Whether the winch is somewhere that this move can be, at the end of `track`.
+// Whether the winch is somewhere that this move can judge, at the end of `track`. After a move with
+// more drift, that may be outside its own bounds, and then it can't take over.
 pub spec fn Move.takes_in(self, track: [Int]) -> Bool {
   1 <= track.size <= @deadline + 1
-    and @low() <= track[track.size - 1] <= @high()
+    and track[track.size - 1].abs() <= 2 * max_mm
     and winch.step_into(track, track.size - 1).abs() <= @limits.speed
 }
 

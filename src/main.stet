@@ -53,7 +53,7 @@ fn Options.cue(self) -> Cue {
 
 fn Options.scene_of(self, cues: Entries) -> Scene {
   limits = Limits { speed: @speed, acceleration: @acceleration }
-  Scene { start: @start, cues, limits, drift: @drift, period: @period, seed: @seed }
+  Scene { start: @start, cues, limits, period: @period, seed: @seed }
 }
 
 spec fn Options.asks_for(self, scene: Scene) -> Bool {
@@ -61,10 +61,10 @@ spec fn Options.asks_for(self, scene: Scene) -> Bool {
     and (@scene is not none
       or (scene.cues.size == 1
         and scene.cues[0].end == @end
-        and scene.cues[0].last_frame == @duration))
+        and scene.cues[0].last_frame == @duration
+        and scene.cues[0].drift == @drift))
     and scene.limits.speed == @speed
     and scene.limits.acceleration == @acceleration
-    and scene.drift == @drift
     and scene.period == @period
     and scene.seed == @seed
 }
@@ -77,8 +77,9 @@ claim before write(flown, _, _) {
       and if options.scene is none {
         flight.plan returned _
       } else {
-        flight.plan_scene returned _
-          and any cue_sheet.read(_) returned cues { flown.scene.cues == cues }
+        flight.plan_scene returned _ and any cue_sheet.read(_, usual_drift) returned cues {
+          usual_drift == options.drift and flown.scene.cues == cues
+        }
       }
   }
 }
@@ -140,11 +141,11 @@ fn check_sheet_is_kept(sheet_path: Path, csv: Path?, svg: Path?) {
   }
 }
 
-fn read_cues(sheet_path: Path, csv: Path?, svg: Path?) -> Entries {
+fn read_cues(sheet_path: Path, usual_drift: DriftSize, csv: Path?, svg: Path?) -> Entries {
   claim never uses files except [files.read]
 
   contents = io.read(sheet_path) catch reason { fail Unreadable { reason } }
-  cues = cue_sheet.read(contents)
+  cues = cue_sheet.read(contents, usual_drift)
   check_sheet_is_kept(sheet_path, csv, svg)
   cues
 }
@@ -179,7 +180,7 @@ fn run(options: Options) {
 
   (csv, svg) = (options.csv?.path(), options.svg?.path())
   flown = if options.scene is some(file) {
-    flight.plan_scene(options.scene_of(read_cues(file.path(), csv, svg)))
+    flight.plan_scene(options.scene_of(read_cues(file.path(), options.drift, csv, svg)))
   } else {
     flight.plan(options.cue())
   }

@@ -512,7 +512,7 @@ fn rows_of(scene: Scene) -> Text {
 
 fn options_for(scene: Scene) -> Text {
   "--from {scene.start} --speed {scene.limits.speed} --accel {scene.limits.acceleration} "
-    + "--drift {scene.drift} --period {scene.period} --seed {scene.seed}"
+    + "--drift {scene.cues[0].drift} --period {scene.period} --seed {scene.seed}"
 }
 
 fn lost_drift_in(svg: Str) -> Text {

@@ -81,7 +81,7 @@ pub fn draw(flown: Flight) -> Text {
     <title>Cloud drift</title>
     {styles}<rect class="page" width="100%" height="100%"/>
     <text class="heading" x="80" y="42">Cloud drift</text>
-    <text x="80" y="66">From {scene.start.text()} to {end.text()} in {length} · drift {scene.drift.text()} · period {scene.period} · seed {scene.seed}</text>
+    <text x="80" y="66">From {scene.start.text()} to {end.text()} in {length} · drift {scene.cues[0].drift.text()} · period {scene.period} · seed {scene.seed}</text>
     {warnings(86, lost_drift)}{legend(92 + shift, flown, marks)}{endings}{front}{plan}{height}{speed}{strips}</svg>
 
     """

@@ -16,7 +16,7 @@ pub spec fn keeps_cue(scene: Scene, axis: Axis, track: [Int], index: Int) -> Boo
   last = scene.cues[index].last_frame
   start = scene.start_of(index).on(axis)
   end = scene.cues[index].end.on(axis)
-  drift = scene.drift.on(axis)
+  drift = scene.cues[index].drift.on(axis)
   first <= last < track.size
     and (every frame in first..=last {
       min(start, end) - drift <= track[frame] <= max(start, end) + drift
@@ -40,7 +40,7 @@ fn move_for(scene: Scene, axis: Axis, index: Int, ending: Ending) -> Move {
     start: scene.start_of(index).on(axis),
     end: scene.cues[index].end.on(axis),
     deadline: if ending == :land { scene.cues[index].last_frame } else { max_frames },
-    drift: scene.drift.on(axis),
+    drift: scene.cues[index].drift.on(axis),
     limits: scene.limits,
   }
 }

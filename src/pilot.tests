@@ -1,5 +1,5 @@
 import ./checks
-import ./cues { SampleScene, vertical }
+import ./cues { MixedScene, SampleScene, vertical, with_heights }
 import ./winch { Limits }
 
 const slow = Limits { speed: 3, acceleration: 1 }
@@ -12,6 +12,15 @@ test "even a wild route is flown within the rules of a scene" (
   sample: SampleScene,
   wishes: [i16; 5],
 ) {
+  scene = sample.scene()
+  hold = each(1, 40)
+  route = List.filled_by(scene.last_frame() + 1, frame => F64(wishes[frame / hold % 5]) / 8.0)
+  for axis in Axis.all {
+    checks.expect_scene_is_kept(scene, axis, fly(scene, axis, route))
+  }
+}
+
+test "even a wild route is held to each cue's own drift" (sample: MixedScene, wishes: [i16; 5]) {
   scene = sample.scene()
   hold = each(1, 40)
   route = List.filled_by(scene.last_frame() + 1, frame => F64(wishes[frame / hold % 5]) / 8.0)
@@ -41,4 +50,11 @@ test "a float lands instead if the next cue couldn't take over from it" {
 test "a float lands instead if it would end too far from its position" {
   scene = vertical(slow, 2, [(7, 9, :float), (2, 9, :land)])
   expect fly_near(scene, [0; 10]) == [0, 0, 0, 1, 3, 6, 8, 9, 9, 9]
+}
+
+test "a float lands instead if it would end outside the next cue's smaller drift" {
+  scene = vertical(slow, 9, [(8, 0, :float), (6, 0, :land)])
+  route = [0, 1, 2, 3, 4, 4, 4, 4, 4, 4, 3, 2, 1, 0, 0]
+  expect fly_near(with_heights(scene, [9, 4]), route) == route
+  expect fly_near(with_heights(scene, [9, 3]), route)[..10] == [0, 1, 2, 3, 4, 4, 3, 1, 0, 0]
 }

@@ -6,7 +6,7 @@ import ./winch { Frames, Limits }
 pub type Ending = float | land
 
 // One cue of a scene. Its name is empty only if it came from the options, and not from a sheet.
-pub data Entry { name: Text, last_frame: Frames, end: Point, ending: Ending }
+pub data Entry { name: Text, last_frame: Frames, end: Point, ending: Ending, drift: DriftSize }
 
 // The name with U+FFFD for whatever a terminal would act on or an SVG can't hold, so that it reads
 // the same in both.
@@ -29,21 +29,15 @@ pub type Entries = List<Entry>
   where it.size > 0 and it[it.size - 1].ending == :land,
     every later in 1..it.size { it[later - 1].last_frame <= it[later].last_frame }
 
-pub data Scene {
-  start: Point,
-  cues: Entries,
-  limits: Limits,
-  drift: DriftSize,
-  period: Period,
-  seed: u64,
-}
+pub data Scene { start: Point, cues: Entries, limits: Limits, period: Period, seed: u64 }
 
 pub fn Scene.of(cue: Cue) -> Scene {
   Scene {
     start: cue.start,
-    cues: [Entry { name: "", last_frame: cue.duration, end: cue.end, ending: :land }],
+    cues: [
+      Entry { name: "", last_frame: cue.duration, end: cue.end, ending: :land, drift: cue.drift },
+    ],
     limits: cue.limits,
-    drift: cue.drift,
     period: cue.period,
     seed: cue.seed,
   }
@@ -82,7 +76,7 @@ fn Scene.move_in(self, index: Int, duration: Frames) -> Cue {
     end: @cues[index].end,
     duration,
     limits: @limits,
-    drift: @drift,
+    drift: @cues[index].drift,
     period: @period,
     seed: @seed,
   }
@@ -98,6 +92,17 @@ pub data Run { first: Int, last: Int }
 // The first frame of these cues and the last.
 pub fn Scene.frames_of(self, run: Run) -> (Int, Int) {
   (@first_frame(run.first), @cues[run.last].last_frame)
+}
+
+// The most drift that any of these cues asks for, on each axis.
+pub fn Scene.largest_drift(self, run: Run) -> DriftSize {
+  var largest = DriftSize { x: 0, y: 0, z: 0 }
+  for index in run.first..run.last + 1 {
+    DriftSize { x, y, z } = @cues[index].drift
+    largest = DriftSize { x: max(largest.x, x), y: max(largest.y, y), z: max(largest.z, z) }
+  }
+
+  largest
 }
 
 // The runs of cues from one landing to the next.
