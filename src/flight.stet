@@ -8,8 +8,8 @@ import ./space { Axis, Vec3 }
 import ./straight
 import ./winch { Frames }
 
-// Each axis's position at every frame of a scene, and the share of the drift that each cue had room
-// for.
+// Each axis's position at every frame of a scene, and the share of its own drift that each cue had
+// room for.
 pub type Flight {
   pub readonly scene: Scene,
   pub readonly x: List<Int>,

@@ -1,6 +1,6 @@
 import ./checks
 import ./cue { DriftSize }
-import ./cues { Sample, SampleScene, crossing, vertical, with_drifts, with_heights }
+import ./cues { MixedScene, Sample, SampleScene, crossing, vertical, with_drifts, with_heights }
 import ./scene { Ending }
 import ./winch { Limits }
 
@@ -129,6 +129,12 @@ test "every axis of a scene keeps the rules" (sample: SampleScene) {
   for axis in Axis.all { checks.expect_scene_is_kept(scene, axis, flown.track(axis)) }
 }
 
+test "every axis keeps the rules with each cue's own drift" (sample: MixedScene) {
+  scene = sample.scene()
+  flown = plan_scene(scene)
+  for axis in Axis.all { checks.expect_scene_is_kept(scene, axis, flown.track(axis)) }
+}
+
 test "a scene of one cue has the positions of that cue alone" (sample: Sample) {
   alone = plan(sample.cue())
   flown = plan_scene(SampleScene { first: sample, floats: false, later: [] }.scene())
@@ -221,4 +227,11 @@ test "a stretch is only too brief if one of its own cues has some drift" {
   rows = [(300, 0, Ending.land), (30, 0, Ending.float), (40, 0, Ending.land), (300, 0, Ending.land)]
   scene = with_heights(vertical(Limits { speed: 40, acceleration: 3 }, 0, rows), drifts)
   expect plan_scene(scene).lost_drift() == expected
+}
+
+test "the prop holds still for a cue with no drift, between two that float" (seed: u64) {
+  rows = [(400, -1200, Ending.float), (250, -1200, Ending.float), (900, 0, Ending.land)]
+  scene = with_heights(vertical(Limits { speed: 40, acceleration: 3 }, 0, rows), [250, 0, 40])
+  flown = plan_scene(Scene { ..scene, seed })
+  expect flown.z[398..=653].all(height => height == -1200) and flown.lost_drift().is_empty()
 }

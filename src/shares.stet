@@ -1,15 +1,17 @@
-// Gives each cue as much of the bob as its limits have room for. Shrinking all of an axis's bob
+// Gives each cue as much of its drift as its limits have room for. Shrinking all of an axis's bob
 // keeps it smooth, where cutting off its peaks would show as a jolt.
 //
-// The bob goes on in layers. The first covers a whole stretch, and is as thick as its tightest cue
-// allows. Each run of cues that has room for more then gets another, which eases in and out beside
-// the cues that are full. A layer is measured with its easing, so that fits the limits too.
+// The bob goes on in layers. The first covers a whole stretch, and is as thick as the cue that asks
+// for least, or has least room, allows. Each run of cues that can take more then gets another,
+// which eases in and out beside the cues that are full. A layer is measured with its easing, so
+// that fits the limits too. A level is a part of the stretch's bob, which has the size of its
+// largest drift, and a share is a part of one cue's own drift.
 import ./bob
 import ./scene { Run, Scene }
 import ./space { Axis, Vec3 }
 import ./winch { Limits }
 
-// More of the bob on one axis, for a run of cues that has the share `below` already.
+// More of the bob on one axis, for a run of cues that has the level `below` already.
 data Layer {
   axis: Axis,
   run: Run,
@@ -85,9 +87,25 @@ fn Layer.room(self, frames: (Int, Int), limits: Limits, route: [Vec3], offsets: 
 // A share as it's reported.
 pub fn percent(share: F64) -> F64 { (share * 100.0).floor() }
 
+// Nothing is all of nothing, so a cue that asks for no drift never loses any.
+fn part_of(part: F64, whole: F64) -> F64 {
+  if part == whole { 1.0 } else { part / whole }
+}
+
+// The level at which each cue would have all of its own drift.
+fn levels_asked(scene: Scene, axis: Axis) -> List<F64> {
+  scene.stretches().flat_map(stretch => {
+    largest = F64(scene.largest_drift(stretch).on(axis))
+    scene.cues[stretch.first..=stretch.last].map(
+      entry => part_of(F64(entry.drift.on(axis)), largest)
+    )
+  })
+}
+
 // Adds one axis of the bob to `route`, and returns each cue's share.
 fn fill(scene: Scene, axis: Axis, offsets: [Vec3], edit route: List<Vec3>) -> List<F64> {
-  var shares = List.filled(scene.cues.size, 1.0)
+  asked = levels_asked(scene, axis)
+  var levels = copy asked
   var layers = scene.stretches().map(stretch => Layer(scene, axis, stretch, 0.0))
   while layers.pop() is some(layer) {
     Run { first, last } = layer.run
@@ -95,8 +113,8 @@ fn fill(scene: Scene, axis: Axis, offsets: [Vec3], edit route: List<Vec3>) -> Li
     for index in first..=last {
       frames = scene.frames_of(Run { first: index, last: index })
       room = layer.room(frames, scene.limits, route, offsets)
-      shares[index] = min(shares[index], layer.below + room)
-      top = min(top, shares[index])
+      levels[index] = min(levels[index], layer.below + room)
+      top = min(top, levels[index])
     }
 
     thickness = axis.unit() * (top - layer.below)
@@ -104,13 +122,16 @@ fn fill(scene: Scene, axis: Axis, offsets: [Vec3], edit route: List<Vec3>) -> Li
       route[frame] += thickness * layer.offset_at(offsets, frame)
     }
 
-    // Every cue in the same whole percent counts as full. Otherwise a scene of many cues could need
-    // a layer for each, and so take time in proportion to their square.
+    // Every cue in the same whole percent of its own drift counts as full. Otherwise a scene of
+    // many cues could need a layer for each, and so take time in proportion to their square.
     var roomy = first
     for index in first..=last + 1 {
-      if index <= last and percent(shares[index]) > percent(top) { continue }
+      if index <= last
+          and percent(part_of(levels[index], asked[index])) > percent(part_of(top, asked[index])) {
+        continue
+      }
 
-      if index <= last { shares[index] = top }
+      if index <= last { levels[index] = top }
       if roomy < index {
         layers.push(Layer(scene, axis, Run { first: roomy, last: index - 1 }, top))
       }
@@ -119,10 +140,10 @@ fn fill(scene: Scene, axis: Axis, offsets: [Vec3], edit route: List<Vec3>) -> Li
     }
   }
 
-  shares
+  List.filled_by(levels.size, index => part_of(levels[index], asked[index]))
 }
 
-// Adds the bob to `route`, and returns the share of it that each cue got, from 0 to 1.
+// Adds the bob to `route`, and returns the share of its own drift that each cue got, from 0 to 1.
 pub fn add_bob(scene: Scene, edit route: List<Vec3>) -> List<Vec3> {
   offsets = bob.offsets(scene)
   x = fill(scene, :x, offsets, edit route)

@@ -1,4 +1,5 @@
-import ./cues { SampleScene, vertical }
+import ./cue { DriftSize }
+import ./cues { MixedScene, SampleScene, vertical, with_drifts, with_heights }
 import ./scene { Ending }
 import ./straight
 
@@ -146,5 +147,131 @@ test "each cue has the most that fits in its own frames, however many shares dif
   expect plan.shares.map(share => percent(share)) == [36.0, 51.0, 78.0, 43.0, 100.0]
   for index in 0..4 {
     expect plan.load_with(scene, index, plan.shares[index] + 0.01) > 1.0
+  }
+}
+
+// The plan of a scene whose cues have drifts of their own, in millimetres. `noise` is the bob of a
+// drift of 1 mm, and `sizes` has the drift that each cue is said to get.
+data SizedPlan { plan: Plan, noise: List<F64>, sizes: List<F64> }
+
+fn SizedPlan.new(scene: Scene, axis: Axis) -> SizedPlan {
+  plan = Plan(scene, axis)
+  noise = along(axis, bob.offsets(with_drifts(scene, _ => DriftSize { x: 1, y: 1, z: 1 })))
+  sizes = List.filled_by(
+    scene.cues.size,
+    index => plan.shares[index] * F64(scene.cues[index].drift.on(axis)),
+  )
+  SizedPlan { plan, noise, sizes }
+}
+
+fn SizedPlan.offset(self, frame: Int) -> F64 { @plan.route[frame] - @plan.plain[frame] }
+
+fn SizedPlan.has_size(self, frame: Int, size: F64) -> Bool {
+  (@offset(frame) - size * @noise[frame]).abs() <= 1e-9
+}
+
+fn SizedPlan.load_with(self, scene: Scene, index: Int, size: F64) -> F64 {
+  (first, last) = scene.frames_of(Run { first: index, last: index })
+  load(scene.limits, first, last, @noise.size, frame => @plan.plain[frame] + size * @noise[frame])
+}
+
+test "the route fits the limits, however the cues' drifts differ" (sample: MixedScene) {
+  scene = sample.scene()
+  for axis in Axis.all {
+    route = Plan(scene, axis).route
+    expect load(scene.limits, 0, route.size - 1, route.size, frame => route[frame]) <= 1.0 + 1e-9
+  }
+}
+
+test "a cue has no more than its own size, and all of it but for a period beside a smaller one" (
+  sample: MixedScene,
+) {
+  scene = sample.scene()
+  for axis in Axis.all {
+    sized = SizedPlan(scene, axis)
+    expect sized.plan.shares.all(share => 0.0 <= share <= 1.0)
+    for stretch in scene.stretches() {
+      for index in stretch.first..=stretch.last {
+        size = sized.sizes[index]
+        var from = scene.first_frame(index), to = scene.cues[index].last_frame
+        for frame in from..=to {
+          expect sized.offset(frame).abs() <= size * sized.noise[frame].abs() + 1e-9
+        }
+
+        for other in stretch.first..=stretch.last {
+          if sized.sizes[other] >= size - 1e-10 { continue }
+          if other < index {
+            from = max(from, scene.first_frame(other + 1) + scene.period)
+          }
+
+          if other > index {
+            to = min(to, scene.cues[other - 1].last_frame - scene.period)
+          }
+        }
+
+        for frame in from..=to { expect sized.has_size(frame, size) }
+      }
+    }
+  }
+}
+
+test "the bob never falls below the least size of its stretch, which is the most that fits" (
+  sample: MixedScene,
+) {
+  scene = sample.scene()
+  for axis in Axis.all {
+    sized = SizedPlan(scene, axis)
+    for stretch in scene.stretches() {
+      least = sized.sizes[stretch.first..=stretch.last].min() else panic("a stretch has a cue")
+      (first, last) = scene.frames_of(stretch)
+      for frame in first..=last {
+        expect sized.offset(frame).abs() >= least * sized.noise[frame].abs() - 1e-9
+      }
+
+      expect any index in stretch.first..=stretch.last {
+        F64(scene.cues[index].drift.on(axis)) <= least + 1e-9
+          or sized.load_with(scene, index, least + 0.01) >= 1.0 - 1e-9
+      }
+    }
+  }
+}
+
+const roomy_limits = Limits { speed: 1_000_000_000, acceleration: 1_000_000_000 }
+
+test "asking for less isn't losing any" (sample: MixedScene) {
+  scene = Scene { ..sample.scene(), limits: roomy_limits }
+  for axis in Axis.all { expect Plan(scene, axis).shares.all(share => share == 1.0) }
+}
+
+fn eased(from: F64, to: F64, frames: Int) -> F64 {
+  done = (F64(frames) / 150.0).clamp(0.0, 1.0)
+  from + (to - from) * (3.0 * done.powi(2) - 2.0 * done.powi(3))
+}
+
+test "at a float the drift changes over a period, on the side of the larger" {
+  (small, middle, large) = each((0, 40, 250), (249, 250, 251), (0, 1, 100_000))
+  rows = List.filled(3, (500, 0, Ending.float)) + [(500, 0, :land)]
+  scene = with_heights(vertical(roomy_limits, 0, rows), [small, middle, large, small])
+  sized = SizedPlan(scene, :z)
+  for frame in 0..=1000 {
+    expect sized.has_size(frame, eased(F64(small), F64(middle), frame - 501))
+  }
+
+  for frame in 1001..=1250 {
+    expect sized.has_size(frame, eased(F64(middle), F64(large), frame - 1001))
+  }
+
+  for frame in 1251..=2000 {
+    expect sized.has_size(frame, eased(F64(small), F64(large), 1500 - frame))
+  }
+}
+
+test "the bob eases from what a fast fly-in has room for to the next cue's drift, without a dip" {
+  rows = [(225, -3000, Ending.float), (750, -3000, Ending.land)]
+  (drift, reported) = each((250, 8.0), (1000, 2.0))
+  sized = SizedPlan(with_heights(vertical(winch_limits, 0, rows), [drift, 40]), :z)
+  expect sized.plan.shares.map(share => percent(share)) == [reported, 100.0]
+  for frame in 0..=975 {
+    expect sized.has_size(frame, eased(sized.sizes[0], 40.0, frame - 226))
   }
 }
