@@ -65,6 +65,7 @@ pub fn draw(flown: Flight) -> Text {
     strips.push(timeline.strip(area, flown, kind_marks))
   }
 
+  drift: Text = if scene.common_drift() is some(size) { size.text() } else { "by cue" }
   var length = scene.last_frame().with_noun("frame", "frames")
   var styles: List<Html> = [style], endings = List<Html>()
   if scene.is_from_sheet() {
@@ -81,7 +82,7 @@ pub fn draw(flown: Flight) -> Text {
     <title>Cloud drift</title>
     {styles}<rect class="page" width="100%" height="100%"/>
     <text class="heading" x="80" y="42">Cloud drift</text>
-    <text x="80" y="66">From {scene.start.text()} to {end.text()} in {length} · drift {scene.cues[0].drift.text()} · period {scene.period} · seed {scene.seed}</text>
+    <text x="80" y="66">From {scene.start.text()} to {end.text()} in {length} · drift {drift} · period {scene.period} · seed {scene.seed}</text>
     {warnings(86, lost_drift)}{legend(92 + shift, flown, marks)}{endings}{front}{plan}{height}{speed}{strips}</svg>
 
     """

@@ -1,6 +1,6 @@
 import ./checks
 import ./cue { Cue, DriftSize }
-import ./cues { Sample, SampleScene, crossing, vertical }
+import ./cues { Sample, SampleScene, crossing, vertical, with_drifts }
 import ./reading { Panel, Pixel, between }
 import ./scene { Ending, Entry, Scene }
 import ./space { Axis }
@@ -367,6 +367,25 @@ test "a scene's heading counts its cues and frames, and a legend tells the endin
     expect reading.starts(legend, "position {ending.name}") == [(words.x - 18.0, words.y - 4.0)]
     expect reading.starts(legend, "join {ending.name}") == [(words.x - 38.0, words.y - 12.0)]
   }
+}
+
+test "a scene's heading gives the drift only if every cue has the same" {
+  usual = DriftSize { x: 10, y: 20, z: 30 }
+  (other, words) = each(
+    (usual, "10,20,30"),
+    (DriftSize { ..usual, x: 11 }, "by cue"),
+    (DriftSize { ..usual, y: 0 }, "by cue"),
+    (DriftSize { ..usual, z: 29 }, "by cue"),
+  )
+
+  odd_one = each(0..3)
+  scene = with_drifts(hangs([("a", 300), ("b", 300), ("c", 300)]), index => if index == odd_one {
+    other
+  } else {
+    usual
+  })
+
+  expect draw(flight.plan_scene(scene)).contains(" 900 frames · drift {words} · period 150 · ")
 }
 
 test "the style sheet tells floats from landings, and doesn't fill in the dashed line" {

@@ -45,6 +45,18 @@ pub fn Scene.of(cue: Cue) -> Scene {
 
 pub fn Scene.is_from_sheet(self) -> Bool { not @cues[0].name.is_empty() }
 
+// The drift that all of the cues have, unless they differ.
+pub fn Scene.common_drift(self) -> DriftSize? {
+  claim if result is some(drift) {
+    every entry in @cues { entry.drift == drift }
+  } else {
+    any entry in @cues { entry.drift != @cues[0].drift }
+  }
+
+  first = @cues[0].drift
+  if @cues.all(entry => entry.drift == first) { first } else { none }
+}
+
 pub fn Scene.last_frame(self) -> Frames { @cues[@cues.size - 1].last_frame }
 
 // Where a cue's straight move has its frame 0. After the first cue, this is the frame of rest.
