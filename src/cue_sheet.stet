@@ -5,19 +5,23 @@ import ./space { Point }
 import ./winch { Frames }
 
 const heading = "cue,duration,x,y,z,end"
+const drift_heading = "cue,duration,x,y,z,end,drift"
 const byte_order_mark = "\u{feff}"
 
-pub table Problem | message: LogLine {
-  not_utf8        | "it isn't UTF-8 text"
-  bad_heading     | "the heading has to be cue,duration,x,y,z,end"
-  bad_field_count | "a cue has to have six fields: cue,duration,x,y,z,end"
-  no_name         | "the cue has no name"
-  repeated_name   | "an earlier cue has the same name"
-  bad_duration    | "the duration has to be whole frames, from 0 to two billion"
-  too_long        | "the durations total more than two billion frames"
-  bad_position    | "x, y and z have to be whole millimetres, each within a billion of 0"
-  bad_ending      | "the end has to be float or land"
-  last_floats     | "the last cue has to land"
+pub table Problem   | message: LogLine {
+  not_utf8          | "it isn't UTF-8 text"
+  bad_heading       | "the heading has to be cue,duration,x,y,z,end"
+  bad_drift_heading | "the heading has to be cue,duration,x,y,z,end,drift"
+  bad_field_count   | "a cue has to have six fields: cue,duration,x,y,z,end"
+  not_seven_fields  | "a cue has to have seven fields: cue,duration,x,y,z,end,drift"
+  no_name           | "the cue has no name"
+  repeated_name     | "an earlier cue has the same name"
+  bad_duration      | "the duration has to be whole frames, from 0 to two billion"
+  too_long          | "the durations total more than two billion frames"
+  bad_position      | "x, y and z have to be whole millimetres, each within a billion of 0"
+  bad_ending        | "the end has to be float or land"
+  bad_drift         | "the drift has to be empty, MM or X Y Z in whole millimetres, each from 0 to a billion"
+  last_floats       | "the last cue has to land"
 }
 
 pub type Mistake = on_line(Int, Problem) | no_cues
@@ -36,13 +40,26 @@ fn fields_in(line: [u8]) -> List<Str> {
   text.split(',').map(field => field.trim())
 }
 
+fn read_drift(field: Str, usual_drift: DriftSize) -> DriftSize {
+  if field.is_empty() { return usual_drift }
+
+  // It's written as for --drift, but with spaces in place of the commas.
+  DriftSize.read(field.words().list().join(",")) else fail Problem.bad_drift
+}
+
 fn read_entry(
   line: [u8],
+  has_drift_column: Bool,
   frames_before: Frames,
   names: Set<Text>,
   usual_drift: DriftSize,
 ) -> Entry {
-  [name, frames, x, y, z, word] = fields_in(line) else fail Problem.bad_field_count
+  var fields = fields_in(line)
+  if not has_drift_column { fields.push("") }
+  [name, frames, x, y, z, word, drift] = fields else {
+    fail if has_drift_column { Problem.not_seven_fields } else { Problem.bad_field_count }
+  }
+
   if name.is_empty() { fail Problem.no_name }
   if names.has(name) { fail Problem.repeated_name }
 
@@ -51,27 +68,37 @@ fn read_entry(
   last_frame = Frames.of(frames_before + duration) else fail Problem.too_long
   end = Point.of_fields(x, y, z) else fail Problem.bad_position
   ending = Ending.from_name(word) else fail Problem.bad_ending
-  Entry { name, last_frame, end, ending, drift: usual_drift }
+  Entry { name, last_frame, end, ending, drift: read_drift(drift, usual_drift) }
 }
 
-fn check_heading(line: [u8]) {
-  if fields_in(line).join(",") != heading { fail Problem.bad_heading }
+// Returns whether the sheet has the drift column.
+fn read_heading(line: [u8]) -> Bool {
+  given = fields_in(line).join(",")
+  if given == heading { return false }
+  if given == drift_heading { return true }
+  fail if given.lower_ascii().contains("drift") {
+    Problem.bad_drift_heading
+  } else {
+    Problem.bad_heading
+  }
 }
 
 // A cue with no drift of its own gets `usual_drift`. Fails with the first mistake.
 pub fn read(sheet: [u8], usual_drift: DriftSize) -> Entries {
-  var cues = List<Entry>(), names = Set<Text>(), has_heading = false, last_line = 0
+  var cues = List<Entry>(), names = Set<Text>(), last_line = 0
+  var has_heading = false, has_drift_column = false
   for index, line in (sheet.strip_prefix(byte_order_mark) else sheet).split('\n').list() {
     if line.trim().is_empty() { continue }
 
     last_line = index + 1
     {
       if has_heading {
-        entry = read_entry(line, cues.last()?.last_frame else 0, names, usual_drift)
+        entry =
+          read_entry(line, has_drift_column, cues.last()?.last_frame else 0, names, usual_drift)
         names.add(entry.name)
         cues.push(entry)
       } else {
-        check_heading(line)
+        has_drift_column = read_heading(line)
         has_heading = true
       }
     } catch problem {

@@ -97,3 +97,69 @@ test "a sheet has to have a cue" {
 test "no sheet crashes the reader" (bytes: List<u8>) {
   _ = read_sheet(concat([each("", "{heading}\n", "{heading}\na,1,0,0,"), bytes])) catch _ { return }
 }
+
+test "a cue's drift is one number, three, or empty for the usual one" {
+  (field, [x, y, z]) = each(
+    ("", [11, 22, 33]),
+    (" \t", [11, 22, 33]),
+    ("0", [0, 0, 0]),
+    (" 251 ", [125, 125, 251]),
+    ("1000000000", [500_000_000, 500_000_000, 1_000_000_000]),
+    ("0 0 40", [0, 0, 40]),
+    (" 1000000000  2\t3 ", [1_000_000_000, 2, 3]),
+  )
+
+  sheet = " cue,duration,x,y,z,end , drift\r\na,5,0,0,0,float,{field}\r\nb,5,0,0,0,land,"
+  expect read_sheet(sheet) == [
+    Entry { ..entry("a", 5, 0, :float), drift: DriftSize { x, y, z } },
+    entry("b", 10, 0, :land),
+  ]
+}
+
+test "any drifts that are written down are read back" (drifts: List<DriftSize?>) {
+  var sheet = "{drift_heading}\n"
+  for index, drift in drifts {
+    sheet.add("{index},1,0,0,0,float,{drift.map(size => "{size.x} {size.y} {size.z}") else ""}\n")
+  }
+
+  expect read_sheet("{sheet}out,1,0,0,0,land,").map(cue => cue.drift)
+    == drifts.map(drift => drift else usual) + [usual]
+}
+
+test "a bad drift is named by its line" {
+  field = each(
+    "-5",
+    "1000000001",
+    "2.5",
+    "25mm",
+    "none",
+    "0 250",
+    "1 2 3 4",
+    "1 -2 3",
+    "1 2 1000000001",
+    "1;2;3",
+    "- 5",
+  )
+  sheet = "{drift_heading}\na,5,0,0,0,float,7\n\nb,5,0,0,0,{each("land", "float")},{field}\n"
+  expect read_sheet(sheet) fails Mistake.on_line(4, :bad_drift)
+}
+
+test "each cue has as many fields as the heading" {
+  (first, line, problem) = each(
+    (heading, "a,5,0,0,0,land,40", Problem.bad_field_count),
+    (drift_heading, "a,5,0,0,0,land", Problem.not_seven_fields),
+    (drift_heading, "a,5,0,0,0,land,40,", Problem.not_seven_fields),
+    (drift_heading, "a,5,0,0,0,land,0,0,40", Problem.not_seven_fields),
+  )
+
+  expect read_sheet("{first}\n{line}\n") fails Mistake.on_line(2, found) and found == problem
+}
+
+test "a wrong heading that's meant to have the drift column is told the right one" {
+  first = each("{heading},Drift", "{drift_heading},", "cue,duration,x,y,z,drift,end")
+  expect read_sheet("{first}\na,5,0,0,0,land,\n") fails Mistake.on_line(1, :bad_drift_heading)
+}
+
+test "no drift crashes the reader" (bytes: List<u8>) {
+  _ = read_sheet(concat(["{drift_heading}\na,1,0,0,0,land,", bytes])) catch _ { return }
+}

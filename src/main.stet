@@ -14,7 +14,7 @@ data Options {
   start: Point,          // where the cue starts: x is across the stage, y is upstage and z is up
   end: Point?,           // where it ends (required without --scene)
   duration: Frames?,     // how long it takes (required without --scene)
-  scene: cli.File?,      // fly the cues in this sheet, whose heading is cue,duration,x,y,z,end
+  scene: cli.File?,      // fly the cues in this sheet, headed cue,duration,x,y,z,end[,drift]
   speed: Limit,          // the most that an axis may move in one frame
   acceleration: Limit,   // the most that an axis's speed may change in one frame
   drift: DriftSize,      // how far it may bob, with half as much sway, or X,Y,Z to set each axis

@@ -4,7 +4,7 @@ import sha256
 import server/scenarios { CommandResult, main_host, read_file, run_command, write_file }
 import ./bob
 import ./checks
-import ./cues { Sample, SamplePeriod, SampleScene }
+import ./cues { MixedScene, Sample, SamplePeriod, SampleScene }
 import ./reading
 import ./scene { Run }
 import ./space { Axis }
@@ -666,5 +666,163 @@ test "a sheet that can't be read is reported, and nothing is written" with scena
     }
 
     expect is_nothing_written()
+  })
+}
+
+fn run_drift_scene(rows: Str, options: Str) -> CommandResult {
+  write_file("scene.csv", "cue,duration,x,y,z,end,drift\n{rows}")
+  run_command("--scene scene.csv {options}")
+}
+
+test "each cue bobs by its own drift, and the picture says so" with scenarios {
+  stdout = table_of(
+    "0,0,6000 -9,13,5959 -15,12,5912 12,-51,5734 59,-95,5536 79,-33,5442 59,30,5443 "
+      + "14,18,5465 0,0,5400 0,0,5400 0,0,5400 0,0,5400 0,0,5400 0,0,5400 0,0,5400 0,0,5451 "
+      + "0,0,5540 0,0,5587 0,0,5681 0,0,5764 0,0,5859 0,0,5951 0,0,6000"
+  )
+
+  with_tool(() => {
+    expect run_drift_scene(
+      "come down,8,0,0,5400,land,\nboard,5,0,0,5400,land,0\nlift,9,0,0,6000,land,0 0 40\n",
+      "--from 0,0,6000 {roomy} --drift 125,125,250 --period 4 --seed 7 --svg scene.svg",
+    ) == CommandResult { stdout }
+    expect (read_file("scene.svg") else "").contains(" 22 frames · drift by cue · period 4 · ")
+  })
+}
+
+test "a cue's drift can be more than --drift, as one number or as three" with scenarios {
+  stdout = table_of(
+    "0,0,6000 17,13,5966 48,12,5948 112,-51,5799 196,-95,5629 268,-39,5533 317,61,5524 "
+      + "288,118,5820 193,93,5792 156,19,5637 184,-10,5699 200,0,5700 200,0,5700 174,0,5739 "
+      + "137,0,5794 100,0,5850 63,0,5906 26,0,5961 0,0,6000"
+  )
+
+  with_tool(() => {
+    expect run_drift_scene(
+      "in,6,200,0,5700,float,251\nhang,5,200,0,5700,land, 125  125 251 \nout,7,0,0,6000,land,\n",
+      "--from 0,0,6000 {roomy} --drift 0,0,0 --period 4 --seed 7",
+    ) == CommandResult { stdout }
+  })
+}
+
+test "an empty drift means --drift, in a sheet from Windows" with scenarios {
+  heights = "6000 6003 6023 6037 5910 5836 5812 5773 5937 6104 6038 5989 6000"
+  with_tool(() => {
+    write_file(
+      "scene.csv",
+      "cue,duration,x,y,z,end,drift\r\nverse,5,0,0,6000,float,\r\nchorus,7,0,0,6000,land,\r\n",
+    )
+
+    expect run_command(
+      "--scene scene.csv --from 0,0,6000 {roomy} --drift 0,0,250 --period 5 --seed 7"
+    ) == CommandResult { stdout: table_of(heights.words().map(z => "0,0,{z}").join(" ")) }
+  })
+}
+
+test "only the brief stretch that has some drift gets a line" with scenarios {
+  with_tool(() => {
+    expect run_drift_scene(
+      "wait,30,0,0,6000,land,\ndip,40,0,0,5900,land,60\n",
+      "--from 0,0,6000 --speed 40 --accel 3 --drift 0,0,0 --period 150 --seed 7 --csv out.csv",
+    ) == CommandResult { stderr: brief_line(101).replace("cloud-drift: ", "cloud-drift: dip: ") }
+  })
+}
+
+test "a line about the limits gives a percentage of the cue's own drift" with scenarios {
+  with_tool(() => {
+    expect run_drift_scene(
+      "fly in,225,0,0,6000,float,250\nhang,750,0,0,6000,land,250\nfly out,1000,0,0,9000,land,40\n",
+      "--from 0,0,9000 --speed 14 --accel 3 --drift 500,500,1000 --period 150 --seed 7 --csv out.csv",
+    )
+      == CommandResult {
+        stderr: "cloud-drift: fly in: the limits leave room for 8% of the drift on z\n",
+      }
+  })
+}
+
+test "a bad drift or a wrong count of fields is a mistake in the sheet" with scenarios {
+  bad_drift =
+    "the drift has to be empty, MM or X Y Z in whole millimetres, each from 0 to a billion"
+  (rows, line, problem) = each(
+    ("wait,300,0,0,6000,land,0\nhang,750,0,0,6000,land,-5\n", 3, bad_drift),
+    ("wait,300,0,0,6000,land,0 250\nhang,750,0,0,6000,land,\n", 2, bad_drift),
+    (
+      "wait,300,0,0,6000,land,0\n\nhang,750,0,0,6000,land\n",
+      4,
+      "a cue has to have seven fields: cue,duration,x,y,z,end,drift",
+    ),
+  )
+
+  options = "--from 0,0,6000 --speed 40 --accel 3 --drift 125,125,250 --period 150 --seed 7"
+  with_tool(() => {
+    expect run_drift_scene(rows, "{options} {each("", outputs)}") == CommandResult {
+      exit_code: 2,
+      stderr: "cloud-drift: line {line} of the cue sheet: {problem}\n",
+    }
+
+    expect is_nothing_written()
+  })
+}
+
+test "--drift is required even if every cue has its own" with scenarios {
+  with_tool(() => {
+    expect run_drift_scene("hang,300,0,0,0,land,40\n", "--from 0,0,0 {roomy}")
+      == CommandResult { exit_code: 2, stderr: "cloud-drift: --drift is needed (see --help)\n" }
+  })
+}
+
+fn drift_rows_of(scene: Scene) -> Text {
+  var rows = ""
+  for index, row in rows_of(scene).lines() {
+    DriftSize { x, y, z } = scene.cues[index].drift
+    rows.add("{row},{x} {y} {z}\n")
+  }
+
+  rows
+}
+
+test "an empty column changes nothing, and one drift in the sheet is the same as by --drift" (
+  sample: SampleScene,
+  other_drift: DriftSize,
+) with scenarios {
+  scene = sample.scene()
+  options = "{options_for(scene)} --svg scene.svg"
+  with_tool(() => {
+    plain = run_scene(rows_of(scene), options)
+    svg = read_file("scene.svg") else panic("the picture was saved")
+    expect run_drift_scene(rows_of(scene).replace("\n", ",\n"), options) == plain
+    expect read_file("scene.svg") == svg
+    expect run_drift_scene(drift_rows_of(scene), "{options} --drift {other_drift}") == plain
+    expect read_file("scene.svg") == svg
+  })
+}
+
+test "the rows keep to each cue's own drift, and the picture says what standard error does" (
+  sample: MixedScene,
+) with scenarios {
+  scene = sample.scene()
+  with_tool(() => {
+    flown = run_drift_scene(drift_rows_of(scene), "{options_for(scene)} --svg scene.svg")
+    expect flown.exit_code == 0
+    for index, track in tracks_in(flown.stdout) {
+      checks.expect_scene_is_kept(scene, Axis.all[index], track)
+    }
+
+    expect lost_drift_in(read_file("scene.svg") else "") == flown.stderr
+  })
+}
+
+test "a cue's drift doesn't change what's refused as too short" with scenarios {
+  rows = "in,{each(168, 169)},0,0,3000,float\nhang,1,0,0,3000,float\nout,{each(169, 170)},0,0,9000,land\n"
+  options = "--from 0,0,9000 --speed 40 --accel 2 --drift 0"
+  (floating, landing) = each(("1000000000", "0"), ("0", "1000000000"))
+  with_tool(() => {
+    plain = run_scene(rows, options)
+    flown = run_drift_scene(
+      rows.replace("float", "float,{floating}").replace("land", "land,{landing}"),
+      options,
+    )
+    expect flown.exit_code == plain.exit_code
+    if plain.exit_code != 0 { expect flown == plain }
   })
 }
