@@ -93,6 +93,8 @@ None.
 - Neighboring cues that have more than the smaller size ease as one, over as many frames as a cue of
   their total length takes to fade. So the easing can run on through a short cue into the next, and
   a cue that's all within it gets no line for that.
+- Where the bob climbs through more than a hundred sizes in one stretch, it can dip up to 5% below
+  the smaller size within a period of a join. That keeps such a sheet quick to plan.
 - A stretch that's too brief is reported under its last cue even if that cue has no drift itself.
 - After a move near its shortest duration, an axis can be lagging as it floats, and make that up at
   1 mm a frame. Over a chain of such moves, the owner has accepted a measured lag of up to twice the

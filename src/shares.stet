@@ -11,11 +11,13 @@ import ./scene { Run, Scene }
 import ./space { Axis, Vec3 }
 import ./winch { Limits }
 
-// More of the bob on one axis, for a run of cues that has the level `below` already.
+// More of the bob on one axis, for a run of cues that has the level `below` already, from `depth`
+// layers.
 data Layer {
   axis: Axis,
   run: Run,
   below: F64,
+  depth: Int,
   first_frame: Int,
   last_frame: Int,
   eases_in: Bool,
@@ -23,12 +25,13 @@ data Layer {
   ease_frames: F64,
 }
 
-fn Layer.new(scene: Scene, axis: Axis, run: Run, below: F64) -> Layer {
+fn Layer.new(scene: Scene, axis: Axis, run: Run, below: F64, depth: Int) -> Layer {
   (first_frame, last_frame) = scene.frames_of(run)
   Layer {
     axis,
     run,
     below,
+    depth,
     first_frame,
     last_frame,
     eases_in: run.first > 0 and scene.cues[run.first - 1].ending == :float,
@@ -102,19 +105,39 @@ fn levels_asked(scene: Scene, axis: Axis) -> List<F64> {
   })
 }
 
+// How much more a cue can take. Neighbors with the same need share their next layer.
+type Need = nothing | a_little | more
+
+const exact_depth = 100
+
+// What a cue that can take `level` needs once this layer has brought its run up to `top`. `highest`
+// is the most that any cue of the run can take.
+//
+// With a layer for each different level, a scene of many cues could take time in proportion to
+// their square. So every cue in the same whole percent of its own drift counts as full. That can't
+// thin out cues that ask for different drifts, since they have to get all of them. So in a deep
+// pile, those that need only a little are topped up apart, and the rest skip their levels.
+fn Layer.need_after(self, top: F64, highest: F64, level: F64, asked: F64) -> Need {
+  if percent(part_of(level, asked)) <= percent(part_of(top, asked)) { return :nothing }
+
+  is_near = level - top <= min(top, highest - top) / 20.0
+  if @depth >= exact_depth and asked < 1.0 and is_near { :a_little } else { :more }
+}
+
 // Adds one axis of the bob to `route`, and returns each cue's share.
 fn fill(scene: Scene, axis: Axis, offsets: [Vec3], edit route: List<Vec3>) -> List<F64> {
   asked = levels_asked(scene, axis)
   var levels = copy asked
-  var layers = scene.stretches().map(stretch => Layer(scene, axis, stretch, 0.0))
+  var layers = scene.stretches().map(stretch => Layer(scene, axis, stretch, 0.0, 0))
   while layers.pop() is some(layer) {
     Run { first, last } = layer.run
-    var top = 1.0
+    var top = 1.0, highest = 0.0
     for index in first..=last {
       frames = scene.frames_of(Run { first: index, last: index })
       room = layer.room(frames, scene.limits, route, offsets)
       levels[index] = min(levels[index], layer.below + room)
       top = min(top, levels[index])
+      highest = max(highest, levels[index])
     }
 
     thickness = axis.unit() * (top - layer.below)
@@ -122,21 +145,25 @@ fn fill(scene: Scene, axis: Axis, offsets: [Vec3], edit route: List<Vec3>) -> Li
       route[frame] += thickness * layer.offset_at(offsets, frame)
     }
 
-    // Every cue in the same whole percent of its own drift counts as full. Otherwise a scene of
-    // many cues could need a layer for each, and so take time in proportion to their square.
-    var roomy = first
+    var group_first = first, group = Need.nothing
     for index in first..=last + 1 {
-      if index <= last
-          and percent(part_of(levels[index], asked[index])) > percent(part_of(top, asked[index])) {
-        continue
+      need = if index <= last {
+        layer.need_after(top, highest, levels[index], asked[index])
+      } else {
+        :nothing
       }
 
-      if index <= last { levels[index] = top }
-      if roomy < index {
-        layers.push(Layer(scene, axis, Run { first: roomy, last: index - 1 }, top))
+      if need != group {
+        if group != :nothing {
+          run = Run { first: group_first, last: index - 1 }
+          layers.push(Layer(scene, axis, run, top, layer.depth + 1))
+        }
+
+        group_first = index
+        group = need
       }
 
-      roomy = index + 1
+      if index <= last and need == :nothing { levels[index] = top }
     }
   }
 

@@ -275,3 +275,38 @@ test "the bob eases from what a fast fly-in has room for to the next cue's drift
     expect sized.has_size(frame, eased(sized.sizes[0], 40.0, frame - 226))
   }
 }
+
+// A hang in which each cue has 1 mm more drift than the one before.
+fn swell(limits: Limits, least: Int) -> Scene {
+  rows = List.filled(399, (25, 0, Ending.float)) + [(25, 0, :land)]
+  scene = with_heights(vertical(limits, 0, rows), List.filled_by(400, index => least + index))
+  Scene { ..scene, period: 10 }
+}
+
+test "in a swell of hundreds of drifts, each cue has its own, and only late joins dip a little" {
+  least = each(1, 100_000)
+  scene = swell(roomy_limits, least)
+  sized = SizedPlan(scene, :z)
+  expect sized.plan.shares.all(share => share == 1.0)
+  for index in 0..400 {
+    (first, last) = scene.frames_of(Run { first: index, last: index })
+    own = F64(least + index)
+    lowest = if index < 100 { own - 1.0 } else { (own - 1.0) / 1.05 }
+    for frame in first..=last {
+      (offset, noise) = (sized.offset(frame).abs(), sized.noise[frame].abs())
+      expect lowest * noise - 1e-9 <= offset <= own * noise + 1e-9
+      if first + 10 <= frame <= last - 10 { expect sized.has_size(frame, own) }
+    }
+  }
+}
+
+test "a swell that outgrows the limits still fits them" {
+  scene = swell(
+    each(Limits { speed: 150, acceleration: 1000 }, Limits { speed: 1000, acceleration: 150 }),
+    1,
+  )
+  plan = Plan(scene, :z)
+  expect plan.shares[..110].all(share => share == 1.0) and plan.shares.any(share => share < 0.9)
+  expect load(scene.limits, 0, plan.route.size - 1, plan.route.size, frame => plan.route[frame])
+    <= 1.0 + 1e-9
+}
