@@ -185,3 +185,27 @@ pub proof fn only_impossible_cues_are_refused(cue: Cue, x: [Int], y: [Int], z: [
 pub proof fn shortest_is_the_same_when_asked_again(cue: Cue, duration: Frames) {
   claim Cue { ..cue, duration }.shortest_duration() == cue.shortest_duration()
 }
+
+// Nobody who steps onto the prop is heaved about, whatever the cues on either side ask for.
+pub proof fn a_hang_with_no_drift_is_still(flown: Flight, index: Int, axis: Axis, frame: Int) {
+  require 0 <= index < flown.scene.cues.size
+  require flown.scene.cues[index].drift.on(axis) == 0
+  require flown.scene.cues[index].end.on(axis) == flown.scene.start_of(index).on(axis)
+  require flown.scene.first_frame(index) <= frame <= flown.scene.cues[index].last_frame
+  claim flown.track(axis)[frame] == flown.scene.cues[index].end.on(axis)
+}
+
+// Scenes that differ only in their cues' drifts are refused alike, and are told the same durations.
+pub proof fn drift_never_changes_a_refusal(scene: Scene, other: Scene) {
+  require other.start == scene.start and other.limits == scene.limits
+  require other.cues.size == scene.cues.size
+  require every index in 0..scene.cues.size {
+    other.cues[index] == Entry { ..scene.cues[index], drift: other.cues[index].drift }
+  }
+
+  claim other.has_time() == scene.has_time()
+  claim every index in 0..scene.cues.size {
+    other.duration_of(index) == scene.duration_of(index)
+      and other.shortest_duration(index) == scene.shortest_duration(index)
+  }
+}
