@@ -1,7 +1,11 @@
 # Notes
 
 ## Open questions about the spec
-None.
+- The lag that was accepted for a chain of quick moves is twice the bound for one. A wider sample,
+  with hangs between the moves, reached 2.1 times it, and lost up to 7 cm of the bob at a float. A
+  hang whose bob is held back by the limits lagged by up to 12 mm. Those scenes had one drift, so
+  they fly as they did before, and scenes of mixed drifts did no worse. Is that acceptable too? For
+  now it stays, since a sheet without the drift column has to keep its positions.
 
 ## Rules that must always hold
 1. No winch is asked to move further in one frame than its speed limit.
@@ -88,8 +92,8 @@ None.
   falls in those frames needs more room. A cue that the limits hold back can get the smaller bob of
   another cue in its stretch, if that comes to the same whole percent of its own drift.
 - At a float, each axis eases between the sizes that the two cues really get, which is each one's
-  share of its own drift. The easing is all on the side of the larger, so a cue with no drift is
-  still from its first frame to its last, unless it moves.
+  share of its own drift. The easing is all on the side of the larger, so a cue with no drift has
+  no bob from its first frame to its last.
 - Neighboring cues that have more than the smaller size ease as one, over as many frames as a cue of
   their total length takes to fade. So the easing can run on through a short cue into the next, and
   a cue that's all within it gets no line for that.

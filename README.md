@@ -53,7 +53,8 @@ The sheet has this heading, and then a line for each cue:
 
 Each cue goes from the position before it, or `--from`, to its own. Names are any text without a
 comma, not empty and all different. Nothing is quoted. Spaces around fields, blank lines, Windows
-line ends and a byte-order mark are ignored. The other options apply to the whole scene.
+line ends and a byte-order mark are ignored. The other options apply to the whole scene, though a
+cue can have a drift of its own.
 
 - **Time.** The output is one table, from frame 0 to the sum of the durations, which can be two
   billion at most. Each cue after the first rests for a frame before it moves, so its shortest
@@ -63,8 +64,8 @@ line ends and a byte-order mark are ignored. The other options apply to the whol
 - **`float`** only stops the straight move. The bob carries on through the join, so the cue ends
   within the drift of its position.
 - **The bob** fades in and out once in each stretch, which runs from the start or a landing to the
-  next landing. Each cue gets its own share of the drift on each axis. Where shares differ at a
-  float, the larger eases to the smaller within a period of the join.
+  next landing. Each cue gets as much of its drift as the limits leave room for, on each axis. Where
+  that differs at a float, the larger eases to the smaller within a period of the join.
 - **The picture** adds the joins and the names that fit to the charts, and each cue's position to
   the views. A landing is a solid line and a square, and a float is a dotted line and a diamond.
 
@@ -78,6 +79,22 @@ line:
 The exit code is 1 if a cue is too short. Ahead of that, it's 3 if the sheet can't be read, and 2 if
 it has a mistake, which is named by its line, or has no cues, or if an output would replace it. None
 of these runs writes anything.
+
+### A drift for each cue
+The sheet can have a seventh column, and then every cue has seven fields:
+
+    cue,duration,x,y,z,end,drift
+    come down,400,0,0,1200,land,
+    board,250,0,0,1200,land,0
+    lift,900,0,0,6000,land,0 0 40
+
+One number means what it does for `--drift`, and three with spaces between them are x, y and z. They
+may be more than `--drift`. An empty field means `--drift`, which is always required.
+
+It's the same bob, at each cue's own size. At a float, the change of size is all in the cue that has
+more, so `board` would be just as still if the cues around it floated. A line about the limits gives
+a percentage of that cue's own drift, and a stretch is only too brief if one of its cues has some.
+If the cues' drifts differ, the picture's heading says `drift by cue`.
 
 ## Two warnings for riggers
 - **A move near its shortest duration can be some centimetres off the line, even with `--drift 0`.**
@@ -93,22 +110,24 @@ For every cue, scene and seed, of the positions:
   join and the stop at the end.
 - The first frame is exactly the start, and the last is exactly the end, at the duration asked for.
 - A cue that lands is exactly on its position at its last frame, and at the next if there is one. A
-  cue that floats ends within the drift of its position.
-- During a cue, no axis goes past that cue's start or end by more than its drift.
+  cue that floats ends within its own drift of its position.
+- During a cue, no axis goes past that cue's start or end by more than that cue's own drift. So an
+  axis that has no drift and nowhere to go is still for the whole cue, whatever the others ask for.
 - A cue by itself is refused as too short only if no whole-millimetre motion could fly it, and the
   refusal has the shortest duration that works. A scene is refused just when a cue has less than
   that, plus one frame after the first cue, and the refusal lists each such cue in order, with that
-  duration. Wording a refusal, and its exit code, are only tested.
-- A cue or a stretch is found too brief for its drift just when it has some drift and is under two
-  thirds of a period, and the duration that's worked out for its last cue is the least that cures
-  that. Dividing a scene into stretches, and putting the line on standard error and in the picture,
-  are only tested.
+  duration. No cue's drift changes any of that. Wording a refusal, and its exit code, are only
+  tested.
+- A cue or a stretch is found too brief for its drift just when one of its cues has some drift and
+  it's under two thirds of a period, and the duration that's worked out for its last cue is the
+  least that cures that. Dividing a scene into stretches, and putting the line on standard error and
+  in the picture, are only tested.
 
 Of what's written:
 - What's written and drawn is a flight of the cue in the options, or of the cues that were read from
   the sheet, so no positions or picture are saved or printed for a cue or a scene that's refused.
-  Reading the options and the sheet from their text, which includes adding up the durations, is only
-  tested.
+  Reading the options and the sheet from their text, which includes adding up the durations and
+  giving each cue its drift, is only tested.
 - The CSV that's printed is exactly the heading and then each frame's position, in order. The same
   code writes the `--csv` file, but that file's contents are only tested.
 - A run that plans a cue or a scene exits with 0 only after it has handed over the positions to be
@@ -153,7 +172,11 @@ The proofs are about runs that finish. They don't rule out a crash, or running o
   would allow a prop that landed at every float.
 - That each cue's share fits the limits with its easing, and that the easing stays within a period
   of the join. So is the lag through floats that NOTES.md gives.
-- A scene's joins, names, positions and legend in the picture.
+- That each cue bobs at its own size, eases between sizes at a float, and loses nothing by asking
+  for less. The proofs would allow a cue that didn't bob at all.
+- That an empty drift column changes nothing, and that one drift for every cue in the sheet is the
+  same as `--drift`, in the positions, the messages and the picture.
+- A scene's heading, joins, names, positions and legend in the picture.
 - That shaping the route and drawing never crash.
 
 ## What's checked as it runs
