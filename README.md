@@ -105,7 +105,12 @@ If the cues' drifts differ, the picture's heading says `drift by cue`.
   round there can be asked for twice the limit. A scene has those frames in its one table.
 
 ## What's proved
-For every cue, scene and seed, of the positions:
+These hold for every cue, scene and seed, once the options and the sheet have been read. Reading
+them is only tested, and that includes adding up the durations and giving each cue its drift. So are
+the wording of the messages and the exit code of a refusal. The proofs are about runs that finish,
+so they don't rule out a crash, or running out of memory.
+
+Of the positions:
 - No axis goes over the speed limit or the acceleration limit, counting the start from rest, every
   join and the stop at the end.
 - The first frame is exactly the start, and the last is exactly the end, at the duration asked for.
@@ -113,38 +118,37 @@ For every cue, scene and seed, of the positions:
   cue that floats ends within its own drift of its position.
 - During a cue, no axis goes past that cue's start or end by more than that cue's own drift. So an
   axis that has no drift and nowhere to go is still for the whole cue, whatever the others ask for.
+  How close a move stays to its straight line isn't proved.
+
+Of cues that need more time:
 - A cue by itself is refused as too short only if no whole-millimetre motion could fly it, and the
-  refusal has the shortest duration that works. A scene is refused just when a cue has less than
-  that, plus one frame after the first cue, and the refusal lists each such cue in order, with that
-  duration. No cue's drift changes any of that. Wording a refusal, and its exit code, are only
+  refusal has the shortest duration that works.
+- A scene's refusal lists every cue that it finds too short, in order, each with a duration that's
+  enough. That this is the shortest, and so that no cue of a scene is refused needlessly, is only
   tested.
-- A cue or a stretch is found too brief for its drift just when one of its cues has some drift and
-  it's under two thirds of a period, and the duration that's worked out for its last cue is the
-  least that cures that. Dividing a scene into stretches, and putting the line on standard error and
-  in the picture, are only tested.
+- No cue's drift changes what's refused, or the durations that are given.
+- A cue or a stretch is found too brief for its drift exactly when it has some drift and lasts under
+  two thirds of a period, not counting an opening frame of rest. The duration that's given for its
+  last cue is the least that makes it long enough. That doesn't promise each cue its full bob.
+  Dividing a scene into stretches, and showing the warning, are only tested.
 
 Of what's written:
-- What's written and drawn is a flight of the cue in the options, or of the cues that were read from
-  the sheet, so no positions or picture are saved or printed for a cue or a scene that's refused.
-  Reading the options and the sheet from their text, which includes adding up the durations and
-  giving each cue its drift, is only tested.
+- The positions and the picture are made from the cue or the scene that was asked for. If it's
+  refused, neither is saved or printed.
 - The CSV that's printed is exactly the heading and then each frame's position, in order. The same
   code writes the `--csv` file, but that file's contents are only tested.
 - A run that plans a cue or a scene exits with 0 only after it has handed over the positions to be
   saved or printed. That they arrive is only tested.
 
-Of the picture:
-- The frames that are picked for marking are exactly those at 90% or more of a limit, in order.
-- A strip makes a bar that takes in each frame that it's given to mark.
-- When a chart thins a curve, it keeps a frame that's as high as each one that it drops, and one
-  that's as low, from the same small group of frames.
-
-These stop at frame numbers. Turning them into pixels and putting them in the SVG are only tested.
-
-The proofs are about runs that finish. They don't rule out a crash, or running out of memory.
+Of the picture, as far as choosing the frames to draw. Drawing them in the SVG is only tested.
+- The frames that are picked for marking are exactly those at 90% or more of a limit.
+- Each of those frames is covered by a bar in the strips under the speed chart.
+- When a chart has more frames than pixels, it keeps the highest and the lowest of each group of
+  neighboring frames, so no peak is left out.
 
 ## What's only tested
 - Reading the options and the sheet, the messages and the exit codes.
+- That a cue of a scene needs just the frames that it would alone, plus one if it isn't the first.
 - The saved CSV. For generated cues it's the same as the printed one, which is read back and checked
   against the rules. Scripts check it at the largest numbers, at a million frames and at
   20,000 cues.
