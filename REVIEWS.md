@@ -51,3 +51,62 @@ The first two use `--from 0,0,6000 --speed 40 --accel 3 --drift 250 --seed 7`.
    the message could approve a picture of positions that the console doesn't have.
 4. **On the open question in NOTES.md:** in 25,000 scenes of hangs with mixed drifts of up to
    3,000 mm, the worst lag was 16 mm, at `--accel 1`. NOTES.md has 12 mm.
+
+## 2027-01-07, at ad8b336
+
+A second look at the same code, where the review above didn't go. Its bug is still open.
+
+### What I tried
+- About 160,000 two-cue scenes with the float put on a peak of the bob, which random scenes seldom
+  hit. That found the bug below. Nothing went wrong in the 92,600 that were two hangs.
+- 42,000 chains of the quickest moves, many of them there and back (gap 1). 20,000 quick moves with
+  no drift after a quick float all kept to README.md's 7 cm. 6,000 scenes with no drift at all had
+  exactly their cues' own positions.
+- A flock of 1,000 seeds in ten cues, down to 100 frames on one axis. No two moved alike. Over 200
+  seeds, there was no frame in mid-hang at which all were at the centre.
+- Odd options: signs, spaces, `-`, empty values, repeats and the largest seed. Odd outputs: a folder,
+  a 255-byte name, a name that isn't UTF-8, a hard link, `>>` and a closed standard output.
+- Pictures in Chromium, with long names in capitals, the largest numbers and a day-long hang (gap 2).
+- 20 million frames took 5 s and 1.1 GB, as NOTES.md says. A million frames in 1,000 cues of
+  different drifts took up to 4 s. I didn't exhaust the memory either.
+
+### Bug: after a float, a slow cue can be 15 cm further off its line than its drift allows
+    cue,duration,x,y,z,end,drift
+    fly in,205,0,0,6000,float,300
+    cross,750,6000,0,7000,land,
+
+    tmp/main --scene scene.csv --from 0,0,10500 --speed 40 --accel 1 --drift 250 --seed 1248
+
+**The right answer:** `cross` stays within about 250 mm of its straight move on z. README.md says
+that "in mid-move the bob stays within its drift of the straight move, give or take the lag in
+NOTES.md". That lag is 41 mm here, or 82 mm over a chain of quick moves, so 332 mm is the most on
+any reading. Neither cue is near its shortest duration: those are 152 and 190 frames.
+
+**What it did:** frame 269 has z = 6422, where the straight move has 6022. That's 400 mm off, and
+it's past its drift from frame 244 to frame 291. It exits with 0. The only line is that `fly in` has
+room for 83% of its drift, and none mentions `cross`. If `fly in` has 204 or 206 frames, or lands,
+`cross` stays within 250 mm.
+
+At the join, z is exactly 6000, where those two neighboring durations have about 5750. So the float
+also loses all 25 cm of its bob. The owner ruled that such a landing needs no line after "a very
+quick move", when NOTES.md put its cost at up to 4 cm. The open question there has 7 cm. Neither
+says that the next cue can then go outside its drift, which is what a rigger would set a clearance by.
+
+It can be too low as well as too high. With `--from 0,0,3000 --seed 1069` and the same limits, the
+cues `a,160,0,0,6000,float,500` and `b,750,6000,0,3000,land,300` put frame 291 at z = 5260, which is
+456 mm under the straight move.
+
+It's rare: 2 of the first 10,000 seeds take `cross` over 255 mm. Of 14,573 scenes aimed at it, 18
+were past the drift by more than the accepted lag. The worst was 645 mm off with a drift of 400. No
+limit or landing is broken.
+
+### Known gaps, for the owner to decide
+1. **On the open question in NOTES.md: two quick moves can lag by 2.5 times the bound for one.**
+   Twice was accepted, and the question has 2.1. With
+   `--from 0,0,6000 --speed 60 --accel 2 --drift 500 --seed 6`, take the cues
+   `out,91,3700,3400,8950,float`, `back,92,0,0,6000,float` and `hang,300,0,0,6000,land`. At frame
+   122, x is 77 mm from the planned curve, as the same scene 1,000 times larger shows it. Twice the
+   bound is 62 mm. Of 30,000 there-and-back chains, 456 were over twice. Is 2.5 acceptable?
+2. **The picture of a very long hang is huge.** A day at 25 frames a second, `--duration 2160000`
+   with `--speed 40 --accel 1 --drift 250`, makes an SVG of 48 MB. Chromium drew it in about 40 s.
+   20 million frames make 436 MB. Does anyone plan a hang that long with `--svg`?
