@@ -826,3 +826,47 @@ test "a cue's drift doesn't change what's refused as too short" with scenarios {
     if plain.exit_code != 0 { expect flown == plain }
   })
 }
+
+// How far the second cue gets from its straight move, on each axis. The move is the same cue by
+// itself, with no drift and a thousand times as large, so that it isn't rounded.
+fn strays_in(csv: Str, first_frame: Int, large_move: Str) -> List<Int> {
+  (flown, move) = (tracks_in(csv), tracks_in(run_command("{large_move} --drift 0").stdout))
+  List.filled_by(3, axis => {
+    gaps = List.filled_by(
+      move[axis].size,
+      frame => (1000 * flown[axis][first_frame + frame] - move[axis][frame]).abs().ceil_div(1000),
+    )
+    gaps.max() else panic("a move has frames")
+  })
+}
+
+const tight = "--speed 40 --accel 1 --drift 125,125,250 --period 150"
+const large_tight = "--speed 40000 --accel 1000"
+
+test "after a float, a slow cue stays within its drift, and still bobs" with scenarios {
+  with_tool(() => {
+    flown = run_drift_scene(
+      "fly in,205,0,0,6000,float,300\ncross,750,6000,0,7000,land,\n",
+      "--from 0,0,10500 {tight} --seed 1248 --csv out.csv",
+    )
+    expect flown == CommandResult {
+      stderr: "cloud-drift: fly in: the limits leave room for 83% of the drift on z\n",
+    }
+
+    cross = "--from 0,0,6000000 --to 6000000,0,7000000 --duration 749 {large_tight}"
+    strays = strays_in(read_file("out.csv") else "", 206, cross)
+    expect strays[0] <= 166 and strays[1] <= 166 and 150 <= strays[2] <= 291
+  })
+}
+
+const fly_in_and_pass = "fly in,82,1700,0,7300,float,\npass,324,2400,2700,6800,land"
+
+test "after a float, a slow cue keeps to its line on each axis that has no drift" with scenarios {
+  (drift, z_bound) = each(("0", 2), ("0 0 40", 81))
+  with_tool(() => {
+    flown = run_drift_scene("{fly_in_and_pass},{drift}\n", "--from 0,0,9000 {tight} --seed 0")
+    pass = "--from 1700000,0,7300000 --to 2400000,2700000,6800000 --duration 323 {large_tight}"
+    strays = strays_in(flown.stdout, 83, pass)
+    expect strays[0] <= 2 and strays[1] <= 2 and strays[2] <= z_bound
+  })
+}
