@@ -1,6 +1,8 @@
 // The spec's rules, written out plainly for the tests of several modules.
+import ./cue { Cue }
 import ./scene { Scene }
 import ./space { Axis }
+import ./straight
 
 // The differences between neighbors, with a rest before the first and after the last.
 pub fn steps_of(track: [Int]) -> List<Int> {
@@ -46,4 +48,23 @@ pub fn expect_scene_is_kept(scene: Scene, axis: Axis, track: [Int]) {
   }
 
   expect track.size == frame
+}
+
+// How many frames the hardest-working winch would take to reach the most speed that it could use.
+pub fn run_up_frames(cue: Cue) -> F64 {
+  distance = F64(max(cue.distance(:x), max(cue.distance(:y), cue.distance(:z))))
+  acceleration = F64(cue.limits.acceleration)
+  min(F64(cue.limits.speed) / acceleration, (distance / acceleration).sqrt())
+}
+
+// The bounds that riggers set their clearances by, if the cue has twice its shortest duration.
+pub fn expect_slow_cue_is_clear(scene: Scene, axis: Axis, track: [Int], index: Int) {
+  if scene.duration_of(index) < 2 * scene.shortest_duration(index) { return }
+
+  move = scene.move(index)
+  drift = move.drift.on(axis)
+  allowed = if drift == 0 { 2.0 } else { F64(drift) + 1.0 + run_up_frames(move) }
+  for frame, planned in straight.route(move) {
+    expect (F64(track[scene.first_frame(index) + frame]) - planned.on(axis)).abs() <= allowed
+  }
 }

@@ -1,4 +1,6 @@
 // Cues for the tests of several modules.
+import arrays
+import random
 import ./cue { Cue, DriftSize }
 import ./scene { Ending, Entry, Scene }
 import ./space { Point }
@@ -117,4 +119,30 @@ pub fn vertical(limits: Limits, drift: SampleDrift, rows: [(Int, Int, Ending)]) 
   }
 
   Scene { start: Point { x: 0, y: 0, z: 0 }, cues, limits, period: 150, seed: 7 }
+}
+
+// Slow moves among the quickest, on a winch with little acceleration, so that it often comes to a
+// float behind its route. Generated values lean small, so a seed spreads these out.
+pub fn tight_scene(seed: u64) -> Scene {
+  var rng = random.new(seed)
+  limits = Limits { speed: 5 + rng.below(100), acceleration: 1 + rng.below(3) }
+  var cue = Cue { ..crossing(0), limits, period: 20 + rng.below(200), seed }
+  first = Cue { ..cue, start: cue.end }
+  var cues = List<Entry>(), last_frame = 0
+  for index in 0..8 {
+    [x, y, z] = arrays.map([0; 3], _ => rng.below(6001) - 3000)
+    cue = Cue { ..cue, start: cue.end, end: Point { x, y, z } }
+    shortest = cue.shortest_duration() + min(index, 1)
+    last_frame += shortest * (1 + rng.below(2)) + rng.below(3)
+    sizes = arrays.map([0; 3], _ => if rng.below(3) == 0 { 0 } else { rng.below(501) })
+    cues.push(Entry {
+      name: "cue {index}",
+      last_frame,
+      end: cue.end,
+      ending: if index < 7 { :float } else { :land },
+      drift: DriftSize { x: sizes[0], y: sizes[1], z: sizes[2] },
+    })
+  }
+
+  Scene { ..Scene.of(first), cues }
 }

@@ -1,5 +1,6 @@
 import ./checks
-import ./cues { MixedScene, SampleScene, vertical, with_heights }
+import ./cues { MixedScene, SampleScene, tight_scene, vertical, with_heights }
+import ./straight
 import ./winch { Limits }
 
 const slow = Limits { speed: 3, acceleration: 1 }
@@ -26,6 +27,25 @@ test "even a wild route is held to each cue's own drift" (sample: MixedScene, wi
   route = List.filled_by(scene.last_frame() + 1, frame => F64(wishes[frame / hold % 5]) / 8.0)
   for axis in Axis.all {
     checks.expect_scene_is_kept(scene, axis, fly(scene, axis, route))
+  }
+}
+
+// A wild route brings the winch to each float anywhere in its drift, at any speed.
+test "however the winch comes to a float, a slow cue after it keeps its clearance" (
+  seed: u64,
+  wishes: [i16; 5],
+) {
+  scene = tight_scene(seed)
+  hold = each(1, 40)
+  plain = straight.scene_route(scene)
+  for axis in Axis.all {
+    route = List.filled_by(
+      plain.size,
+      frame => plain[frame].on(axis) + F64(wishes[frame / hold % 5]) / 8.0,
+    )
+    track = fly(scene, axis, route)
+    checks.expect_scene_is_kept(scene, axis, track)
+    for index in 1..scene.cues.size { checks.expect_slow_cue_is_clear(scene, axis, track, index) }
   }
 }
 

@@ -1,7 +1,8 @@
 // How straight the move is once it's flown, in whole millimetres.
 import random
+import ./checks { run_up_frames }
 import ./cue { DriftSize }
-import ./cues { Sample, crossing, vertical }
+import ./cues { MixedScene, Sample, crossing, tight_scene, vertical }
 import ./flight
 import ./scene { Ending }
 import ./shares
@@ -22,13 +23,6 @@ fn off_the_line(cue: Cue) -> F64 {
   }
 
   furthest
-}
-
-// How many frames the hardest-working winch would take to reach the most speed that it could use.
-fn run_up_frames(cue: Cue) -> F64 {
-  distance = F64(max(cue.distance(:x), max(cue.distance(:y), cue.distance(:z))))
-  acceleration = F64(cue.limits.acceleration)
-  min(F64(cue.limits.speed) / acceleration, (distance / acceleration).sqrt())
 }
 
 fn quickest(end: Point, speed: Limit, acceleration: Limit, spare_frames: Frames) -> Cue {
@@ -129,4 +123,21 @@ test "through floats, an axis lags its route by no more than twice what it can i
       expect (F64(position) - planned[frame].z).abs() <= 2.0 * (1.0 + run_up)
     }
   }
+}
+
+fn expect_slow_cues_are_clear(scene: Scene) {
+  flown = flight.plan_scene(scene)
+  for axis in Axis.all {
+    for index in 0..scene.cues.size {
+      checks.expect_slow_cue_is_clear(scene, axis, flown.track(axis), index)
+    }
+  }
+}
+
+test "a slow cue of any scene keeps its clearance" (sample: MixedScene) {
+  expect_slow_cues_are_clear(sample.scene())
+}
+
+test "a slow cue keeps its clearance among the quickest moves" (seed: u64) {
+  expect_slow_cues_are_clear(tight_scene(seed))
 }
