@@ -27,6 +27,9 @@
 11. A drift column that's all empty changes nothing, and giving every cue one drift in the sheet is
     the same as giving it by `--drift`.
 12. A cue's drift never changes which scenes are refused as too short.
+13. A cue with twice its shortest duration keeps the same clearance after a float as after a landing.
+    On an axis with no drift, that's within 2 mm of the straight move. On any other, it's within the
+    drift, plus 1 mm, plus 1 mm for each frame that the winch needs to get up to speed.
 
 ## Other rules
 - The limits are the winch's, so they apply to each of x, y and z by itself. On a diagonal the prop
@@ -107,6 +110,9 @@
   instead, and at as few of the floats before it as it takes. No line says so, and the owner has ruled
   that none is needed. In scenes made of the quickest moves, that has cost up to 4 cm of the bob,
   and usually under 3 mm.
+- An axis also lands at a float, with no line, if the next cue would otherwise lose its clearance.
+  That cue's bob then fades in over a period, or over the whole cue if that's shorter. If that isn't
+  enough, the cue gets less of its bob on that axis, and at last none.
 - A name is shown on a chart if it fits between its cue's two joins. A long name in a line about
   lost drift makes the page wider.
 - In messages and in the picture, a name has U+FFFD in place of each control character but a tab,

@@ -49,6 +49,8 @@ pub data Cue {
 
 pub fn Cue.distance(self, axis: Axis) -> Int { (@end.on(axis) - @start.on(axis)).abs() }
 
+pub fn Cue.longest_distance(self) -> Int { max(@distance(:x), max(@distance(:y), @distance(:z))) }
+
 // The duration that the axis with furthest to go needs.
 pub fn Cue.shortest_duration(self) -> Frames {
   x = @limits.shortest_duration(@start.x, @end.x)

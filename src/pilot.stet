@@ -2,11 +2,13 @@
 //
 // At a float the winch is still moving, and off its position, so the next cue may turn out not to
 // have the time or the room to take over from there. Then the pilot goes back and lands instead,
-// since every cue can be flown from rest.
+// since every cue can be flown from rest. It does the same if the next cue doesn't keep its
+// clearance, and then flies that cue again along a calmer route.
 part proofs/pilot
 
+import ./clearance
 import ./governor { Move }
-import ./scene { Ending, Scene }
+import ./scene { Ending, Run, Scene }
 import ./space { Axis }
 import ./winch { max_frames }
 
@@ -127,12 +129,13 @@ fn go_back(scene: Scene, axis: Axis, edit track: List<Int>, index: Int) -> Int {
   }
 }
 
-// Lands this cue, and as few of those before it as that takes.
-fn settle(scene: Scene, axis: Axis, route: [F64], edit track: List<Int>, index: Int) {
+// Lands this cue, and as few of those before it as that takes. Returns the earliest's index.
+fn settle(scene: Scene, axis: Axis, route: [F64], edit track: List<Int>, index: Int) -> Int {
   proved require scene.has_time()
     and index < scene.cues.size
     and has_flown(scene, axis, track, index)
   claim has_flown(scene, axis, track, index + 1) and track.size == size_after(scene, index + 1)
+  claim 0 <= result <= index
 
   earliest = go_back(scene, axis, edit track, index)
   _ = fly_cue(scene, axis, route, edit track, earliest, :land)
@@ -144,20 +147,49 @@ fn settle(scene: Scene, axis: Axis, route: [F64], edit track: List<Int>, index: 
     proof can_land_from_rest(scene, axis, track, later)
     _ = fly_cue(scene, axis, route, edit track, later, :land)
   }
+
+  earliest
+}
+
+// The first of these cues that didn't keep its clearance, and can still be calmed.
+fn first_to_calm(scene: Scene, axis: Axis, track: [Int], times_calmed: [Int], flown: Run) -> Int? {
+  claim if result is some(index) { 0 < index <= flown.last }
+
+  for index in flown.first..flown.last + 1 {
+    can_be_calmed = times_calmed[index] < clearance.kept_shares.size
+    if can_be_calmed and clearance.is_broken(scene, axis, track, index) { return index }
+  }
+
+  none
 }
 
 // Returns a position for each frame, as near to `route`'s as the rules let it be.
-pub fn fly(scene: Scene, axis: Axis, route: [F64]) -> List<Int> {
+pub fn fly(scene: Scene, axis: Axis, take route: List<F64>) -> List<Int> {
   require route.size == scene.last_frame() + 1
   proved require scene.has_time()
   claim keeps_scene(scene, axis, result)
 
-  var track: List<Int> = [scene.start.on(axis)]
-  for index in 0..scene.cues.size {
-    invariant has_flown(scene, axis, track, index) and track.size == size_after(scene, index)
+  var track: List<Int> = [scene.start.on(axis)], index = 0
 
-    if not attempt(scene, axis, route, edit track, index) {
-      settle(scene, axis, route, edit track, index)
+  // The pilot only turns back to calm a cue, and each can be calmed just a few times.
+  var times_calmed = List.filled(scene.cues.size, 0)
+  while index < scene.cues.size {
+    invariant has_flown(scene, axis, track, index)
+    invariant index < scene.cues.size or track.size == size_after(scene, index)
+
+    must_land = index + 1 < scene.cues.size and times_calmed[index + 1] > 0
+    var earliest = index
+    if must_land or not attempt(scene, axis, route, edit track, index) {
+      earliest = settle(scene, axis, route, edit track, index)
+    }
+
+    if first_to_calm(scene, axis, track, times_calmed, Run { first: earliest, last: index })
+        is some(stray) {
+      clearance.calm(scene, axis, edit route, stray, clearance.kept_shares[times_calmed[stray]])
+      times_calmed[stray] += 1
+      index = stray - 1
+    } else {
+      index += 1
     }
   }
 

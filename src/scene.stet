@@ -68,6 +68,10 @@ pub fn Scene.start_of(self, index: Int) -> Point {
   if index == 0 { @start } else { @cues[index - 1].end }
 }
 
+pub fn Scene.follows_float(self, index: Int) -> Bool {
+  index > 0 and @cues[index - 1].ending == :float
+}
+
 pub fn Scene.duration_of(self, index: Int) -> Int {
   @cues[index].last_frame - if index == 0 { 0 } else { @cues[index - 1].last_frame }
 }

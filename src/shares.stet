@@ -34,7 +34,7 @@ fn Layer.new(scene: Scene, axis: Axis, run: Run, below: F64, depth: Int) -> Laye
     depth,
     first_frame,
     last_frame,
-    eases_in: run.first > 0 and scene.cues[run.first - 1].ending == :float,
+    eases_in: scene.follows_float(run.first),
     eases_out: scene.cues[run.last].ending == :float,
     ease_frames: bob.fade_frames(last_frame - first_frame, scene.period),
   }

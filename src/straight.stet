@@ -6,7 +6,7 @@ import ./space { Axis, Vec3 }
 // How many frames to spend speeding up, and again slowing down. That's a quarter of the time that
 // would be left over at full speed, or else as long as the winch needs.
 fn ramp_frames(cue: Cue) -> F64 {
-  distance = F64(Axis.all.map(axis => cue.distance(axis)).max() else panic("there are axes"))
+  distance = F64(cue.longest_distance())
   speed = F64(cue.limits.speed)
   max((F64(cue.duration) - distance / speed) / 4.0, speed / F64(cue.limits.acceleration))
 }
@@ -31,6 +31,9 @@ pub fn route(cue: Cue) -> List<Vec3> {
   travel = cue.end.vector() - start
   progress(cue).map(done => start + travel * done)
 }
+
+// One axis of `route`.
+pub fn route_on(cue: Cue, axis: Axis) -> List<F64> { route(cue).map(position => position.on(axis)) }
 
 // Each cue's move in turn. A move's frame 0 repeats the position before it, which is the cue's
 // rest.

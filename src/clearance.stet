@@ -1,0 +1,55 @@
+// Holds a cue that follows a float as close to its straight move as it would be after a landing.
+//
+// The governor only keeps a cue between its ends. A winch that comes to a float behind its route,
+// or that had to land there, stays about as far from the route for a long time afterwards.
+import ./bob
+import ./cue { Cue }
+import ./scene { Scene }
+import ./space { Axis }
+import ./straight
+
+// How many frames the winch needs to get up to the most speed that it could use.
+fn run_up_frames(move: Cue) -> F64 {
+  acceleration = F64(move.limits.acceleration)
+  min(F64(move.limits.speed) / acceleration, (F64(move.longest_distance()) / acceleration).sqrt())
+}
+
+// How far the axis may be from the straight move, if the cue is slow enough to have a bound.
+fn allowed(scene: Scene, axis: Axis, index: Int) -> F64? {
+  if scene.duration_of(index) < 2 * scene.shortest_duration(index) { return none }
+
+  move = scene.move(index)
+  drift = move.drift.on(axis)
+  if drift == 0 { 2.0 } else { F64(drift) + 1.0 + run_up_frames(move) }
+}
+
+// Whether the cue follows a float, and is too far from its straight move in `track`.
+pub fn is_broken(scene: Scene, axis: Axis, track: [Int], index: Int) -> Bool {
+  // On an axis that has nowhere to go, keeping between the ends is all that it takes.
+  move = scene.move(index)
+  if not scene.follows_float(index) or move.distance(axis) == 0 { return false }
+
+  bound = allowed(scene, axis, index) else return false
+  first = scene.first_frame(index)
+  for frame, planned in straight.route_on(move, axis) {
+    if (F64(track[first + frame]) - planned).abs() > bound { return true }
+  }
+
+  false
+}
+
+// What's kept of a cue's bob each time that it's calmed. Fading it in is nearly always enough. With
+// none left, the cue is flown as a plain move by itself would be.
+pub const kept_shares: [F64; 4] = [1.0, 0.9, 0.5, 0.0]
+
+// Has the route land just before this cue, and then fades in this share of the cue's bob.
+pub fn calm(scene: Scene, axis: Axis, edit route: List<F64>, index: Int, share: F64) {
+  move = scene.move(index)
+  first = scene.first_frame(index)
+  fade_length = F64(min(move.duration, scene.period))
+  route[first - 1] = F64(move.start.on(axis))
+  for frame, planned in straight.route_on(move, axis) {
+    offset = route[first + frame] - planned
+    route[first + frame] = planned + offset * share * bob.fade_in(F64(frame) / fade_length)
+  }
+}
