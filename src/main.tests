@@ -859,6 +859,20 @@ test "after a float, a slow cue stays within its drift, and still bobs" with sce
   })
 }
 
+// The cue's shortest duration is 190 frames, and 2.5 times its bound on lag is 102.5 mm.
+test "after a float, a quicker cue stays within its drift and the lag of a chain" with scenarios {
+  duration = each(191, 379)
+  with_tool(() => {
+    flown = run_drift_scene(
+      "fly in,205,0,0,6000,float,300\ncross,{duration},6000,0,7000,land,\n",
+      "--from 0,0,10500 {tight} --seed 1248",
+    )
+
+    cross = "--from 0,0,6000000 --to 6000000,0,7000000 --duration {duration - 1} {large_tight}"
+    expect strays_in(flown.stdout, 206, cross)[2] <= 352
+  })
+}
+
 const fly_in_and_pass = "fly in,82,1700,0,7300,float,\npass,324,2400,2700,6800,land"
 
 test "after a float, a slow cue keeps to its line on each axis that has no drift" with scenarios {
