@@ -57,13 +57,18 @@ pub fn run_up_frames(cue: Cue) -> F64 {
   min(F64(cue.limits.speed) / acceleration, (distance / acceleration).sqrt())
 }
 
-// The bounds that riggers set their clearances by, if the cue has twice its shortest duration.
-pub fn expect_slow_cue_is_clear(scene: Scene, axis: Axis, track: [Int], index: Int) {
-  if scene.duration_of(index) < 2 * scene.shortest_duration(index) { return }
-
+// The bounds that riggers set their clearances by.
+pub fn expect_cue_is_clear(scene: Scene, axis: Axis, track: [Int], index: Int) {
   move = scene.move(index)
-  drift = move.drift.on(axis)
-  allowed = if drift == 0 { 2.0 } else { F64(drift) + 1.0 + run_up_frames(move) }
+  drift = F64(move.drift.on(axis))
+  allowed = if scene.duration_of(index) < 2 * scene.shortest_duration(index) {
+    drift + 2.5 * (1.0 + F64(scene.limits.speed) / F64(scene.limits.acceleration))
+  } else if drift == 0.0 {
+    2.0
+  } else {
+    drift + 1.0 + run_up_frames(move)
+  }
+
   for frame, planned in straight.route(move) {
     expect (F64(track[scene.first_frame(index) + frame]) - planned.on(axis)).abs() <= allowed
   }

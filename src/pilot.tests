@@ -31,7 +31,7 @@ test "even a wild route is held to each cue's own drift" (sample: MixedScene, wi
 }
 
 // A wild route brings the winch to each float anywhere in its drift, at any speed.
-test "however the winch comes to a float, a slow cue after it keeps its clearance" (
+test "however the winch comes to a float, the cue after it keeps its clearance" (
   seed: u64,
   wishes: [i16; 5],
 ) {
@@ -45,7 +45,7 @@ test "however the winch comes to a float, a slow cue after it keeps its clearanc
     )
     track = fly(scene, axis, route)
     checks.expect_scene_is_kept(scene, axis, track)
-    for index in 1..scene.cues.size { checks.expect_slow_cue_is_clear(scene, axis, track, index) }
+    for index in 1..scene.cues.size { checks.expect_cue_is_clear(scene, axis, track, index) }
   }
 }
 

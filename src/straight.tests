@@ -125,19 +125,19 @@ test "through floats, an axis lags its route by no more than twice what it can i
   }
 }
 
-fn expect_slow_cues_are_clear(scene: Scene) {
+fn expect_cues_are_clear(scene: Scene) {
   flown = flight.plan_scene(scene)
   for axis in Axis.all {
     for index in 0..scene.cues.size {
-      checks.expect_slow_cue_is_clear(scene, axis, flown.track(axis), index)
+      checks.expect_cue_is_clear(scene, axis, flown.track(axis), index)
     }
   }
 }
 
-test "a slow cue of any scene keeps its clearance" (sample: MixedScene) {
-  expect_slow_cues_are_clear(sample.scene())
+test "each cue of any scene keeps its clearance" (sample: MixedScene) {
+  expect_cues_are_clear(sample.scene())
 }
 
-test "a slow cue keeps its clearance among the quickest moves" (seed: u64) {
-  expect_slow_cues_are_clear(tight_scene(seed))
+test "each cue keeps its clearance among the quickest moves" (seed: u64) {
+  expect_cues_are_clear(tight_scene(seed))
 }
