@@ -104,8 +104,9 @@
   the smaller size within a period of a join. That keeps such a sheet quick to plan.
 - A stretch that's too brief is reported under its last cue even if that cue has no drift itself.
 - After a move near its shortest duration, an axis can be lagging as it floats, and make that up at
-  1 mm a frame. Over a chain of such moves, the owner has accepted a measured lag of up to twice the
-  bound for one.
+  1 mm a frame. Over a chain of such moves, the owner has accepted a measured lag of up to 2.5 times
+  the bound for one. So the clearance of a cue with under twice its shortest duration is its drift
+  plus 2.5 times that bound, for a move that gets up to the speed limit.
 - If that lag, or rounding, would break a rule that must always hold, that axis lands at the float
   instead, and at as few of the floats before it as it takes. No line says so, and the owner has ruled
   that none is needed. In scenes made of the quickest moves, that has cost up to 4 cm of the bob,

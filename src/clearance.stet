@@ -1,26 +1,32 @@
-// Holds a cue that follows a float as close to its straight move as it would be after a landing.
+// Holds a cue that follows a float close to its straight move: a slow one, as close as it would be
+// after a landing.
 //
 // The governor only keeps a cue between its ends. A winch that comes to a float behind its route,
 // or that had to land there, stays about as far from the route for a long time afterwards.
 import ./bob
-import ./cue { Cue }
 import ./scene { Scene }
 import ./space { Axis }
 import ./straight
 
-// How many frames the winch needs to get up to the most speed that it could use.
-fn run_up_frames(move: Cue) -> F64 {
-  acceleration = F64(move.limits.acceleration)
-  min(F64(move.limits.speed) / acceleration, (F64(move.longest_distance()) / acceleration).sqrt())
-}
+// The owner has accepted this many times one cue's bound on lag, in a chain of quicker moves.
+const chain_factor = 2.5
 
-// How far the axis may be from the straight move, if the cue is slow enough to have a bound.
-fn allowed(scene: Scene, axis: Axis, index: Int) -> F64? {
-  if scene.duration_of(index) < 2 * scene.shortest_duration(index) { return none }
-
+// How far the axis may be from the cue's straight move.
+fn allowed(scene: Scene, axis: Axis, index: Int) -> F64 {
   move = scene.move(index)
-  drift = move.drift.on(axis)
-  if drift == 0 { 2.0 } else { F64(drift) + 1.0 + run_up_frames(move) }
+  drift = F64(move.drift.on(axis))
+
+  // The winch may lag by 1 mm, and by 1 mm more for each frame that it needs to get up to speed.
+  to_top_speed = F64(move.limits.speed) / F64(move.limits.acceleration)
+
+  // A quicker cue can take over the lag of a longer move, so its own distance doesn't count.
+  is_slow = scene.duration_of(index) >= 2 * scene.shortest_duration(index)
+  if not is_slow { return drift + chain_factor * (1.0 + to_top_speed) }
+  if drift == 0.0 { return 2.0 }
+
+  // In a short move, it has to brake before it's at top speed.
+  to_half_way = (F64(move.longest_distance()) / F64(move.limits.acceleration)).sqrt()
+  drift + 1.0 + min(to_top_speed, to_half_way)
 }
 
 // Whether the cue follows a float, and is too far from its straight move in `track`.
@@ -29,7 +35,7 @@ pub fn is_broken(scene: Scene, axis: Axis, track: [Int], index: Int) -> Bool {
   move = scene.move(index)
   if not scene.follows_float(index) or move.distance(axis) == 0 { return false }
 
-  bound = allowed(scene, axis, index) else return false
+  bound = allowed(scene, axis, index)
   first = scene.first_frame(index)
   for frame, planned in straight.route_on(move, axis) {
     if (F64(track[first + frame]) - planned).abs() > bound { return true }
