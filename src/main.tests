@@ -884,3 +884,46 @@ test "after a float, a slow cue keeps to its line on each axis that has no drift
     expect strays[0] <= 2 and strays[1] <= 2 and strays[2] <= z_bound
   })
 }
+
+fn named_brief_line(name: Str, frames: Int) -> Text {
+  brief_line(frames).replace("cloud-drift: ", "cloud-drift: {name}: ")
+}
+
+test "before a still cue, the advice names the cue that bobs, and following it helps"
+    with scenarios {
+  options = "--from 0,0,6000 --speed 40 --accel 3 --drift 125,125,250 --period 150 --seed 7"
+  board = "board,30,0,0,6000,land,0\n"
+  with_tool(() => {
+    expect run_drift_scene("sway,40,0,0,6000,float,250\n{board}", "{options} --csv out.csv")
+      == CommandResult { stderr: named_brief_line("sway", 100) }
+
+    longer = run_drift_scene("sway,100,0,0,6000,float,250\n{board}", options)
+    expect longer.stderr == "" and tracks_in(longer.stdout)[2].any(height => height >= 6055)
+  })
+}
+
+test "brief cues that float between two still ones get a line, and are drawn as floats"
+    with scenarios {
+  heights = "6000 6000 6000 6000 6000 6020 6006 5978 6000 6000 6000 6000 6000"
+  with_tool(() => {
+    expect run_drift_scene(
+      "wait,3,0,0,6000,float,0\ngust,3,0,0,6000,float,\nlull,2,0,0,6000,float,\nboard,4,0,0,6000,land,0\n",
+      "--from 0,0,6000 {roomy} --drift 0,0,250 --period 9 --seed 7 --svg scene.svg",
+    )
+      == CommandResult {
+        stdout: table_of(heights.words().map(z => "0,0,{z}").join(" ")),
+        stderr: named_brief_line("lull", 4),
+      }
+
+    // The legend has the only landing's line.
+    expect (read_file("scene.svg") else "").count("class=\"join land\"") == 1
+  })
+}
+
+test "a fly-in that floats into a pass with no drift is flown as if it landed" with scenarios {
+  with_tool(() => {
+    flown = run_drift_scene("{fly_in_and_pass},0\n", "--from 0,0,9000 {tight} --seed 0")
+    expect codec.hex(sha256.sha256(flown.stdout)[..8]) == "292a063572aeea14"
+    expect flown.exit_code == 0 and flown.stderr.starts_with(named_brief_line("fly in", 100))
+  })
+}
