@@ -35,6 +35,7 @@ pub fn fade_frames(length: Int, period: Period) -> F64 {
 // If the stretch is too brief for its drift to fade in fully, returns the least duration of its
 // last cue with which it isn't.
 pub fn duration_needed(scene: Scene, stretch: Run) -> Int? {
+  proved require scene.drifts_alike(stretch)
   spec length = scene.cues[stretch.last].last_frame - scene.first_frame(stretch.first)
   spec others = length - scene.duration_of(stretch.last)
   spec drifts = any index in stretch.first..=stretch.last {
@@ -45,6 +46,9 @@ pub fn duration_needed(scene: Scene, stretch: Run) -> Int? {
   claim if result is some(frames) {
     3 * (others + frames - 1) < 2 * scene.period <= 3 * (others + frames)
   }
+
+  // More time for a cue that has no drift would give no cue any more of its bob.
+  claim if result is not none { scene.cues[stretch.last].has_drift() }
 
   (first, last) = scene.frames_of(stretch)
   missing = (2 * scene.period).ceil_div(3) - (last - first)

@@ -235,3 +235,34 @@ test "the prop holds still for a cue with no drift, between two that float" (see
   flown = plan_scene(Scene { ..scene, seed })
   expect flown.z[398..=653].all(height => height == -1200) and flown.lost_drift().is_empty()
 }
+
+test "a float beside a cue with no drift gives the positions and the lines of a landing" (
+  sample: MixedScene,
+  are_still: [Bool; 7],
+) {
+  no_drift = DriftSize { x: 0, y: 0, z: 0 }
+  mixed = sample.scene()
+
+  // The second period makes every stretch too brief.
+  period = each(mixed.period, 2 * mixed.last_frame() + 1)
+  scene = Scene {
+    ..with_drifts(mixed, index => if are_still[index] {
+      no_drift
+    } else {
+      mixed.cues[index].drift
+    }),
+    period,
+  }
+
+  cues = List.filled_by(scene.cues.size, index => {
+    is_beside_still = scene.cues[index..].first_items(2).any(entry => entry.drift == no_drift)
+    if is_beside_still { Entry { ..scene.cues[index], ending: :land } } else { scene.cues[index] }
+  })
+
+  (flown, landed) = (plan_scene(scene), plan_scene(Scene { ..scene, cues }))
+  expect (flown.x, flown.y, flown.z) == (landed.x, landed.y, landed.z)
+  expect flown.lost_drift() == landed.lost_drift()
+  for entry in scene.cues.filter(entry => entry.drift == no_drift) {
+    expect not flown.lost_drift().any(line => line.starts_with("{entry.name}:"))
+  }
+}

@@ -8,6 +8,8 @@ pub type Ending = float | land
 // One cue of a scene. Its name is empty only if it came from the options, and not from a sheet.
 pub data Entry { name: Text, last_frame: Frames, end: Point, ending: Ending, drift: DriftSize }
 
+pub fn Entry.has_drift(self) -> Bool { @drift.x > 0 or @drift.y > 0 or @drift.z > 0 }
+
 // The name with U+FFFD for whatever a terminal would act on or an SVG can't hold, so that it reads
 // the same in both.
 pub fn Entry.shown_name(self) -> Text {
@@ -121,8 +123,15 @@ pub fn Scene.largest_drift(self, run: Run) -> DriftSize {
   largest
 }
 
+// Whether the run is one cue, or else has drift in all of its cues.
+pub spec fn Scene.drifts_alike(self, run: Run) -> Bool {
+  run.first == run.last or every index in run.first..=run.last { @cues[index].has_drift() }
+}
+
 // The runs of cues from one landing to the next.
 pub fn Scene.stretches(self) -> List<Run> {
+  claim every stretch in result { @drifts_alike(stretch) }
+
   var stretches = List<Run>(), first = 0
   for last, entry in @cues {
     if entry.ending == :land {
