@@ -30,6 +30,8 @@
 13. A cue with twice its shortest duration keeps the same clearance after a float as after a landing.
     On an axis with no drift, that's within 2 mm of the straight move. On any other, it's within the
     drift, plus 1 mm, plus 1 mm for each frame that the winch needs to get up to speed.
+14. A float on either side of a cue with no drift on any axis gives the positions and the lines that
+    `land` would. So a "too brief" line never names a cue that has no drift.
 
 ## Other rules
 - The limits are the winch's, so they apply to each of x, y and z by itself. On a diagonal the prop
@@ -95,14 +97,13 @@
   falls in those frames needs more room. A cue that the limits hold back can get the smaller bob of
   another cue in its stretch, if that comes to the same whole percent of its own drift.
 - At a float, each axis eases between the sizes that the two cues really get, which is each one's
-  share of its own drift. The easing is all on the side of the larger, so a cue with no drift has
-  no bob from its first frame to its last.
+  share of its own drift. The easing is all on the side of the larger, so a cue with no drift on an
+  axis has no bob there from its first frame to its last.
 - Neighboring cues that have more than the smaller size ease as one, over as many frames as a cue of
   their total length takes to fade. So the easing can run on through a short cue into the next, and
   a cue that's all within it gets no line for that.
 - Where the bob climbs through more than a hundred sizes in one stretch, it can dip up to 5% below
   the smaller size within a period of a join. That keeps such a sheet quick to plan.
-- A stretch that's too brief is reported under its last cue even if that cue has no drift itself.
 - After a move near its shortest duration, an axis can be lagging as it floats, and make that up at
   1 mm a frame. Over a chain of such moves, the owner has accepted a measured lag of up to 2.5 times
   the bound for one. So the clearance of a cue with under twice its shortest duration is its drift

@@ -220,8 +220,9 @@ test "a stretch is only too brief if one of its own cues has some drift" {
   (drifts, expected) = each(
     ([0, 0, 0, 250], []),
     ([250, 0, 0, 250], []),
-    ([0, 1, 0, 0], [brief_line("cue 2", 71)][..]),
-    ([0, 0, 1, 0], [brief_line("cue 2", 71)][..]),
+    ([0, 1, 0, 0], [brief_line("cue 1", 101)][..]),
+    ([0, 0, 1, 0], [brief_line("cue 2", 101)][..]),
+    ([0, 1, 1, 0], [brief_line("cue 2", 71)][..]),
   )
 
   rows = [(300, 0, Ending.land), (30, 0, Ending.float), (40, 0, Ending.land), (300, 0, Ending.land)]

@@ -70,8 +70,18 @@ pub fn Scene.start_of(self, index: Int) -> Point {
   if index == 0 { @start } else { @cues[index - 1].end }
 }
 
+// How a cue's end is flown, which isn't always how it's drawn. No bob can carry on into or out of a
+// cue that has no drift, so a float beside one is a landing.
+pub fn Scene.ending_of(self, index: Int) -> Ending {
+  claim if @cues[index].ending == :land { result == :land }
+
+  entry = @cues[index]
+  floats = entry.ending == :float and entry.has_drift() and @cues[index + 1].has_drift()
+  if floats { :float } else { :land }
+}
+
 pub fn Scene.follows_float(self, index: Int) -> Bool {
-  index > 0 and @cues[index - 1].ending == :float
+  index > 0 and @ending_of(index - 1) == :float
 }
 
 pub fn Scene.duration_of(self, index: Int) -> Int {
@@ -125,7 +135,8 @@ pub fn Scene.largest_drift(self, run: Run) -> DriftSize {
 
 // Whether the run is one cue, or else has drift in all of its cues.
 pub spec fn Scene.drifts_alike(self, run: Run) -> Bool {
-  run.first == run.last or every index in run.first..=run.last { @cues[index].has_drift() }
+  0 <= run.first <= run.last < @cues.size
+    and (run.first == run.last or every index in run.first..=run.last { @cues[index].has_drift() })
 }
 
 // The runs of cues from one landing to the next.
@@ -133,8 +144,11 @@ pub fn Scene.stretches(self) -> List<Run> {
   claim every stretch in result { @drifts_alike(stretch) }
 
   var stretches = List<Run>(), first = 0
-  for last, entry in @cues {
-    if entry.ending == :land {
+  for last in 0..@cues.size {
+    invariant 0 <= first <= last and every index in first..last { @ending_of(index) == :float }
+    invariant every stretch in stretches { @drifts_alike(stretch) }
+
+    if @ending_of(last) == :land {
       stretches.push(Run { first, last })
       first = last + 1
     }

@@ -35,7 +35,7 @@ fn Layer.new(scene: Scene, axis: Axis, run: Run, below: F64, depth: Int) -> Laye
     first_frame,
     last_frame,
     eases_in: scene.follows_float(run.first),
-    eases_out: scene.cues[run.last].ending == :float,
+    eases_out: scene.ending_of(run.last) == :float,
     ease_frames: bob.fade_frames(last_frame - first_frame, scene.period),
   }
 }

@@ -156,7 +156,14 @@ data SizedPlan { plan: Plan, noise: List<F64>, sizes: List<F64> }
 
 fn SizedPlan.new(scene: Scene, axis: Axis) -> SizedPlan {
   plan = Plan(scene, axis)
-  noise = along(axis, bob.offsets(with_drifts(scene, _ => DriftSize { x: 1, y: 1, z: 1 })))
+
+  // A cue with no drift keeps none, so that the stretches are the same.
+  unit = with_drifts(scene, index => {
+    size = if scene.cues[index].has_drift() { 1 } else { 0 }
+    DriftSize { x: size, y: size, z: size }
+  })
+
+  noise = along(axis, bob.offsets(unit))
   sizes = List.filled_by(
     scene.cues.size,
     index => plan.shares[index] * F64(scene.cues[index].drift.on(axis)),
@@ -251,7 +258,15 @@ fn eased(from: F64, to: F64, frames: Int) -> F64 {
 test "at a float the drift changes over a period, on the side of the larger" {
   (small, middle, large) = each((0, 40, 250), (249, 250, 251), (0, 1, 100_000))
   rows = List.filled(3, (500, 0, Ending.float)) + [(500, 0, :land)]
-  scene = with_heights(vertical(roomy_limits, 0, rows), [small, middle, large, small])
+
+  // Each cue sways, since a float beside one with no drift at all is a landing.
+  heights = [small, middle, large, small]
+  scene = with_drifts(vertical(roomy_limits, 0, rows), index => DriftSize {
+    x: 1,
+    y: 0,
+    z: heights[index],
+  })
+
   sized = SizedPlan(scene, :z)
   for frame in 0..=1000 {
     expect sized.has_size(frame, eased(F64(small), F64(middle), frame - 501))
