@@ -406,6 +406,18 @@ test "the positions are left alone if the picture can't be saved" with scenarios
   })
 }
 
+test "no picture is saved if the positions' folder is missing" with scenarios {
+  cue = "{hang} --duration 750 --speed 40 --accel 3 --drift 250"
+  with_tool(() => {
+    expect run_command("{cue} --svg new.svg --csv missing/cue.csv") == CommandResult {
+      exit_code: 3,
+      stderr: "cloud-drift: can't write \"missing/cue.csv\": no such file or folder\n",
+    }
+
+    expect read_file("new.svg") is none
+  })
+}
+
 // Half a sheet would leave the prop in mid-air, at speed.
 test "a kill, a power cut or a failing disk leaves the old positions or the new" with scenarios {
   with_tool(() => scenarios.check_all_or_nothing("{hop} --duration 5 --csv old.csv"))
