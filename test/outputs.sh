@@ -67,6 +67,29 @@ for kind in file pipe; do
   done
 done
 
+# Where the positions can't be saved on a real disk, no picture is saved or sent either.
+mkdir folder
+ln -s missing/cue.csv broken_link
+ln -s loop loop
+echo old > old.svg
+for csv in missing/cue.csv folder new_folder/ broken_link loop "$(printf %0300d 0)"; do
+  for svg in new.svg old.svg /dev/stdout; do
+    hop_noting_code --csv "$csv" --svg $svg > printed 2> refusal
+    if [ "$(cat code)" != 3 ] || [ -e new.svg ] || [ "$(cat old.svg)" != old ] || [ -s printed ]; then
+      echo "the picture went to $svg, though the positions couldn't go to $csv"
+      exit 1
+    fi
+  done
+done
+
+# Each named pipe is opened just once, and the picture's first, so one reader can take them in turn.
+mkfifo csv_pipe svg_pipe
+timeout 20 cat svg_pipe csv_pipe > both &
+timeout 20 "$PROGRAM" --from 0,0,0 --to 5,0,0 --duration 5 --speed 3 --accel 1 --drift 0 \
+  --csv csv_pipe --svg svg_pipe
+wait $!
+cat right.svg right.csv | cmp - both
+
 # Throwing both away loses nothing that was wanted.
 hop --svg /dev/null > /dev/null
 
