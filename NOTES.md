@@ -32,6 +32,8 @@
     drift, plus 1 mm, plus 1 mm for each frame that the winch needs to get up to speed.
 14. A float on either side of a cue with no drift on any axis gives the positions and the lines that
     `land` would. So a "too brief" line never names a cue that has no drift.
+15. If the `--csv` file can't be created, the picture's file stays as it was, or absent. If the
+    picture can't be saved, the old positions are left alone, and none are printed.
 
 ## Other rules
 - The limits are the winch's, so they apply to each of x, y and z by itself. On a diagonal the prop
@@ -68,8 +70,7 @@
   counts toward the acceleration limit, so with `--accel 1` most frames are marked as near it.
 - Millimetre values go up to a billion, and durations to two billion, to keep the arithmetic in 64
   bits. A cue is planned in memory, at about 55 bytes a frame, so memory runs out well before that.
-- The picture is saved before the positions, so a run that can't save it leaves the old positions
-  alone. A run that then can't save the positions leaves the new picture beside the old ones.
+- If neither output can be saved, the message names the `--csv` file.
 - The picture's heading gives the drift that was asked for, or says `drift by cue` if two cues differ
   on any axis. Each line about lost drift gets a row under it, without "cloud-drift: ", and makes
   the page 20 pixels taller.
