@@ -986,3 +986,50 @@ test "a fly-in that floats into a pass with no drift is flown as if it landed" w
     expect flown.exit_code == 0 and flown.stderr.starts_with(named_brief_line("fly in", 100))
   })
 }
+
+test "a duration of over ten million frames is a mistake" with scenarios {
+  with_tool(() => {
+    refused =
+      run_command("{hang} --duration 10000001 --speed 40 --accel 3 --drift 250 --csv out.csv")
+    expect refused.exit_code == 2 and refused.stdout == "" and read_file("out.csv") is none
+    expect refused.stderr.starts_with("cloud-drift: --duration must be 0 to 10000000 ")
+  })
+}
+
+test "so is a scene that's over ten million frames, in one cue or in all" with scenarios {
+  (rows, message) = each(
+    (
+      "first half,6000000,0,0,6000,float\nsecond half,4000000,0,0,6000,float\nbows,1,0,0,6000,land\n",
+      "line 4 of the cue sheet: the durations total more than ten million frames",
+    ),
+    (
+      "hang,10000001,0,0,6000,land\n",
+      "line 2 of the cue sheet: the duration has to be whole frames, from 0 to ten million",
+    ),
+  )
+
+  with_tool(() => {
+    expect run_scene(rows, "--from 0,0,6000 {tight} --seed 0 {outputs}")
+      == CommandResult { exit_code: 2, stderr: "cloud-drift: {message}\n" }
+    expect is_nothing_written()
+  })
+}
+
+test "a refusal names the true shortest duration, even if that's too long to ask for"
+    with scenarios {
+  options = "--from 0,0,0 --speed 1 --accel 1 --drift 0"
+  refusal = "the cue is too short for these limits: the shortest that would work is"
+  with_tool(() => {
+    expect run_command("{options} --to 0,0,10000001 --duration 10000000")
+      == CommandResult { exit_code: 1, stderr: "cloud-drift: {refusal} --duration 10000001\n" }
+    expect run_scene("up,10000000,0,0,1000000000,land\n", options)
+      == CommandResult { exit_code: 1, stderr: "cloud-drift: up: {refusal} 1000000000 frames\n" }
+  })
+}
+
+test "a period can be longer than any cue" with scenarios {
+  with_tool(() => {
+    expect run_command("{hang} {roomy} --duration 5 --drift 9 --period 2000000000 --csv out.csv")
+      == CommandResult { stderr: brief_line(1_333_333_334) }
+  })
+}
