@@ -22,6 +22,9 @@ pub type Flight {
   claim pilot.keeps_scene(@scene, :y, @y)
   claim pilot.keeps_scene(@scene, :z, @z)
 
+  // Every frame is held in memory, and test/run.sh shows that this many can be flown and drawn.
+  claim @scene.last_frame() <= 10_000_000
+
 pub fn Flight.track(self, axis: Axis) -> [Int] {
   match axis {
     :x => @x

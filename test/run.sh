@@ -60,3 +60,9 @@ billion=1000000000
 fly "-$billion,$billion,0" "$billion,-$billion,0" 2 $billion $billion $billion
 fly "-$billion,$billion,0" "$billion,-$billion,0" 90000 $billion 1 $billion
 fly 0,0,6000 9000,-2000,4000 1000000 8 1 300
+
+# The longest cue that's allowed. Reading its rows back would take a minute, so this checks its ends.
+"$PROGRAM" --from 0,0,6000 --to 9000,-2000,4000 --duration 10000000 --speed 40 --accel 3 \
+  --drift 250 --svg cue.svg | tail -n 1 > last_row
+[ "$(cat last_row)" = 10000000,9000,-2000,4000 ]
+[ "$(tail -n 1 cue.svg)" = "</svg>" ]
