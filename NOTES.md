@@ -68,8 +68,8 @@
     in a 20 m move, 12 cm in 90 m and 39 cm in 950 m.
 - Rounding to whole millimetres makes the speed flicker by 1 mm a frame, and now and then by 2. That
   counts toward the acceleration limit, so with `--accel 1` most frames are marked as near it.
-- Millimetre values go up to a billion, and durations to two billion, to keep the arithmetic in 64
-  bits. A cue is planned in memory, at about 55 bytes a frame, so memory runs out well before that.
+- Millimetre values go up to a billion, and `--period` to two billion, to keep the arithmetic in 64
+  bits.
 - If neither output can be saved, the message names the `--csv` file.
 - The picture's heading gives the drift that was asked for, or says `drift by cue` if two cues differ
   on any axis. Each line about lost drift gets a row under it, without "cloud-drift: ", and makes
@@ -91,7 +91,7 @@
   names the drift column only if that heading has the word in it.
 - A cue after the first with a duration of 0 is too short, and not a mistake. The refusal is always
   in the same words, so it can say "1 frames".
-- A duration that a message names isn't checked against the scene's total of two billion frames.
+- A duration that a message names isn't checked against the limit of ten million frames.
 - The sheet is read before the outputs are compared with it, so a missing sheet exits with 3 even if
   an output has its name. Printing the positions onto the sheet, as with `>>`, is refused too.
 - A cue's share of its drift is the most that fits in its own frames. It's less if the easing that

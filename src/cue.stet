@@ -33,6 +33,10 @@ pub fn DriftSize.on(self, axis: Axis) -> Drift {
 
 pub fn DriftSize.vector(self) -> Vec3 { Vec3 { x: F64(@x), y: F64(@y), z: F64(@z) } }
 
+// How many frames a cue or a whole scene may last. The owner set this limit, since every frame is
+// held in memory. A move's shortest duration can be longer.
+pub type Length = Int where 0 <= it <= 10_000_000
+
 // Roughly how many frames one bob takes, up and down.
 pub type Period = Int where 1 <= it <= max_frames
 
@@ -40,7 +44,7 @@ pub type Period = Int where 1 <= it <= max_frames
 pub data Cue {
   start: Point,
   end: Point,
-  duration: Frames,
+  duration: Length,
   limits: Limits,
   drift: DriftSize,
   period: Period,

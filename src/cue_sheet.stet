@@ -1,8 +1,7 @@
 // Reads the designer's list of cues.
-import ./cue { DriftSize }
+import ./cue { DriftSize, Length }
 import ./scene { Ending, Entries, Entry }
 import ./space { Point }
-import ./winch { Frames }
 
 const heading = "cue,duration,x,y,z,end"
 const drift_heading = "cue,duration,x,y,z,end,drift"
@@ -16,8 +15,8 @@ pub table Problem   | message: LogLine {
   not_seven_fields  | "a cue has to have seven fields: cue,duration,x,y,z,end,drift"
   no_name           | "the cue has no name"
   repeated_name     | "an earlier cue has the same name"
-  bad_duration      | "the duration has to be whole frames, from 0 to two billion"
-  too_long          | "the durations total more than two billion frames"
+  bad_duration      | "the duration has to be whole frames, from 0 to ten million"
+  too_long          | "the durations total more than ten million frames"
   bad_position      | "x, y and z have to be whole millimetres, each within a billion of 0"
   bad_ending        | "the end has to be float or land"
   bad_drift         | "the drift has to be empty, MM or X Y Z in whole millimetres, each from 0 to a billion"
@@ -50,7 +49,7 @@ fn read_drift(field: Str, usual_drift: DriftSize) -> DriftSize {
 fn read_entry(
   line: [u8],
   has_drift_column: Bool,
-  frames_before: Frames,
+  frames_before: Length,
   names: Set<Text>,
   usual_drift: DriftSize,
 ) -> Entry {
@@ -64,8 +63,8 @@ fn read_entry(
   if names.has(name) { fail Problem.repeated_name }
 
   number = frames.to_int() else fail Problem.bad_duration
-  duration = Frames.of(number) else fail Problem.bad_duration
-  last_frame = Frames.of(frames_before + duration) else fail Problem.too_long
+  duration = Length.of(number) else fail Problem.bad_duration
+  last_frame = Length.of(frames_before + duration) else fail Problem.too_long
   end = Point.of_fields(x, y, z) else fail Problem.bad_position
   ending = Ending.from_name(word) else fail Problem.bad_ending
   Entry { name, last_frame, end, ending, drift: read_drift(drift, usual_drift) }

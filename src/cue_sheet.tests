@@ -4,7 +4,7 @@ const usual = DriftSize { x: 11, y: 22, z: 33 }
 
 fn read_sheet(sheet: [u8]) -> Entries { read(sheet, usual) }
 
-fn entry(name: Str, last_frame: Frames, z: Position, ending: Ending) -> Entry {
+fn entry(name: Str, last_frame: Length, z: Position, ending: Ending) -> Entry {
   Entry { name, last_frame, end: Point { x: 0, y: 0, z }, ending, drift: usual }
 }
 
@@ -37,10 +37,8 @@ test "any cues that are written down are read back" (rows: List<(u16, Point, End
 }
 
 test "the largest numbers are accepted" {
-  expect read_sheet("{heading}\na,1999999999,0,0,1000000000,float\nA,1,0,0,-1000000000,land") == [
-    entry("a", 1_999_999_999, 1_000_000_000, :float),
-    entry("A", 2_000_000_000, -1_000_000_000, :land),
-  ]
+  expect read_sheet("{heading}\na,9999999,0,0,1000000000,float\nA,1,0,0,-1000000000,land")
+    == [entry("a", 9_999_999, 1_000_000_000, :float), entry("A", 10_000_000, -1_000_000_000, :land)]
 }
 
 test "the first mistake is named by its line, counting blank ones" {
@@ -53,9 +51,10 @@ test "the first mistake is named by its line, counting blank ones" {
     ("b,,0,0,0,land", :bad_duration),
     ("b,-1,0,0,0,land", :bad_duration),
     ("b,5s,0,0,0,land", :bad_duration),
+    ("b,10000001,0,0,0,land", :bad_duration),
     ("b,2000000001,0,0,0,land", :bad_duration),
     ("b,99999999999999999999,0,0,0,land", :bad_duration),
-    ("b,1999999996,0,0,0,land", :too_long),
+    ("b,9999996,0,0,0,land", :too_long),
     ("b,5,1.5,0,0,land", :bad_position),
     ("b,5,0,-1000000001,0,land", :bad_position),
     ("b,5,0,0,1000000001,land", :bad_position),

@@ -1,6 +1,6 @@
 // Plans a whole cue or scene, on all three axes.
 import ./bob
-import ./cue { Cue }
+import ./cue { Cue, Length }
 import ./pilot
 import ./scene { Entry, Scene }
 import ./shares
@@ -21,9 +21,6 @@ pub type Flight {
   claim pilot.keeps_scene(@scene, :x, @x)
   claim pilot.keeps_scene(@scene, :y, @y)
   claim pilot.keeps_scene(@scene, :z, @z)
-
-  // Every frame is held in memory, and test/run.sh shows that this many can be flown and drawn.
-  claim @scene.last_frame() <= 10_000_000
 
 pub fn Flight.track(self, axis: Axis) -> [Int] {
   match axis {
@@ -184,8 +181,8 @@ pub proof fn only_impossible_cues_are_refused(cue: Cue, x: [Int], y: [Int], z: [
   winch.nothing_is_quicker(cue.limits, cue.start.z, cue.end.z, z)
 }
 
-// So the duration that a refusal names is accepted when it's asked for, and one frame less isn't.
-pub proof fn shortest_is_the_same_when_asked_again(cue: Cue, duration: Frames) {
+// So the duration that a refusal names is accepted, up to the limit, and one frame less isn't.
+pub proof fn shortest_is_the_same_when_asked_again(cue: Cue, duration: Length) {
   claim Cue { ..cue, duration }.shortest_duration() == cue.shortest_duration()
 }
 

@@ -1,19 +1,19 @@
 import cli
 import io
-import ./cue { Cue, DriftSize, Period }
+import ./cue { Cue, DriftSize, Length, Period }
 import ./cue_sheet { Mistake }
 import ./flight { Flight, ShortCues, TooShort }
 import ./picture
 import ./scene { Entries, Scene }
 import ./sheet
 import ./space { Point }
-import ./winch { Frames, Limit, Limits }
+import ./winch { Limit, Limits }
 
 // Adds a gentle bob to a flown prop's move, and writes its position at each frame, in millimetres.
 data Options {
   start: Point,          // where the cue starts: x is across the stage, y is upstage and z is up
   end: Point?,           // where it ends (required without --scene)
-  duration: Frames?,     // how long it takes (required without --scene)
+  duration: Length?,     // how long it takes (required without --scene)
   scene: cli.File?,      // fly the cues in this sheet, headed cue,duration,x,y,z,end[,drift]
   speed: Limit,          // the most that an axis may move in one frame
   acceleration: Limit,   // the most that an axis's speed may change in one frame

@@ -1,12 +1,12 @@
 // Cues that are flown one after another.
-import ./cue { Cue, DriftSize, Period }
+import ./cue { Cue, DriftSize, Length, Period }
 import ./space { Point }
-import ./winch { Frames, Limits }
+import ./winch { Limits }
 
 pub type Ending = float | land
 
 // One cue of a scene. Its name is empty only if it came from the options, and not from a sheet.
-pub data Entry { name: Text, last_frame: Frames, end: Point, ending: Ending, drift: DriftSize }
+pub data Entry { name: Text, last_frame: Length, end: Point, ending: Ending, drift: DriftSize }
 
 pub fn Entry.has_drift(self) -> Bool { @drift.x > 0 or @drift.y > 0 or @drift.z > 0 }
 
@@ -59,7 +59,7 @@ pub fn Scene.common_drift(self) -> DriftSize? {
   if @cues.all(entry => entry.drift == first) { first } else { none }
 }
 
-pub fn Scene.last_frame(self) -> Frames { @cues[@cues.size - 1].last_frame }
+pub fn Scene.last_frame(self) -> Length { @cues[@cues.size - 1].last_frame }
 
 // Where a cue's straight move has its frame 0. After the first cue, this is the frame of rest.
 pub fn Scene.first_frame(self, index: Int) -> Int {
@@ -98,7 +98,7 @@ pub fn Scene.move(self, index: Int) -> Cue {
   @move_in(index, @cues[index].last_frame - @first_frame(index))
 }
 
-fn Scene.move_in(self, index: Int, duration: Frames) -> Cue {
+fn Scene.move_in(self, index: Int, duration: Length) -> Cue {
   Cue {
     start: @start_of(index),
     end: @cues[index].end,

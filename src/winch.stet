@@ -4,7 +4,7 @@ must only panic explicitly
 part proofs/winch
 
 // The spec sets no bounds. These keep the arithmetic within 64 bits, and leave room for the longest
-// move at the lowest speed, so that the shortest duration of any move is one that can be asked for.
+// move at the lowest speed, so that any move has a shortest duration for a refusal to name.
 pub const max_mm = 1_000_000_000
 pub const max_frames = 2 * max_mm
 
