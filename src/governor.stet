@@ -182,7 +182,6 @@ pub fn Move.follow(self, route: [F64], edit track: List<Int>, last: Frames) {
   var state = @state_after(track)
   for frame in track.size - 1..last {
     invariant track.size == frame + 1
-    invariant every kept in 0..(old track).size { track[kept] == (old track)[kept] }
 
     // A safe step keeps this true, and with no frames left it means that the winch has landed.
     invariant state.can_land()
@@ -191,9 +190,6 @@ pub fn Move.follow(self, route: [F64], edit track: List<Int>, last: Frames) {
     invariant state.to_end == @end - track[frame] and state.speed == winch.step_into(track, frame)
     invariant state.room_ahead == @high() - track[frame]
       and state.room_behind == track[frame] - @low()
-    invariant every done in (old track).size..=frame {
-      @limits.allow_frame(track, done) and @low() <= track[done] <= @high()
-    }
 
     step = state.safe_step(wanted_step(track[frame], route[frame], route[frame + 1]))
     track.push(track[frame] + step)

@@ -174,6 +174,7 @@ pub fn fly(scene: Scene, axis: Axis, take route: List<F64>) -> List<Int> {
   // The pilot only turns back to calm a cue, and each can be calmed just a few times.
   var times_calmed = List.filled(scene.cues.size, 0)
   while index < scene.cues.size {
+    // Turning back keeps this true, since the cues before `index` are still in the track.
     invariant has_flown(scene, axis, track, index)
     invariant index < scene.cues.size or track.size == size_after(scene, index)
 

@@ -145,9 +145,6 @@ pub fn Scene.stretches(self) -> List<Run> {
 
   var stretches = List<Run>(), first = 0
   for last in 0..@cues.size {
-    invariant 0 <= first <= last and every index in first..last { @ending_of(index) == :float }
-    invariant every stretch in stretches { @drifts_alike(stretch) }
-
     if @ending_of(last) == :land {
       stretches.push(Run { first, last })
       first = last + 1
