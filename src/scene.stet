@@ -74,6 +74,9 @@ pub fn Scene.start_of(self, index: Int) -> Point {
 // cue that has no drift, so a float beside one is a landing.
 pub fn Scene.ending_of(self, index: Int) -> Ending {
   claim if @cues[index].ending == :land { result == :land }
+  claim every other in index..min(index + 2, @cues.size) {
+    if @cues[other].drift == (DriftSize { x: 0, y: 0, z: 0 }) { result == :land }
+  }
 
   entry = @cues[index]
   floats = entry.ending == :float and entry.has_drift() and @cues[index + 1].has_drift()
