@@ -1,5 +1,4 @@
 // Cues for the tests of several modules.
-import arrays
 import random
 import ./cue { Cue, DriftSize }
 import ./scene { Ending, Entry, Scene }
@@ -130,11 +129,11 @@ pub fn tight_scene(seed: u64) -> Scene {
   first = Cue { ..cue, start: cue.end }
   var cues = List<Entry>(), last_frame = 0
   for index in 0..8 {
-    [x, y, z] = arrays.map([0; 3], _ => rng.below(6001) - 3000)
-    cue = Cue { ..cue, start: cue.end, end: Point { x, y, z } }
+    end = List.filled_by(3, _ => rng.below(6001) - 3000)
+    cue = Cue { ..cue, start: cue.end, end: Point { x: end[0], y: end[1], z: end[2] } }
     shortest = cue.shortest_duration() + min(index, 1)
     last_frame += shortest * (1 + rng.below(2)) + rng.below(3)
-    sizes = arrays.map([0; 3], _ => if rng.below(3) == 0 { 0 } else { rng.below(501) })
+    sizes = List.filled_by(3, _ => if rng.below(3) == 0 { 0 } else { rng.below(501) })
     cues.push(Entry {
       name: "cue {index}",
       last_frame,
