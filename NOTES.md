@@ -1,11 +1,9 @@
 # Notes
 
 ## Open questions about the spec
-- The lag that was accepted for a chain of quick moves is twice the bound for one. A wider sample,
-  with hangs between the moves, reached 2.1 times it, and lost up to 7 cm of the bob at a float. A
-  hang whose bob is held back by the limits lagged by up to 12 mm. Those scenes had one drift, so
-  they fly as they did before, and scenes of mixed drifts did no worse. Is that acceptable too? For
-  now it stays, since a sheet without the drift column has to keep its positions.
+- The limit on frames doesn't limit a sheet's size. Ten million cues of one frame take 2.5 GB, and
+  5.6 GB with `--svg` if each gets a line about lost drift, so such a sheet can still run out of
+  4 GB. Should there be a limit on cues? For now there's none.
 
 ## Rules that must always hold
 1. No winch is asked to move further in one frame than its speed limit.
@@ -14,8 +12,8 @@
 3. The first frame is exactly the start, and the last is exactly the end, on time. In a scene, a cue
    that lands is exactly on its position at its last frame, and at the next if there is one.
 4. A cue is refused only if no motion could fly it, and the duration that I'm told is the shortest
-   that works. In a scene, that's a motion from rest to rest, after one frame of rest in every cue
-   but the first, whatever floats or lands.
+   that works, even if it's over the limit of ten million frames. In a scene, that's a motion from
+   rest to rest, after one frame of rest in every cue but the first, whatever floats or lands.
 5. A refused cue or scene writes nothing.
 6. During a cue, on no axis does the prop go past that cue's start or end by more than that cue's
    own drift. A cue that floats ends within its own drift of its position.
@@ -27,9 +25,9 @@
 11. A drift column that's all empty changes nothing, and giving every cue one drift in the sheet is
     the same as giving it by `--drift`.
 12. A cue's drift never changes which scenes are refused as too short.
-13. A cue with twice its shortest duration keeps the same clearance after a float as after a landing.
-    On an axis with no drift, that's within 2 mm of the straight move. On any other, it's within the
-    drift, plus 1 mm, plus 1 mm for each frame that the winch needs to get up to speed.
+13. A cue with twice its shortest duration keeps the same clearance after a float as after a
+    landing. On an axis with no drift, that's within 2 mm of the straight move. On any other, it's
+    within the drift, plus 1 mm, plus 1 mm for each frame that the winch needs to get up to speed.
 14. A float on either side of a cue with no drift on any axis gives the positions and the lines that
     `land` would. So a "too brief" line never names a cue that has no drift.
 15. If the `--csv` file can't be created, the picture's file stays as it was, or absent. If the
@@ -37,13 +35,14 @@
 
 ## Other rules
 - The limits are the winch's, so they apply to each of x, y and z by itself. On a diagonal the prop
-  can cross the air up to 1.73 times as fast as any one axis moves. Cable lengths on a multi-line rig
-  aren't worked out.
+  can cross the air up to 1.73 times as fast as any one axis moves. Cable lengths on a multi-line
+  rig aren't worked out.
 - The prop is at rest before and after a cue, so the first step and the last are within the
-  acceleration limit too. Cues played back to back keep to it only if the console plays each frame 0.
+  acceleration limit too. Cues played back to back keep to it only if the console plays each
+  frame 0.
 - Time is in frames. A duration of N runs from frame 0 to frame N, which is N + 1 rows.
-- The move is a straight line that speeds up, cruises and slows down. Each ramp takes a quarter of the
-  time that would be left over at full speed, or longer if the winch needs it.
+- The move is a straight line that speeds up, cruises and slows down. Each ramp takes a quarter of
+  the time that would be left over at full speed, or longer if the winch needs it.
 - The bob fades in and out. Each fade takes half of the cue's duration, but at most one period and
   at least a third of one, and needn't be a whole number of frames.
 - The line for a cue that's too brief comes ahead of those about the limits. It names two thirds of
@@ -64,6 +63,7 @@
   - A move of up to 20 m on each axis stays within 7 cm of it.
   - Any move stays within 1 mm of it, plus 1 mm for each frame that the winch needs to get up to
     speed. With drift, an axis can lag by that much on top of its drift.
+  - A hang whose bob is held back by the limits lags by up to 16 mm.
   - The worst that are known, at `--accel 1` and about the shortest duration, are 6 cm off the line
     in a 20 m move, 12 cm in 90 m and 39 cm in 950 m.
 - Rounding to whole millimetres makes the speed flicker by 1 mm a frame, and now and then by 2. That
@@ -71,12 +71,13 @@
 - Millimetre values go up to a billion, and `--period` to two billion, to keep the arithmetic in 64
   bits.
 - If neither output can be saved, the message names the `--csv` file.
-- The picture's heading gives the drift that was asked for, or says `drift by cue` if two cues differ
-  on any axis. Each line about lost drift gets a row under it, without "cloud-drift: ", and makes
-  the page 20 pixels taller.
+- The picture's heading gives the drift that was asked for, or says `drift by cue` if two cues
+  differ on any axis. Each line about lost drift gets a row under it, without "cloud-drift: ", and
+  makes the page 20 pixels taller.
 - The positions and the picture can't go to the same file or pipe, other than /dev/null. Without
   `--csv`, that means `--svg` can't be wherever standard output goes. If a clash only shows once the
-  picture is saved, as with a link to a new file, the picture stays and the positions aren't written.
+  picture is saved, as with a link to a new file, the picture stays and the positions aren't
+  written.
 - Marked frames that are about a pixel apart share a dot or a bar, so in a cue of over 990 frames a
   bar's tooltip can take in frames that weren't near the limit.
 - The speed chart leaves out the limit's lines when the limit is over four times the peak speed.
@@ -107,15 +108,18 @@
   the smaller size within a period of a join. That keeps such a sheet quick to plan.
 - After a move near its shortest duration, an axis can be lagging as it floats, and make that up at
   1 mm a frame. Over a chain of such moves, the owner has accepted a measured lag of up to 2.5 times
-  the bound for one. So the clearance of a cue with under twice its shortest duration is its drift
-  plus 2.5 times that bound, for a move that gets up to the speed limit.
+  the bound for one. So after a float, a cue with under twice its shortest duration has a clearance
+  of its drift plus 2.5 times the bound for a move that reaches the speed limit.
 - If that lag, or rounding, would break a rule that must always hold, that axis lands at the float
-  instead, and at as few of the floats before it as it takes. No line says so, and the owner has ruled
-  that none is needed. In scenes made of the quickest moves, that has cost up to 4 cm of the bob,
-  and usually under 3 mm.
+  instead, and at as few of the floats before it as it takes. No line says so, and the owner has
+  ruled that none is needed.
 - An axis also lands at a float, with no line, if the next cue would otherwise lose its clearance.
   That cue's bob then fades in over a period, or over the whole cue if that's shorter. If that isn't
   enough, the cue gets less of its bob on that axis, and at last none.
+- An axis that lands at a float loses all of its bob there, which can be the whole drift. The most
+  that's been measured is 59 cm, with a drift of 600 mm, `--accel 1` and the float on a peak of the
+  bob. Of 500,000 generated scenes on tight limits, with drifts of up to a metre, about 150 lost
+  over 5 cm, and the most was 20 cm.
 - A name is shown on a chart if it fits between its cue's two joins. A long name in a line about
   lost drift makes the page wider.
 - In messages and in the picture, a name has U+FFFD in place of each control character but a tab,

@@ -17,7 +17,7 @@ axis is a winch, and the limits apply to each by itself. At 25 frames a second, 
 | Option | What it sets |
 |-|-|
 | `--from X,Y,Z`, `--to X,Y,Z` | Where the cue starts and ends. The prop is at rest at both. |
-| `--duration FRAMES` | The last frame's number. The first is frame 0. |
+| `--duration FRAMES` | The last frame's number, up to 10000000. The first is frame 0. |
 | `--scene PATH` | A cue sheet to fly, in place of `--to` and `--duration`. |
 | `--speed MM` | The most that an axis may move in one frame. |
 | `--accel MM` | The most that an axis's speed may change in one frame. |
@@ -39,7 +39,20 @@ If the limits leave no room for the move, nothing is written:
     $ tmp/main --from 0,0,0 --to 0,0,6000 --duration 100 --speed 40 --accel 2 --drift 100
     cloud-drift: the cue is too short for these limits: the shortest that would work is --duration 169
 
-The exit code is 1 for that, 2 for a mistake in the options, and 3 if a file can't be written.
+The exit code is 1 for that, 2 for a mistake in the options, and 3 if a file can't be written. A
+refusal names the true shortest duration, even if that's over the limit of 10000000 frames. A cue of
+that length takes under 1 GB of memory.
+
+If the `--csv` file can't be created, because its folder is missing, there's no permission or it's a
+folder, the picture's file stays as it was. If the picture can't be saved, the old positions stay,
+and none are printed. The picture is saved first, so these show too late, and leave a new picture
+without its positions:
+- The positions go to a pipe that's been closed or can't be opened, or to a standard output or a
+  device that refuses them.
+- The disk fills up or fails as they're written, or the run is killed or loses power.
+- The `--csv` file is mounted by itself, so that it can't be replaced, or someone changes its folder
+  or its permissions during the run.
+- `--csv` and `--svg` turn out to be one new file, through a link or on a disk that ignores case.
 
 ## Flying a scene
     tmp/main --scene scene.csv --from 0,0,9000 --speed 14 --accel 3 --drift 250 --seed 7
@@ -56,13 +69,14 @@ comma, not empty and all different. Nothing is quoted. Spaces around fields, bla
 line ends and a byte-order mark are ignored. The other options apply to the whole scene, though a
 cue can have a drift of its own.
 
-- **Time.** The output is one table, from frame 0 to the sum of the durations, which can be two
-  billion at most. Each cue after the first rests for a frame before it moves, so its shortest
+- **Time.** The output is one table, from frame 0 to the sum of the durations, which can be
+  10000000 at most. Each cue after the first rests for a frame before it moves, so its shortest
   duration is one more than it would be alone.
 - **`land`** puts the prop exactly on the position at the cue's last frame, and at the next. The
   last cue has to land.
 - **`float`** only stops the straight move. The bob carries on through the join, so the cue ends
-  within the drift of its position.
+  within the drift of its position. Now and then an axis lands there instead, with no line, to keep
+  the next cue close to its move.
 - **The bob** fades in and out once in each stretch, which runs from the start or a landing to the
   next landing. Each cue gets as much of its drift as the limits leave room for, on each axis. Where
   that differs at a float, the larger eases to the smaller within a period of the join.
@@ -92,14 +106,23 @@ One number means what it does for `--drift`, and three with spaces between them 
 may be more than `--drift`. An empty field means `--drift`, which is always required.
 
 It's the same bob, at each cue's own size. At a float, the change of size is all in the cue that has
-more, so `board` would be just as still if the cues around it floated. A line about the limits gives
-a percentage of that cue's own drift, and a stretch is only too brief if one of its cues has some.
-If the cues' drifts differ, the picture's heading says `drift by cue`.
+more. A line about the limits gives a percentage of that cue's own drift. If the cues' drifts
+differ, the picture's heading says `drift by cue`.
 
-## Two warnings for riggers
+A float on either side of a cue with no drift on any axis, such as `board`, gives the positions and
+the lines that `land` would. The picture still shows it as a float. So a "too brief" line never
+names a cue that has no drift. But beside a cue with only a little drift, or none on just some axes,
+a short cue can still lose its bob without a line.
+
+## Three warnings for riggers
 - **A move near its shortest duration can be some centimetres off the line, even with `--drift 0`.**
   That's up to 7 cm in a move of 20 m, and more in a longer one. Give a cue that passes close to
-  scenery more time: with twice its shortest duration, the move stays within 2 mm of the line.
+  scenery more time: with twice its shortest duration, the move stays within 2 mm of the line. That
+  holds after a float too, on each axis that has no drift. On any other, it stays within its drift,
+  plus 1 mm, plus 1 mm for each frame that the winch needs to get up to speed.
+- **In a chain of quicker moves that float, an axis can lag 2.5 times as far as in one cue.** That's
+  for cues with under twice their shortest duration. At `--speed 40 --accel 1`, allow 103 mm on top
+  of the drift, in place of 41 mm.
 - **Cues played back to back keep to the acceleration limit only if the console plays each frame
   0.** It repeats the last position of the cue before. If the console drops it, a prop that turns
   round there can be asked for twice the limit. A scene has those frames in its one table.
@@ -115,14 +138,15 @@ Of the positions:
   join and the stop at the end.
 - The first frame is exactly the start, and the last is exactly the end, at the duration asked for.
 - A cue that lands is exactly on its position at its last frame, and at the next if there is one. A
-  cue that floats ends within its own drift of its position.
+  cue that floats ends within its own drift of its position. A float beside a cue with no drift is
+  as exact as a landing.
 - During a cue, no axis goes past that cue's start or end by more than that cue's own drift. So an
   axis that has no drift and nowhere to go is still for the whole cue, whatever the others ask for.
   How close a move stays to its straight line isn't proved.
 
 Of cues that need more time:
 - A cue by itself is refused as too short only if no whole-millimetre motion could fly it, and the
-  refusal has the shortest duration that works.
+  refusal has the shortest duration that works, though that may be too long to ask for.
 - A scene's refusal lists every cue that it finds too short, in order, each with a duration that's
   enough. That this is the shortest, and so that no cue of a scene is refused needlessly, is only
   tested.
@@ -131,6 +155,7 @@ Of cues that need more time:
   two thirds of a period, not counting an opening frame of rest. The duration that's given for its
   last cue is the least that makes it long enough. That doesn't promise each cue its full bob.
   Dividing a scene into stretches, and showing the warning, are only tested.
+- The last cue of a stretch that's found too brief always has some drift.
 
 Of what's written:
 - The positions and the picture are made from the cue or the scene that was asked for. If it's
@@ -151,7 +176,7 @@ Of the picture, as far as choosing the frames to draw. Drawing them in the SVG i
 - That a cue of a scene needs just the frames that it would alone, plus one if it isn't the first.
 - The saved CSV. For generated cues it's the same as the printed one, which is read back and checked
   against the rules. Scripts check it at the largest numbers, at a million frames and at
-  20,000 cues.
+  20,000 cues. At ten million frames, they only check the last row that's printed.
 - The picture. Its dots, bars, legend, paths and curves are read back by the numbers on its grids,
   for generated cues. So are the marks of cues of up to 20,000 frames, and the curves up to 50,000.
   No test opens it in a browser.
@@ -166,7 +191,11 @@ Of the picture, as far as choosing the frames to draw. Drawing them in the SVG i
   within an hour.
 - That in mid-move the bob stays within its drift of the straight move, give or take the lag in
   NOTES.md. What's proved is only that it doesn't go further than that past the ends.
-- That a kill, a power cut or a failing disk leaves the old `--csv` file or the new, and never a part.
+- That each cue keeps the clearance in the warnings for riggers, after a float or a landing.
+- That a float beside a cue with no drift gives the same positions and lines as `land`.
+- That the picture is left alone if the positions' file can't be created, and the other way round.
+- That a kill, a power cut or a failing disk leaves the old `--csv` file or the new, and never a
+  part.
 - That one output doesn't replace the other or get mixed in with it, and that both arrive, in files,
   in pipes and on standard output.
 - That no output replaces the sheet, by any of its names.
@@ -185,4 +214,6 @@ Of the picture, as far as choosing the frames to draw. Drawing them in the SVG i
 
 ## What's checked as it runs
 - Each number in the options and the sheet is in its range, or the run is refused.
+- Each move that follows a float is measured against its clearance, and flown again with less bob if
+  it's outside. The last resort is the plain move from rest, whose clearance is only tested.
 - No file is written but those that `--csv` and `--svg` name.
