@@ -1,9 +1,7 @@
 # Notes
 
 ## Open questions about the spec
-- The limit on frames doesn't limit a sheet's size. Ten million cues of one frame take 2.5 GB, and
-  5.6 GB with `--svg` if each gets a line about lost drift, so such a sheet can still run out of
-  4 GB. Should there be a limit on cues? For now there's none.
+None.
 
 ## Rules that must always hold
 1. No winch is asked to move further in one frame than its speed limit.

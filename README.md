@@ -41,7 +41,8 @@ If the limits leave no room for the move, nothing is written:
 
 The exit code is 1 for that, 2 for a mistake in the options, and 3 if a file can't be written. A
 refusal names the true shortest duration, even if that's over the limit of 10000000 frames. A cue of
-that length takes under 1 GB of memory.
+that length takes under 1 GB of memory. There's no limit on the number of cues. Ten million cues of
+one frame take 2.5 GB, and 5.6 GB with `--svg` if each gets a line about lost drift.
 
 If the `--csv` file can't be created, because its folder is missing, there's no permission or it's a
 folder, the picture's file stays as it was. If the picture can't be saved, the old positions stay,
