@@ -73,3 +73,7 @@ pub fn expect_cue_is_clear(scene: Scene, axis: Axis, track: [Int], index: Int) {
     expect (F64(track[scene.first_frame(index) + frame]) - planned.on(axis)).abs() <= allowed
   }
 }
+
+pub fn brief_line(frames: Int) -> Text {
+  "the cue is too brief for all of the drift: give it {frames} frames, or a shorter --period"
+}

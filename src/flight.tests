@@ -1,4 +1,4 @@
-import ./checks
+import ./checks { brief_line }
 import ./cue { DriftSize }
 import ./cues { MixedScene, Sample, SampleScene, crossing, vertical, with_drifts, with_heights }
 import ./scene { Ending }
@@ -193,16 +193,12 @@ test "a later cue needs one frame more than it would alone, whatever floats or l
     and cues.map(cue => "{cue.entry.name}: {cue.shortest}").join(", ") == expected
 }
 
-fn brief_line(name: Str, frames: Int) -> Text {
-  "{name}: the cue is too brief for all of the drift: give it {frames} frames, or a shorter --period"
-}
-
 test "a brief stretch is reported under its last cue, with the least duration that cures it" {
   // The first stretch starts on frame 0, and the second on the frame after the landing.
   (second, fourth, expected) = each(
-    (69, 70, [brief_line("cue 1", 70), brief_line("cue 3", 71)][..]),
-    (70, 1, [brief_line("cue 3", 71)][..]),
-    (1, 71, [brief_line("cue 1", 70)][..]),
+    (69, 70, ["cue 1: {brief_line(70)}", "cue 3: {brief_line(71)}"][..]),
+    (70, 1, ["cue 3: {brief_line(71)}"][..]),
+    (1, 71, ["cue 1: {brief_line(70)}"][..]),
     (70, 71, []),
   )
 
@@ -220,9 +216,9 @@ test "a stretch is only too brief if one of its own cues has some drift" {
   (drifts, expected) = each(
     ([0, 0, 0, 250], []),
     ([250, 0, 0, 250], []),
-    ([0, 1, 0, 0], [brief_line("cue 1", 101)][..]),
-    ([0, 0, 1, 0], [brief_line("cue 2", 101)][..]),
-    ([0, 1, 1, 0], [brief_line("cue 2", 71)][..]),
+    ([0, 1, 0, 0], ["cue 1: {brief_line(101)}"][..]),
+    ([0, 0, 1, 0], ["cue 2: {brief_line(101)}"][..]),
+    ([0, 1, 1, 0], ["cue 2: {brief_line(71)}"][..]),
   )
 
   rows = [(300, 0, Ending.land), (30, 0, Ending.float), (40, 0, Ending.land), (300, 0, Ending.land)]

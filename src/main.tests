@@ -3,7 +3,7 @@ import codec
 import sha256
 import server/scenarios { CommandResult, main_host, read_file, run_command, write_file }
 import ./bob
-import ./checks
+import ./checks { brief_line }
 import ./cues { MixedScene, Sample, SamplePeriod, SampleScene }
 import ./reading
 import ./scene { Run }
@@ -13,6 +13,9 @@ import ./straight
 fn with_tool(scene: fn()) {
   scenarios.run(main, autostart: false, files: [("old.csv", "last night's cue\n")], scene)
 }
+
+// A line as standard error shows it.
+fn reported(line: Str) -> Text { "cloud-drift: {line}\n" }
 
 // A move that takes at least 5 frames.
 const hop = "--from -4,0,100 --to 5,0,91 --speed 3 --accel 1 --drift 0"
@@ -183,14 +186,10 @@ test "the designer is told when there's no room for the drift" with scenarios {
   with_tool(() => {
     expect run_command("{hop} --duration 5 --drift 50,0,0") == CommandResult {
       stdout: hop_csv,
-      stderr: brief_line(100) + "cloud-drift: the limits leave room for 0% of the drift on x\n",
+      stderr: reported(brief_line(100))
+        + "cloud-drift: the limits leave room for 0% of the drift on x\n",
     }
   })
-}
-
-fn brief_line(frames: Int) -> Text {
-  "cloud-drift: the cue is too brief for all of the drift: "
-    + "give it {frames} frames, or a shorter --period\n"
 }
 
 test "a four-second hang bobs" with scenarios {
@@ -206,11 +205,10 @@ test "a short cue fades over half its duration, within a third of a period and a
   (options, heights, stderr) = each(
     ("--duration 7 --period 5 --seed 7", "6000 6006 6040 6054 5905 5900 5963 6000", ""),
     ("--duration 6 --period 9 --seed 11", "6000 5989 5963 5929 5939 5976 6000", ""),
-    ("--duration 5 --period 10 --seed 7", "6000 6011 6020 6024 6014 6000", brief_line(7)),
+    ("--duration 5 --period 10 --seed 7", "6000 6011 6020 6024 6014 6000", reported(brief_line(7))),
   )
 
-  var stdout = "frame,x,y,z\n"
-  for frame, height in heights.words() { stdout.add("{frame},0,0,{height}\n") }
+  stdout = table_of_heights(heights)
   with_tool(() => {
     expect run_command("{hang} {roomy} --drift 0,0,250 {options}")
       == CommandResult { stdout, stderr }
@@ -230,7 +228,7 @@ test "a move of two periods fades over one at each end" with scenarios {
 test "the designer is told when a cue is too brief for its drift" with scenarios {
   with_tool(() => {
     expect run_command("{hang} --duration 99 --speed 40 --accel 3 --drift 250 --csv a --svg b")
-      == CommandResult { stderr: brief_line(100) }
+      == CommandResult { stderr: reported(brief_line(100)) }
   })
 }
 
@@ -268,7 +266,7 @@ test "any cue of under two thirds of a period is told the least duration that is
     for duration in [0, enough / 2, enough - 1, enough, enough + 1] {
       flown = run_command("{command} --duration {duration}")
       expect flown.exit_code == 0
-      expect flown.stderr == if duration < enough { brief_line(enough) } else { "" }
+      expect flown.stderr == if duration < enough { reported(brief_line(enough)) } else { "" }
     }
   })
 }
@@ -316,7 +314,7 @@ test "the share of the drift that's reported fits, and one percent more doesn't"
   with_tool(() => {
     stderr = run_command(command_for(cue)).stderr
     brief = if bob.duration_needed(Scene.of(cue), Run { first: 0, last: 0 }) is some(frames) {
-      brief_line(frames)
+      reported(brief_line(frames))
     } else {
       ""
     }
@@ -377,7 +375,7 @@ test "the picture says what drift was lost, and keeps its heading" with scenario
 
   with_tool(() => {
     flown = run_command("{hang} --drift 250 {options} --csv cue.csv --svg cue.svg")
-    stderr = lines.lines().map(line => "cloud-drift: {line}\n").join("")
+    stderr = lines.lines().map(line => reported(line)).join("")
     expect flown == CommandResult { stderr }
 
     svg = read_file("cue.svg") else panic("the picture was saved")
@@ -501,10 +499,11 @@ test "without a scene, a cue still needs its end and its duration" with scenario
   })
 }
 
-const sheet_heading = "cue,duration,x,y,z,end\n"
+const heading = "cue,duration,x,y,z,end\n"
+const drift_heading = "cue,duration,x,y,z,end,drift\n"
 
-fn run_scene(rows: Str, options: Str) -> CommandResult {
-  write_file("scene.csv", "{sheet_heading}{rows}")
+fn run_sheet(sheet: Str, options: Str) -> CommandResult {
+  write_file("scene.csv", sheet)
   run_command("--scene scene.csv {options}")
 }
 
@@ -515,6 +514,10 @@ fn table_of(positions: Str) -> Text {
   csv
 }
 
+fn table_of_heights(heights: Str) -> Text {
+  table_of(heights.words().map(z => "0,0,{z}").join(" "))
+}
+
 test "each later cue of a scene rests for a frame, and then moves" with scenarios {
   stdout = table_of(
     "0,0,0 0,0,1 0,0,3 0,0,6 0,0,9 0,0,11 0,0,12 0,0,12 0,0,11 0,0,9 0,0,6 0,0,3 0,0,1 0,0,0 "
@@ -522,8 +525,8 @@ test "each later cue of a scene rests for a frame, and then moves" with scenario
   )
 
   with_tool(() => {
-    expect run_scene(
-      "up,6,0,0,12,float\ndown,7,0,0,0,land\nover,4,4,0,0,land\n",
+    expect run_sheet(
+      "{heading}up,6,0,0,12,float\ndown,7,0,0,0,land\nover,4,4,0,0,land\n",
       "--from 0,0,0 --speed 3 --accel 1 --drift 0,0,0 --period 150 --seed 0",
     ) == CommandResult { stdout }
   })
@@ -532,15 +535,10 @@ test "each later cue of a scene rests for a frame, and then moves" with scenario
 test "the bob carries on through a float, in a sheet from Windows" with scenarios {
   heights = "6000 6003 6023 6037 5910 5836 5812 5773 5937 6104 6038 5989 6000"
   with_tool(() => {
-    write_file(
-      "scene.csv",
-      "\u{feff}cue,duration,x,y,z,end\r\nverse, 5, 0, 0, 6000, float\r\n\r\n"
-        + " chorus & <bows> ,7,0,0,6000,land",
-    )
-
+    sheet = "\u{feff}cue,duration,x,y,z,end\r\nverse, 5, 0, 0, 6000, float\r\n\r\n"
+      + " chorus & <bows> ,7,0,0,6000,land"
     options = "--from 0,0,6000 {roomy} --drift 0,0,250 --period 5 --seed 7 --svg scene.svg"
-    expect run_command("--scene scene.csv {options}")
-      == CommandResult { stdout: table_of(heights.words().map(z => "0,0,{z}").join(" ")) }
+    expect run_sheet(sheet, options) == CommandResult { stdout: table_of_heights(heights) }
   })
 }
 
@@ -552,21 +550,24 @@ test "a landing is held for a frame, and the bob then fades in again" with scena
   )
 
   with_tool(() => {
-    expect run_scene(
-      "in,6,200,0,5700,float\nhang,5,200,0,5700,land\nout,7,0,0,6000,land\n",
+    expect run_sheet(
+      "{heading}in,6,200,0,5700,float\nhang,5,200,0,5700,land\nout,7,0,0,6000,land\n",
       "--from 0,0,6000 {roomy} --drift 125,125,250 --period 4 --seed 7",
     ) == CommandResult { stdout }
   })
 }
 
-fn rows_of(scene: Scene) -> Text {
-  var rows = "", frames = 0
+// The scene's cue sheet, with or without a column for each cue's drift.
+fn sheet_of(scene: Scene, has_drifts: Bool = false) -> Text {
+  var sheet: Text = if has_drifts { drift_heading } else { heading }, frames = 0
   for cue in scene.cues {
-    rows.add("{cue.name},{cue.last_frame - frames},{cue.end},{cue.ending.name}\n")
+    sheet.add("{cue.name},{cue.last_frame - frames},{cue.end},{cue.ending.name}")
+    if has_drifts { sheet.add(",{cue.drift.x} {cue.drift.y} {cue.drift.z}") }
+    sheet.add("\n")
     frames = cue.last_frame
   }
 
-  rows
+  sheet
 }
 
 fn options_for(scene: Scene) -> Text {
@@ -576,7 +577,7 @@ fn options_for(scene: Scene) -> Text {
 
 fn lost_drift_in(svg: Str) -> Text {
   shown = reading.labels(svg).filter(label => label.is_about_lost_drift())
-  shown.sorted_by(label => label.y).map(label => "cloud-drift: {label.words}\n").join("")
+  shown.sorted_by(label => label.y).map(label => reported(label.words)).join("")
 }
 
 test "the rows of any scene keep the rules, and its picture says what standard error does" (
@@ -584,7 +585,7 @@ test "the rows of any scene keep the rules, and its picture says what standard e
 ) with scenarios {
   scene = sample.scene()
   with_tool(() => {
-    flown = run_scene(rows_of(scene), "{options_for(scene)} --svg scene.svg")
+    flown = run_sheet(sheet_of(scene), "{options_for(scene)} --svg scene.svg")
     expect flown.exit_code == 0
     for index, track in tracks_in(flown.stdout) {
       checks.expect_scene_is_kept(scene, Axis.all[index], track)
@@ -599,7 +600,7 @@ test "a sheet of one cue gives that cue's rows, and its lines with its name" (sa
   cue = sample.cue()
   with_tool(() => {
     alone = run_command(command_for(cue))
-    expect run_scene("solo,{cue.duration},{cue.end},land", options_for(Scene.of(cue)))
+    expect run_sheet("{heading}solo,{cue.duration},{cue.end},land", options_for(Scene.of(cue)))
       == CommandResult {
         ..alone,
         stderr: alone.stderr.replace("cloud-drift: ", "cloud-drift: solo: "),
@@ -616,8 +617,8 @@ fn is_nothing_written() -> Bool {
 
 test "only the fast fly-in loses drift" with scenarios {
   with_tool(() => {
-    expect run_scene(
-      "fly in,225,0,0,6000,float\nhang,750,0,0,6000,float\nfly out,1000,0,0,9000,land\n",
+    expect run_sheet(
+      heading + "fly in,225,0,0,6000,float\nhang,750,0,0,6000,float\nfly out,1000,0,0,9000,land\n",
       "{stage} --seed 7 {outputs}",
     )
       == CommandResult {
@@ -628,18 +629,18 @@ test "only the fast fly-in loses drift" with scenarios {
 
 test "a brief stretch is reported under its last cue" with scenarios {
   with_tool(() => {
-    expect run_scene(
-      "wait,300,0,0,6000,land\ndip,30,0,0,5900,float\nrise,40,0,0,6000,land\n",
+    expect run_sheet(
+      "{heading}wait,300,0,0,6000,land\ndip,30,0,0,5900,float\nrise,40,0,0,6000,land\n",
       "--from 0,0,6000 --speed 40 --accel 3 --drift 125,125,250 --period 150 --seed 7 --csv out.csv",
-    ) == CommandResult { stderr: brief_line(71).replace("cloud-drift: ", "cloud-drift: rise: ") }
+    ) == CommandResult { stderr: reported("rise: {brief_line(71)}") }
   })
 }
 
 test "the lines come in cue order, with a brief stretch's ahead of its last cue's others"
     with scenarios {
   with_tool(() => {
-    flown = run_scene(
-      "a,10,20,0,0,float\nb,11,0,0,0,land\nc,11,0,20,0,land\n",
+    flown = run_sheet(
+      "{heading}a,10,20,0,0,float\nb,11,0,0,0,land\nc,11,0,20,0,land\n",
       "--from 0,0,0 --speed 2 --accel 2 --drift 250",
     )
 
@@ -655,7 +656,8 @@ test "the lines come in cue order, with a brief stretch's ahead of its last cue'
 
 test "a name can't act on the terminal, and reads the same in the picture" with scenarios {
   with_tool(() => {
-    flown = run_scene("\u{1b}[31mé\ra\tb\u{ffff},9,0,0,9000,land", "{stage} --svg scene.svg")
+    flown =
+      run_sheet("{heading}\u{1b}[31mé\ra\tb\u{ffff},9,0,0,9000,land", "{stage} --svg scene.svg")
     expect flown.stderr.starts_with(
       "cloud-drift: \u{fffd}[31mé\u{fffd}a\tb\u{fffd}: the cue is too brief"
     )
@@ -666,8 +668,8 @@ test "a name can't act on the terminal, and reads the same in the picture" with 
 test "each cue that's too short gets a line, and nothing is written" with scenarios {
   refusal = "the cue is too short for these limits: the shortest that would work is"
   with_tool(() => {
-    expect run_scene(
-      "fly in,100,0,0,3000,float\nhang,750,0,0,3000,float\nfly out,169,0,0,9000,land\n",
+    expect run_sheet(
+      heading + "fly in,100,0,0,3000,float\nhang,750,0,0,3000,float\nfly out,169,0,0,9000,land\n",
       "--from 0,0,9000 --speed 40 --accel 2 --drift 125,125,250 {each("", outputs)}",
     )
       == CommandResult {
@@ -701,9 +703,9 @@ test "a bad sheet or bad options come ahead of a cue that's too short, and nothi
   )
 
   with_tool(() => {
-    expect run_scene(rows, "{stage} {outputs} {options}")
+    expect run_sheet("{heading}{rows}", "{stage} {outputs} {options}")
       == CommandResult { exit_code: 2, stderr: "cloud-drift: {message}\n" }
-    expect is_nothing_written() and read_file("scene.csv") == "{sheet_heading}{rows}"
+    expect is_nothing_written() and read_file("scene.csv") == "{heading}{rows}"
   })
 }
 
@@ -711,9 +713,12 @@ test "an output can't replace the sheet, even on a disk that ignores case" with 
   rows = "fly in,300,0,0,6000,land\n"
   with_tool(() => {
     main_host().edit_disk(disk => { disk.ignores_case = true })
-    refused = run_scene(rows, "{stage} {each("--csv", "--svg")} {each("./scene.csv", "SCENE.csv")}")
+    refused = run_sheet(
+      "{heading}{rows}",
+      "{stage} {each("--csv", "--svg")} {each("./scene.csv", "SCENE.csv")}",
+    )
     expect refused.exit_code == 2 and refused.stdout == ""
-    expect read_file("scene.csv") == "{sheet_heading}{rows}"
+    expect read_file("scene.csv") == "{heading}{rows}"
   })
 }
 
@@ -728,11 +733,6 @@ test "a sheet that can't be read is reported, and nothing is written" with scena
   })
 }
 
-fn run_drift_scene(rows: Str, options: Str) -> CommandResult {
-  write_file("scene.csv", "cue,duration,x,y,z,end,drift\n{rows}")
-  run_command("--scene scene.csv {options}")
-}
-
 test "each cue bobs by its own drift, and the picture says so" with scenarios {
   stdout = table_of(
     "0,0,6000 -9,13,5959 -15,12,5912 12,-51,5734 59,-95,5536 79,-33,5442 59,30,5443 "
@@ -741,8 +741,9 @@ test "each cue bobs by its own drift, and the picture says so" with scenarios {
   )
 
   with_tool(() => {
-    expect run_drift_scene(
-      "come down,8,0,0,5400,land,\nboard,5,0,0,5400,land,0\nlift,9,0,0,6000,land,0 0 40\n",
+    expect run_sheet(
+      drift_heading
+        + "come down,8,0,0,5400,land,\nboard,5,0,0,5400,land,0\nlift,9,0,0,6000,land,0 0 40\n",
       "--from 0,0,6000 {roomy} --drift 125,125,250 --period 4 --seed 7 --svg scene.svg",
     ) == CommandResult { stdout }
     expect (read_file("scene.svg") else "").contains(" 22 frames · drift by cue · period 4 · ")
@@ -757,8 +758,9 @@ test "a cue's drift can be more than --drift, as one number or as three" with sc
   )
 
   with_tool(() => {
-    expect run_drift_scene(
-      "in,6,200,0,5700,float,251\nhang,5,200,0,5700,land, 125  125 251 \nout,7,0,0,6000,land,\n",
+    expect run_sheet(
+      drift_heading
+        + "in,6,200,0,5700,float,251\nhang,5,200,0,5700,land, 125  125 251 \nout,7,0,0,6000,land,\n",
       "--from 0,0,6000 {roomy} --drift 0,0,0 --period 4 --seed 7",
     ) == CommandResult { stdout }
   })
@@ -767,30 +769,27 @@ test "a cue's drift can be more than --drift, as one number or as three" with sc
 test "an empty drift means --drift, in a sheet from Windows" with scenarios {
   heights = "6000 6003 6023 6037 5910 5836 5812 5773 5937 6104 6038 5989 6000"
   with_tool(() => {
-    write_file(
-      "scene.csv",
+    expect run_sheet(
       "cue,duration,x,y,z,end,drift\r\nverse,5,0,0,6000,float,\r\nchorus,7,0,0,6000,land,\r\n",
-    )
-
-    expect run_command(
-      "--scene scene.csv --from 0,0,6000 {roomy} --drift 0,0,250 --period 5 --seed 7"
-    ) == CommandResult { stdout: table_of(heights.words().map(z => "0,0,{z}").join(" ")) }
+      "--from 0,0,6000 {roomy} --drift 0,0,250 --period 5 --seed 7",
+    ) == CommandResult { stdout: table_of_heights(heights) }
   })
 }
 
 test "only the brief stretch that has some drift gets a line" with scenarios {
   with_tool(() => {
-    expect run_drift_scene(
-      "wait,30,0,0,6000,land,\ndip,40,0,0,5900,land,60\n",
+    expect run_sheet(
+      "{drift_heading}wait,30,0,0,6000,land,\ndip,40,0,0,5900,land,60\n",
       "--from 0,0,6000 --speed 40 --accel 3 --drift 0,0,0 --period 150 --seed 7 --csv out.csv",
-    ) == CommandResult { stderr: brief_line(101).replace("cloud-drift: ", "cloud-drift: dip: ") }
+    ) == CommandResult { stderr: reported("dip: {brief_line(101)}") }
   })
 }
 
 test "a line about the limits gives a percentage of the cue's own drift" with scenarios {
   with_tool(() => {
-    expect run_drift_scene(
-      "fly in,225,0,0,6000,float,250\nhang,750,0,0,6000,land,250\nfly out,1000,0,0,9000,land,40\n",
+    expect run_sheet(
+      drift_heading
+        + "fly in,225,0,0,6000,float,250\nhang,750,0,0,6000,land,250\nfly out,1000,0,0,9000,land,40\n",
       "--from 0,0,9000 --speed 14 --accel 3 --drift 500,500,1000 --period 150 --seed 7 --csv out.csv",
     )
       == CommandResult {
@@ -814,7 +813,7 @@ test "a bad drift or a wrong count of fields is a mistake in the sheet" with sce
 
   options = "--from 0,0,6000 --speed 40 --accel 3 --drift 125,125,250 --period 150 --seed 7"
   with_tool(() => {
-    expect run_drift_scene(rows, "{options} {each("", outputs)}") == CommandResult {
+    expect run_sheet("{drift_heading}{rows}", "{options} {each("", outputs)}") == CommandResult {
       exit_code: 2,
       stderr: "cloud-drift: line {line} of the cue sheet: {problem}\n",
     }
@@ -825,19 +824,9 @@ test "a bad drift or a wrong count of fields is a mistake in the sheet" with sce
 
 test "--drift is required even if every cue has its own" with scenarios {
   with_tool(() => {
-    expect run_drift_scene("hang,300,0,0,0,land,40\n", "--from 0,0,0 {roomy}")
+    expect run_sheet("{drift_heading}hang,300,0,0,0,land,40\n", "--from 0,0,0 {roomy}")
       == CommandResult { exit_code: 2, stderr: "cloud-drift: --drift is needed (see --help)\n" }
   })
-}
-
-fn drift_rows_of(scene: Scene) -> Text {
-  var rows = ""
-  for index, row in rows_of(scene).lines() {
-    DriftSize { x, y, z } = scene.cues[index].drift
-    rows.add("{row},{x} {y} {z}\n")
-  }
-
-  rows
 }
 
 test "an empty column changes nothing, and one drift in the sheet is the same as by --drift" (
@@ -847,11 +836,12 @@ test "an empty column changes nothing, and one drift in the sheet is the same as
   scene = sample.scene()
   options = "{options_for(scene)} --svg scene.svg"
   with_tool(() => {
-    plain = run_scene(rows_of(scene), options)
+    plain = run_sheet(sheet_of(scene), options)
     svg = read_file("scene.svg") else panic("the picture was saved")
-    expect run_drift_scene(rows_of(scene).replace("\n", ",\n"), options) == plain
+    rows = sheet_of(scene).trim_prefix(heading).replace("\n", ",\n")
+    expect run_sheet("{drift_heading}{rows}", options) == plain
     expect read_file("scene.svg") == svg
-    expect run_drift_scene(drift_rows_of(scene), "{options} --drift {other_drift}") == plain
+    expect run_sheet(sheet_of(scene, has_drifts: true), "{options} --drift {other_drift}") == plain
     expect read_file("scene.svg") == svg
   })
 }
@@ -861,7 +851,7 @@ test "the rows keep to each cue's own drift, and the picture says what standard 
 ) with scenarios {
   scene = sample.scene()
   with_tool(() => {
-    flown = run_drift_scene(drift_rows_of(scene), "{options_for(scene)} --svg scene.svg")
+    flown = run_sheet(sheet_of(scene, has_drifts: true), "{options_for(scene)} --svg scene.svg")
     expect flown.exit_code == 0
     for index, track in tracks_in(flown.stdout) {
       checks.expect_scene_is_kept(scene, Axis.all[index], track)
@@ -876,11 +866,9 @@ test "a cue's drift doesn't change what's refused as too short" with scenarios {
   options = "--from 0,0,9000 --speed 40 --accel 2 --drift 0"
   (floating, landing) = each(("1000000000", "0"), ("0", "1000000000"))
   with_tool(() => {
-    plain = run_scene(rows, options)
-    flown = run_drift_scene(
-      rows.replace("float", "float,{floating}").replace("land", "land,{landing}"),
-      options,
-    )
+    plain = run_sheet("{heading}{rows}", options)
+    drift_rows = rows.replace("float", "float,{floating}").replace("land", "land,{landing}")
+    flown = run_sheet("{drift_heading}{drift_rows}", options)
     expect flown.exit_code == plain.exit_code
     if plain.exit_code != 0 { expect flown == plain }
   })
@@ -904,8 +892,8 @@ const large_tight = "--speed 40000 --accel 1000"
 
 test "after a float, a slow cue stays within its drift, and still bobs" with scenarios {
   with_tool(() => {
-    flown = run_drift_scene(
-      "fly in,205,0,0,6000,float,300\ncross,750,6000,0,7000,land,\n",
+    flown = run_sheet(
+      "{drift_heading}fly in,205,0,0,6000,float,300\ncross,750,6000,0,7000,land,\n",
       "--from 0,0,10500 {tight} --seed 1248 --csv out.csv",
     )
     expect flown == CommandResult {
@@ -922,8 +910,8 @@ test "after a float, a slow cue stays within its drift, and still bobs" with sce
 test "after a float, a quicker cue stays within its drift and the lag of a chain" with scenarios {
   duration = each(191, 379)
   with_tool(() => {
-    flown = run_drift_scene(
-      "fly in,205,0,0,6000,float,300\ncross,{duration},6000,0,7000,land,\n",
+    flown = run_sheet(
+      "{drift_heading}fly in,205,0,0,6000,float,300\ncross,{duration},6000,0,7000,land,\n",
       "--from 0,0,10500 {tight} --seed 1248",
     )
 
@@ -937,15 +925,12 @@ const fly_in_and_pass = "fly in,82,1700,0,7300,float,\npass,324,2400,2700,6800,l
 test "after a float, a slow cue keeps to its line on each axis that has no drift" with scenarios {
   (drift, z_bound) = each(("0", 2), ("0 0 40", 81))
   with_tool(() => {
-    flown = run_drift_scene("{fly_in_and_pass},{drift}\n", "--from 0,0,9000 {tight} --seed 0")
+    flown =
+      run_sheet("{drift_heading}{fly_in_and_pass},{drift}\n", "--from 0,0,9000 {tight} --seed 0")
     pass = "--from 1700000,0,7300000 --to 2400000,2700000,6800000 --duration 323 {large_tight}"
     strays = strays_in(flown.stdout, 83, pass)
     expect strays[0] <= 2 and strays[1] <= 2 and strays[2] <= z_bound
   })
-}
-
-fn named_brief_line(name: Str, frames: Int) -> Text {
-  brief_line(frames).replace("cloud-drift: ", "cloud-drift: {name}: ")
 }
 
 test "before a still cue, the advice names the cue that bobs, and following it helps"
@@ -953,10 +938,12 @@ test "before a still cue, the advice names the cue that bobs, and following it h
   options = "--from 0,0,6000 --speed 40 --accel 3 --drift 125,125,250 --period 150 --seed 7"
   board = "board,30,0,0,6000,land,0\n"
   with_tool(() => {
-    expect run_drift_scene("sway,40,0,0,6000,float,250\n{board}", "{options} --csv out.csv")
-      == CommandResult { stderr: named_brief_line("sway", 100) }
+    expect run_sheet(
+      "{drift_heading}sway,40,0,0,6000,float,250\n{board}",
+      "{options} --csv out.csv",
+    ) == CommandResult { stderr: reported("sway: {brief_line(100)}") }
 
-    longer = run_drift_scene("sway,100,0,0,6000,float,250\n{board}", options)
+    longer = run_sheet("{drift_heading}sway,100,0,0,6000,float,250\n{board}", options)
     expect longer.stderr == "" and tracks_in(longer.stdout)[2].any(height => height >= 6055)
   })
 }
@@ -965,13 +952,14 @@ test "brief cues that float between two still ones get a line, and are drawn as 
     with scenarios {
   heights = "6000 6000 6000 6000 6000 6020 6006 5978 6000 6000 6000 6000 6000"
   with_tool(() => {
-    expect run_drift_scene(
-      "wait,3,0,0,6000,float,0\ngust,3,0,0,6000,float,\nlull,2,0,0,6000,float,\nboard,4,0,0,6000,land,0\n",
+    expect run_sheet(
+      drift_heading
+        + "wait,3,0,0,6000,float,0\ngust,3,0,0,6000,float,\nlull,2,0,0,6000,float,\nboard,4,0,0,6000,land,0\n",
       "--from 0,0,6000 {roomy} --drift 0,0,250 --period 9 --seed 7 --svg scene.svg",
     )
       == CommandResult {
-        stdout: table_of(heights.words().map(z => "0,0,{z}").join(" ")),
-        stderr: named_brief_line("lull", 4),
+        stdout: table_of_heights(heights),
+        stderr: reported("lull: {brief_line(4)}"),
       }
 
     // The legend has the only landing's line.
@@ -981,9 +969,9 @@ test "brief cues that float between two still ones get a line, and are drawn as 
 
 test "a fly-in that floats into a pass with no drift is flown as if it landed" with scenarios {
   with_tool(() => {
-    flown = run_drift_scene("{fly_in_and_pass},0\n", "--from 0,0,9000 {tight} --seed 0")
+    flown = run_sheet("{drift_heading}{fly_in_and_pass},0\n", "--from 0,0,9000 {tight} --seed 0")
     expect codec.hex(sha256.sha256(flown.stdout)[..8]) == "292a063572aeea14"
-    expect flown.exit_code == 0 and flown.stderr.starts_with(named_brief_line("fly in", 100))
+    expect flown.exit_code == 0 and flown.stderr.starts_with(reported("fly in: {brief_line(100)}"))
   })
 }
 
@@ -1009,7 +997,7 @@ test "so is a scene that's over ten million frames, in one cue or in all" with s
   )
 
   with_tool(() => {
-    expect run_scene(rows, "--from 0,0,6000 {tight} --seed 0 {outputs}")
+    expect run_sheet("{heading}{rows}", "--from 0,0,6000 {tight} --seed 0 {outputs}")
       == CommandResult { exit_code: 2, stderr: "cloud-drift: {message}\n" }
     expect is_nothing_written()
   })
@@ -1022,7 +1010,7 @@ test "a refusal names the true shortest duration, even if that's too long to ask
   with_tool(() => {
     expect run_command("{options} --to 0,0,10000001 --duration 10000000")
       == CommandResult { exit_code: 1, stderr: "cloud-drift: {refusal} --duration 10000001\n" }
-    expect run_scene("up,10000000,0,0,1000000000,land\n", options)
+    expect run_sheet("{heading}up,10000000,0,0,1000000000,land\n", options)
       == CommandResult { exit_code: 1, stderr: "cloud-drift: up: {refusal} 1000000000 frames\n" }
   })
 }
@@ -1030,6 +1018,6 @@ test "a refusal names the true shortest duration, even if that's too long to ask
 test "a period can be longer than any cue" with scenarios {
   with_tool(() => {
     expect run_command("{hang} {roomy} --duration 5 --drift 9 --period 2000000000 --csv out.csv")
-      == CommandResult { stderr: brief_line(1_333_333_334) }
+      == CommandResult { stderr: reported(brief_line(1_333_333_334)) }
   })
 }
