@@ -1,15 +1,9 @@
 import ./cue { DriftSize }
 import ./cues { tight_scene, vertical, with_heights }
 import ./flight
-import ./shares
+import ./plans { Plan }
 import ./space { Point }
 import ./winch { Limits }
-
-fn planned_route(scene: Scene, axis: Axis) -> List<F64> {
-  var route = straight.scene_route(scene)
-  _ = shares.add_bob(scene, edit route)
-  route.map(position => position.on(axis))
-}
 
 // The bob is at a peak at the float, where the winch is just outside the second cue's drift.
 fn fly_in_and_rise(duration: Int) -> Scene {
@@ -20,7 +14,7 @@ fn fly_in_and_rise(duration: Int) -> Scene {
 
 test "after a float that had to land, the bob fades in over a period and then is whole" {
   scene = fly_in_and_rise(750)
-  (plain, planned) = (straight.route_on(scene.move(1), :z), planned_route(scene, :z))
+  (plain, planned) = (straight.route_on(scene.move(1), :z), Plan(scene, :z).route)
   z = flight.plan_scene(scene).z
   expect planned[205] < 5760.0 and z[205..=206] == [6000, 6000]
   for frame, height in plain {
@@ -39,7 +33,7 @@ test "a winch that can keep up with its route gives up no bob at a float" (seed:
 
   flown = flight.plan_scene(scene)
   for axis in Axis.all {
-    for frame, position in planned_route(scene, axis) {
+    for frame, position in Plan(scene, axis).route {
       expect (F64(flown.track(axis)[frame]) - position).abs() <= 0.501
     }
   }

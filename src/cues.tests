@@ -98,6 +98,10 @@ pub fn MixedScene.scene(self) -> Scene {
   )
 }
 
+// Runs the test on the scene with one drift for all of its cues, and again with their own. Drawing
+// each cue's drift by itself would seldom give them all the same.
+pub fn MixedScene.each_scene(self) -> Scene { each(@usual.scene(), @scene()) }
+
 // The same scene, with these drifts up and down and none sideways.
 pub fn with_heights(scene: Scene, drifts: [Int]) -> Scene {
   with_drifts(scene, index => DriftSize { x: 0, y: 0, z: drifts[index] })

@@ -5,10 +5,10 @@ import server/scenarios { CommandResult, main_host, read_file, run_command, writ
 import ./bob
 import ./checks { brief_line }
 import ./cues { MixedScene, Sample, SamplePeriod, SampleScene }
+import ./plans { Plan }
 import ./reading
 import ./scene { Run }
 import ./space { Axis }
-import ./straight
 
 fn with_tool(scene: fn()) {
   scenarios.run(main, autostart: false, files: [("old.csv", "last night's cue\n")], scene)
@@ -288,26 +288,6 @@ fn percentages_in(stderr: Str) -> [Int; 3] {
   percentages
 }
 
-// The largest share of either limit that an axis would use with this much of its drift.
-fn load_with(cue: Cue, axis: Axis, percent: Int) -> F64 {
-  route = straight.route(cue)
-  offsets = bob.offsets(Scene.of(cue))
-  wished = List.filled_by(
-    route.size,
-    frame => route[frame].on(axis) + offsets[frame].on(axis) * F64(percent) / 100.0,
-  )
-
-  var load = 0.0, previous = 0.0
-  for frame in 1..=wished.size {
-    step = if frame < wished.size { wished[frame] - wished[frame - 1] } else { 0.0 }
-    load = max(load, step.abs() / F64(cue.limits.speed))
-    load = max(load, (step - previous).abs() / F64(cue.limits.acceleration))
-    previous = step
-  }
-
-  load
-}
-
 test "the share of the drift that's reported fits, and one percent more doesn't" (sample: Sample)
     with scenarios {
   cue = sample.cue()
@@ -322,9 +302,11 @@ test "the share of the drift that's reported fits, and one percent more doesn't"
     expect stderr.starts_with(brief)
     for index, percent in percentages_in(stderr.trim_prefix(brief)) {
       axis = Axis.all[index]
-      expect load_with(cue, axis, percent) <= 1.0 + 1e-9
+      (plan, one_percent) = (Plan(Scene.of(cue), axis), F64(cue.drift.on(axis)) / 100.0)
+      expect plan.load_with(0, F64(percent) * one_percent) <= 1.0 + 1e-9
       if percent < 100 {
-        expect cue.drift.on(axis) > 0 and load_with(cue, axis, percent + 1) >= 1.0 - 1e-9
+        expect cue.drift.on(axis) > 0
+        expect plan.load_with(0, F64(percent + 1) * one_percent) >= 1.0 - 1e-9
       }
     }
   })

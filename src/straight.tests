@@ -4,8 +4,8 @@ import ./checks { run_up_frames }
 import ./cue { DriftSize }
 import ./cues { MixedScene, Sample, crossing, tight_scene, vertical }
 import ./flight
+import ./plans { Plan }
 import ./scene { Ending }
-import ./shares
 import ./space { Point }
 import ./winch { Frames, Limit, Limits }
 
@@ -117,10 +117,9 @@ test "through floats, an axis lags its route by no more than twice what it can i
     }
 
     scene = Scene { ..vertical(limits, rng.below(1001), rows), seed: u64(seed) }
-    var planned = scene_route(scene)
-    _ = shares.add_bob(scene, edit planned)
+    planned = Plan(scene, :z).route
     for frame, position in flight.plan_scene(scene).z {
-      expect (F64(position) - planned[frame].z).abs() <= 2.0 * (1.0 + run_up)
+      expect (F64(position) - planned[frame]).abs() <= 2.0 * (1.0 + run_up)
     }
   }
 }
