@@ -123,14 +123,8 @@ test "a drift that's too lively shrinks on just that axis, and keeps its shape" 
   }
 }
 
-test "every axis of a scene keeps the rules" (sample: SampleScene) {
-  scene = sample.scene()
-  flown = plan_scene(scene)
-  for axis in Axis.all { checks.expect_scene_is_kept(scene, axis, flown.track(axis)) }
-}
-
-test "every axis keeps the rules with each cue's own drift" (sample: MixedScene) {
-  scene = sample.scene()
+test "every axis of a scene keeps the rules" (sample: MixedScene) {
+  scene = sample.each_scene()
   flown = plan_scene(scene)
   for axis in Axis.all { checks.expect_scene_is_kept(scene, axis, flown.track(axis)) }
 }

@@ -563,11 +563,12 @@ fn lost_drift_in(svg: Str) -> Text {
 }
 
 test "the rows of any scene keep the rules, and its picture says what standard error does" (
-  sample: SampleScene,
+  sample: MixedScene,
 ) with scenarios {
-  scene = sample.scene()
+  scene = sample.each_scene()
+  sheet = sheet_of(scene, has_drifts: scene != sample.usual.scene())
   with_tool(() => {
-    flown = run_sheet(sheet_of(scene), "{options_for(scene)} --svg scene.svg")
+    flown = run_sheet(sheet, "{options_for(scene)} --svg scene.svg")
     expect flown.exit_code == 0
     for index, track in tracks_in(flown.stdout) {
       checks.expect_scene_is_kept(scene, Axis.all[index], track)
@@ -825,21 +826,6 @@ test "an empty column changes nothing, and one drift in the sheet is the same as
     expect read_file("scene.svg") == svg
     expect run_sheet(sheet_of(scene, has_drifts: true), "{options} --drift {other_drift}") == plain
     expect read_file("scene.svg") == svg
-  })
-}
-
-test "the rows keep to each cue's own drift, and the picture says what standard error does" (
-  sample: MixedScene,
-) with scenarios {
-  scene = sample.scene()
-  with_tool(() => {
-    flown = run_sheet(sheet_of(scene, has_drifts: true), "{options_for(scene)} --svg scene.svg")
-    expect flown.exit_code == 0
-    for index, track in tracks_in(flown.stdout) {
-      checks.expect_scene_is_kept(scene, Axis.all[index], track)
-    }
-
-    expect lost_drift_in(read_file("scene.svg") else "") == flown.stderr
   })
 }
 

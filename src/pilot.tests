@@ -1,5 +1,5 @@
 import ./checks
-import ./cues { MixedScene, SampleScene, tight_scene, vertical, with_heights }
+import ./cues { MixedScene, tight_scene, vertical, with_heights }
 import ./straight
 import ./winch { Limits }
 
@@ -10,19 +10,10 @@ fn fly_near(scene: Scene, route: [Int]) -> List<Int> {
 }
 
 test "even a wild route is flown within the rules of a scene" (
-  sample: SampleScene,
+  sample: MixedScene,
   wishes: [i16; 5],
 ) {
-  scene = sample.scene()
-  hold = each(1, 40)
-  route = List.filled_by(scene.last_frame() + 1, frame => F64(wishes[frame / hold % 5]) / 8.0)
-  for axis in Axis.all {
-    checks.expect_scene_is_kept(scene, axis, fly(scene, axis, route))
-  }
-}
-
-test "even a wild route is held to each cue's own drift" (sample: MixedScene, wishes: [i16; 5]) {
-  scene = sample.scene()
+  scene = sample.each_scene()
   hold = each(1, 40)
   route = List.filled_by(scene.last_frame() + 1, frame => F64(wishes[frame / hold % 5]) / 8.0)
   for axis in Axis.all {
