@@ -1,16 +1,16 @@
 // These tests run the real main on a simulated machine.
 import codec
 import sha256
-import server/scenarios { CommandResult, main_host, read_file, run_command, write_file }
+import server/scenarios { CommandResult, read_file, run_command, write_file }
 import ./bob
 import ./checks { brief_line }
 import ./cues { MixedScene, Sample, SamplePeriod, SampleScene }
 import ./plans { Plan }
 import ./reading
-import ./scene { Run }
 import ./space { Axis }
+import ./scene { Run }
 
-fn with_tool(scene: fn()) {
+pub fn with_tool(scene: fn()) {
   scenarios.run(main, autostart: false, files: [("old.csv", "last night's cue\n")], scene)
 }
 
@@ -18,19 +18,11 @@ fn with_tool(scene: fn()) {
 fn reported(line: Str) -> Text { "cloud-drift: {line}\n" }
 
 // A move that takes at least 5 frames.
-const hop = "--from -4,0,100 --to 5,0,91 --speed 3 --accel 1 --drift 0"
-const hop_csv = "frame,x,y,z\n0,-4,0,100\n1,-3,0,99\n2,-1,0,97\n3,2,0,94\n4,4,0,92\n5,5,0,91\n"
+pub const hop = "--from -4,0,100 --to 5,0,91 --speed 3 --accel 1 --drift 0"
+pub const hop_csv = "frame,x,y,z\n0,-4,0,100\n1,-3,0,99\n2,-1,0,97\n3,2,0,94\n4,4,0,92\n5,5,0,91\n"
 
-const hang = "--from 0,0,6000 --to 0,0,6000"
+pub const hang = "--from 0,0,6000 --to 0,0,6000"
 const roomy = "--speed 1000 --accel 1000"
-
-test "the positions are printed, or saved" with scenarios {
-  with_tool(() => {
-    expect run_command("{hop} --duration 5") == CommandResult { stdout: hop_csv }
-    expect run_command("{hop} --duration 5 --csv old.csv") == CommandResult {}
-    expect read_file("old.csv") == hop_csv
-  })
-}
 
 test "a cue that's too short is refused, and nothing is written" with scenarios {
   refusal = CommandResult {
@@ -157,15 +149,6 @@ test "a bad value is refused by its option's name" with scenarios {
     refused = run_command("{hop} --duration 5 {option} {value}")
     expect refused.exit_code == 2 and refused.stdout == ""
     expect refused.stderr.starts_with("cloud-drift: {option} ")
-  })
-}
-
-test "a file that can't be written is reported" with scenarios {
-  with_tool(() => {
-    expect run_command("{hop} --duration 5 --csv missing/cue.csv") == CommandResult {
-      exit_code: 3,
-      stderr: "cloud-drift: can't write \"missing/cue.csv\": no such file or folder\n",
-    }
   })
 }
 
@@ -334,13 +317,6 @@ test "the share of the drift that's reported is the share that's flown" with sce
   })
 }
 
-test "the picture is saved beside the positions" with scenarios {
-  with_tool(() => {
-    expect run_command("{hop} --duration 5 --svg cue.svg") == CommandResult { stdout: hop_csv }
-    expect (read_file("cue.svg") else "").contains("From -4,0,100 to 5,0,91 in 5 frames")
-  })
-}
-
 test "the picture says what drift was lost, and keeps its heading" with scenarios {
   (options, lines) = each(
     (
@@ -379,100 +355,6 @@ test "the picture of any cue says the same about lost drift as standard error" (
   })
 }
 
-test "the positions are left alone if the picture can't be saved" with scenarios {
-  with_tool(() => {
-    expect run_command("{hop} --duration 5 --csv old.csv --svg missing/cue.svg").exit_code == 3
-    expect read_file("old.csv") == "last night's cue\n"
-  })
-}
-
-test "no picture is saved if the positions' folder is missing" with scenarios {
-  cue = "{hang} --duration 750 --speed 40 --accel 3 --drift 250"
-  with_tool(() => {
-    expect run_command("{cue} --svg new.svg --csv missing/cue.csv") == CommandResult {
-      exit_code: 3,
-      stderr: "cloud-drift: can't write \"missing/cue.csv\": no such file or folder\n",
-    }
-
-    expect read_file("new.svg") is none
-  })
-}
-
-// Each kind of place that an output can be sent to, and whether it can be saved there.
-const places = [
-  ("new", true),
-  ("old", true),
-  ("folder/new", true),
-  ("missing/new", false),
-  ("old.csv/new", false),
-  ("folder", false),
-  ("locked", false),
-  ("locked_folder/new", false),
-]
-
-fn all_files() -> Map<Text, List<u8>> { main_host().edit_disk(disk => copy disk.files) }
-
-test "wherever they're sent, both outputs are saved or nothing on the disk changes" with scenarios {
-  (csv, can_save_csv) = each(places)
-  (svg, can_save_svg) = each(places)
-  with_tool(() => {
-    for side in ["a", "b"] {
-      for name in ["old", "old.csv", "folder/old", "locked", "locked_folder/old"] {
-        write_file("{side}/{name}", "last night's")
-      }
-    }
-
-    main_host().edit_disk(disk => {
-      disk.denied = ["a/locked", "b/locked", "a/locked_folder", "b/locked_folder"]
-    })
-
-    before = all_files()
-    flown = run_command("{hop} --duration 5 --csv a/{csv} --svg b/{svg}")
-    if can_save_csv and can_save_svg {
-      expect flown == CommandResult {} and read_file("a/{csv}") == hop_csv
-      expect (read_file("b/{svg}") else "").ends_with("</svg>\n")
-    } else {
-      expect flown.exit_code == 3 and flown.stdout == "" and all_files() == before
-    }
-  })
-}
-
-test "no positions are printed if the picture can't be saved" with scenarios {
-  with_tool(() => {
-    flown =
-      run_command("{hop} --duration 5 --svg {each("missing/cue.svg", ".", "old.csv/cue.svg")}")
-    expect flown.exit_code == 3 and flown.stdout == ""
-  })
-}
-
-// Half a sheet would leave the prop in mid-air, at speed.
-test "a kill, a power cut or a failing disk leaves the old positions or the new" with scenarios {
-  with_tool(() => scenarios.check_all_or_nothing("{hop} --duration 5 --csv old.csv"))
-}
-
-test "one output can't overwrite the other" with scenarios {
-  with_tool(() => {
-    expect run_command("{hop} --duration 5 --csv cue --svg ./cue") == CommandResult {
-      exit_code: 2,
-      stderr: "cloud-drift: --csv and --svg are the same file (see --help)\n",
-    }
-
-    expect read_file("cue") is none
-  })
-}
-
-test "nor can it on a disk that ignores case" with scenarios {
-  with_tool(() => {
-    main_host().edit_disk(disk => { disk.ignores_case = true })
-    expect run_command("{hop} --duration 5 --csv CUE --svg cue") == CommandResult {
-      exit_code: 2,
-      stderr: "cloud-drift: --csv and --svg are the same file (see --help)\n",
-    }
-
-    expect (read_file("cue") else "").starts_with("<svg ")
-  })
-}
-
 test "without a scene, a cue still needs its end and its duration" with scenarios {
   (options, missing) = each(("", "--to"), ("--duration 5", "--to"), ("--to 0,0,0", "--duration"))
   with_tool(() => {
@@ -481,10 +363,10 @@ test "without a scene, a cue still needs its end and its duration" with scenario
   })
 }
 
-const heading = "cue,duration,x,y,z,end\n"
+pub const heading = "cue,duration,x,y,z,end\n"
 const drift_heading = "cue,duration,x,y,z,end,drift\n"
 
-fn run_sheet(sheet: Str, options: Str) -> CommandResult {
+pub fn run_sheet(sheet: Str, options: Str) -> CommandResult {
   write_file("scene.csv", sheet)
   run_command("--scene scene.csv {options}")
 }
@@ -591,8 +473,8 @@ test "a sheet of one cue gives that cue's rows, and its lines with its name" (sa
   })
 }
 
-const stage = "--from 0,0,9000 --speed 14 --accel 3 --drift 125,125,250 --period 150"
-const outputs = "--csv old.csv --svg new.svg"
+pub const stage = "--from 0,0,9000 --speed 14 --accel 3 --drift 125,125,250 --period 150"
+const both_outputs = "--csv old.csv --svg new.svg"
 
 fn is_nothing_written() -> Bool {
   read_file("old.csv") == "last night's cue\n" and read_file("new.svg") is none
@@ -602,7 +484,7 @@ test "only the fast fly-in loses drift" with scenarios {
   with_tool(() => {
     expect run_sheet(
       heading + "fly in,225,0,0,6000,float\nhang,750,0,0,6000,float\nfly out,1000,0,0,9000,land\n",
-      "{stage} --seed 7 {outputs}",
+      "{stage} --seed 7 {both_outputs}",
     )
       == CommandResult {
         stderr: "cloud-drift: fly in: the limits leave room for 8% of the drift on z\n",
@@ -653,7 +535,7 @@ test "each cue that's too short gets a line, and nothing is written" with scenar
   with_tool(() => {
     expect run_sheet(
       heading + "fly in,100,0,0,3000,float\nhang,750,0,0,3000,float\nfly out,169,0,0,9000,land\n",
-      "--from 0,0,9000 --speed 40 --accel 2 --drift 125,125,250 {each("", outputs)}",
+      "--from 0,0,9000 --speed 40 --accel 2 --drift 125,125,250 {each("", both_outputs)}",
     )
       == CommandResult {
         exit_code: 1,
@@ -686,28 +568,15 @@ test "a bad sheet or bad options come ahead of a cue that's too short, and nothi
   )
 
   with_tool(() => {
-    expect run_sheet("{heading}{rows}", "{stage} {outputs} {options}")
+    expect run_sheet("{heading}{rows}", "{stage} {both_outputs} {options}")
       == CommandResult { exit_code: 2, stderr: "cloud-drift: {message}\n" }
     expect is_nothing_written() and read_file("scene.csv") == "{heading}{rows}"
   })
 }
 
-test "an output can't replace the sheet, even on a disk that ignores case" with scenarios {
-  rows = "fly in,300,0,0,6000,land\n"
-  with_tool(() => {
-    main_host().edit_disk(disk => { disk.ignores_case = true })
-    refused = run_sheet(
-      "{heading}{rows}",
-      "{stage} {each("--csv", "--svg")} {each("./scene.csv", "SCENE.csv")}",
-    )
-    expect refused.exit_code == 2 and refused.stdout == ""
-    expect read_file("scene.csv") == "{heading}{rows}"
-  })
-}
-
 test "a sheet that can't be read is reported, and nothing is written" with scenarios {
   with_tool(() => {
-    expect run_command("--scene missing.csv {stage} {outputs}") == CommandResult {
+    expect run_command("--scene missing.csv {stage} {both_outputs}") == CommandResult {
       exit_code: 3,
       stderr: "cloud-drift: can't read \"missing.csv\": no such file or folder\n",
     }
@@ -796,10 +665,11 @@ test "a bad drift or a wrong count of fields is a mistake in the sheet" with sce
 
   options = "--from 0,0,6000 --speed 40 --accel 3 --drift 125,125,250 --period 150 --seed 7"
   with_tool(() => {
-    expect run_sheet("{drift_heading}{rows}", "{options} {each("", outputs)}") == CommandResult {
-      exit_code: 2,
-      stderr: "cloud-drift: line {line} of the cue sheet: {problem}\n",
-    }
+    expect run_sheet("{drift_heading}{rows}", "{options} {each("", both_outputs)}")
+      == CommandResult {
+        exit_code: 2,
+        stderr: "cloud-drift: line {line} of the cue sheet: {problem}\n",
+      }
 
     expect is_nothing_written()
   })
@@ -965,7 +835,7 @@ test "so is a scene that's over ten million frames, in one cue or in all" with s
   )
 
   with_tool(() => {
-    expect run_sheet("{heading}{rows}", "--from 0,0,6000 {tight} --seed 0 {outputs}")
+    expect run_sheet("{heading}{rows}", "--from 0,0,6000 {tight} --seed 0 {both_outputs}")
       == CommandResult { exit_code: 2, stderr: "cloud-drift: {message}\n" }
     expect is_nothing_written()
   })
