@@ -15,32 +15,16 @@ pub fn with_tool(scene: fn()) {
 }
 
 // A line as standard error shows it.
-fn reported(line: Str) -> Text { "cloud-drift: {line}\n" }
+pub fn reported(line: Str) -> Text { "cloud-drift: {line}\n" }
 
 // A move that takes at least 5 frames.
 pub const hop = "--from -4,0,100 --to 5,0,91 --speed 3 --accel 1 --drift 0"
 pub const hop_csv = "frame,x,y,z\n0,-4,0,100\n1,-3,0,99\n2,-1,0,97\n3,2,0,94\n4,4,0,92\n5,5,0,91\n"
 
 pub const hang = "--from 0,0,6000 --to 0,0,6000"
-const roomy = "--speed 1000 --accel 1000"
+pub const roomy = "--speed 1000 --accel 1000"
 
-test "a cue that's too short is refused, and nothing is written" with scenarios {
-  refusal = CommandResult {
-    exit_code: 1,
-    stderr: "cloud-drift: the cue is too short for these limits: "
-      + "the shortest that would work is --duration 5\n",
-  }
-
-  with_tool(() => {
-    expect run_command("{hop} --duration 4") == refusal
-    expect run_command("{hop} --duration 0 --csv new.csv --svg new.svg") == refusal
-    expect run_command("{hop} --duration 4 --csv old.csv") == refusal
-    expect read_file("new.csv") is none and read_file("new.svg") is none
-    expect read_file("old.csv") == "last night's cue\n"
-  })
-}
-
-fn command_for(cue: Cue) -> Text {
+pub fn command_for(cue: Cue) -> Text {
   "--from {cue.start.x},{cue.start.y},{cue.start.z} --to {cue.end.x},{cue.end.y},{cue.end.z} "
     + "--duration {cue.duration} --speed {cue.limits.speed} --accel {cue.limits.acceleration} "
     + "--drift {cue.drift.x},{cue.drift.y},{cue.drift.z} --period {cue.period} --seed {cue.seed}"
@@ -59,7 +43,7 @@ fn tracks_in(csv: Str) -> List<List<Int>> {
   tracks
 }
 
-fn expect_rules_hold(csv: Str, cue: Cue) {
+pub fn expect_rules_hold(csv: Str, cue: Cue) {
   for index, track in tracks_in(csv) {
     axis = Axis.all[index]
     (start, end, drift) = (cue.start.on(axis), cue.end.on(axis), cue.drift.on(axis))
@@ -80,24 +64,6 @@ test "the rows of any cue keep the rules, printed or saved" (sample: Sample) wit
     expect saved == CommandResult { stderr: printed.stderr }
     expect read_file("old.csv") == printed.stdout
     expect read_file("cue.svg") == picture.draw(flight.plan(cue))
-  })
-}
-
-test "the duration that a refusal names works, and one frame less doesn't" (sample: Sample)
-    with scenarios {
-  cue = sample.cue()
-  if cue.start == cue.end { return }
-
-  with_tool(() => {
-    refused = run_command(command_for(Cue { ..cue, duration: 0 }))
-    shortest = refused.stderr.trim().cut_last(' ').1?.to_int() else panic("it names a duration")
-    hurried = command_for(Cue { ..cue, duration: shortest - 1 })
-    expect run_command("{hurried} --csv old.csv --svg new.svg")
-      == CommandResult { exit_code: 1, stderr: refused.stderr }
-    expect read_file("old.csv") == "last night's cue\n" and read_file("new.svg") is none
-
-    quickest = Cue { ..cue, duration: shortest }
-    expect_rules_hold(run_command(command_for(quickest)).stdout, quickest)
   })
 }
 
@@ -127,41 +93,6 @@ test "a cue of two periods or more, or with no drift, keeps its positions" with 
 
   with_tool(() => {
     expect codec.hex(sha256.sha256(run_command(command).stdout)[..8]) == checksum
-  })
-}
-
-test "a bad value is refused by its option's name" with scenarios {
-  (option, value) = each(
-    ("--from", "1,2"),
-    ("--from", "1,2,3,4"),
-    ("--to", "1.5,0,0"),
-    ("--to", "0,0,1000000001"),
-    ("--speed", "0"),
-    ("--accel", "-1"),
-    ("--drift", "-1"),
-    ("--drift", "0,-1,0"),
-    ("--period", "0"),
-    ("--duration", "-1"),
-    ("--duration", "20s"),
-  )
-
-  with_tool(() => {
-    refused = run_command("{hop} --duration 5 {option} {value}")
-    expect refused.exit_code == 2 and refused.stdout == ""
-    expect refused.stderr.starts_with("cloud-drift: {option} ")
-  })
-}
-
-test "one number for the drift means half as much sideways" with scenarios {
-  hover = "--from 0,0,0 --to 0,0,0 --duration 300 --speed 40 --accel 4"
-  with_tool(() => {
-    drifting = run_command("{hover} --drift 200")
-    expect drifting.exit_code == 0 and drifting.stderr == ""
-    expect run_command("{hover} --drift 100,100,200") == drifting
-    expect run_command("{hover} --drift 200 --period 150 --seed 0") == drifting
-    expect run_command("{hover} --drift 201") == run_command("{hover} --drift 100,100,201")
-    expect run_command("{hover} --drift 200 --seed 1").stdout != drifting.stdout
-    expect run_command("{hover} --drift 200 --period 200").stdout != drifting.stdout
   })
 }
 
@@ -355,16 +286,8 @@ test "the picture of any cue says the same about lost drift as standard error" (
   })
 }
 
-test "without a scene, a cue still needs its end and its duration" with scenarios {
-  (options, missing) = each(("", "--to"), ("--duration 5", "--to"), ("--to 0,0,0", "--duration"))
-  with_tool(() => {
-    expect run_command("--from 0,0,0 {roomy} --drift 0 {options}")
-      == CommandResult { exit_code: 2, stderr: "cloud-drift: {missing} is needed (see --help)\n" }
-  })
-}
-
 pub const heading = "cue,duration,x,y,z,end\n"
-const drift_heading = "cue,duration,x,y,z,end,drift\n"
+pub const drift_heading = "cue,duration,x,y,z,end,drift\n"
 
 pub fn run_sheet(sheet: Str, options: Str) -> CommandResult {
   write_file("scene.csv", sheet)
@@ -474,9 +397,9 @@ test "a sheet of one cue gives that cue's rows, and its lines with its name" (sa
 }
 
 pub const stage = "--from 0,0,9000 --speed 14 --accel 3 --drift 125,125,250 --period 150"
-const both_outputs = "--csv old.csv --svg new.svg"
+pub const both_outputs = "--csv old.csv --svg new.svg"
 
-fn is_nothing_written() -> Bool {
+pub fn is_nothing_written() -> Bool {
   read_file("old.csv") == "last night's cue\n" and read_file("new.svg") is none
 }
 
@@ -527,61 +450,6 @@ test "a name can't act on the terminal, and reads the same in the picture" with 
       "cloud-drift: \u{fffd}[31mé\u{fffd}a\tb\u{fffd}: the cue is too brief"
     )
     expect lost_drift_in(read_file("scene.svg") else "") == flown.stderr
-  })
-}
-
-test "each cue that's too short gets a line, and nothing is written" with scenarios {
-  refusal = "the cue is too short for these limits: the shortest that would work is"
-  with_tool(() => {
-    expect run_sheet(
-      heading + "fly in,100,0,0,3000,float\nhang,750,0,0,3000,float\nfly out,169,0,0,9000,land\n",
-      "--from 0,0,9000 --speed 40 --accel 2 --drift 125,125,250 {each("", both_outputs)}",
-    )
-      == CommandResult {
-        exit_code: 1,
-        stderr: "cloud-drift: fly in: {refusal} 169 frames\ncloud-drift: fly out: {refusal} 170 frames\n",
-      }
-
-    expect is_nothing_written()
-  })
-}
-
-test "a bad sheet or bad options come ahead of a cue that's too short, and nothing is written"
-    with scenarios {
-  short = "fly in,3,0,0,6000,land\n"
-  (rows, options, message) = each(
-    (
-      "fly in,300,0,0,6000,land\n\nhang,750,0,0,6000,float\n",
-      "",
-      "line 4 of the cue sheet: the last cue has to land",
-    ),
-    (
-      "{short}hang,750,0,0,6000,stop\n",
-      "",
-      "line 3 of the cue sheet: the end has to be float or land",
-    ),
-    ("", "", "the cue sheet has no cues"),
-    (short, "--to 0,0,0", "--scene takes the place of --to and --duration (see --help)"),
-    (short, "--duration 0", "--scene takes the place of --to and --duration (see --help)"),
-    (short, "--csv ./scene.csv", "--csv is the cue sheet (see --help)"),
-    (short, "--svg scene.csv", "--svg is the cue sheet (see --help)"),
-  )
-
-  with_tool(() => {
-    expect run_sheet("{heading}{rows}", "{stage} {both_outputs} {options}")
-      == CommandResult { exit_code: 2, stderr: "cloud-drift: {message}\n" }
-    expect is_nothing_written() and read_file("scene.csv") == "{heading}{rows}"
-  })
-}
-
-test "a sheet that can't be read is reported, and nothing is written" with scenarios {
-  with_tool(() => {
-    expect run_command("--scene missing.csv {stage} {both_outputs}") == CommandResult {
-      exit_code: 3,
-      stderr: "cloud-drift: can't read \"missing.csv\": no such file or folder\n",
-    }
-
-    expect is_nothing_written()
   })
 }
 
@@ -650,38 +518,6 @@ test "a line about the limits gives a percentage of the cue's own drift" with sc
   })
 }
 
-test "a bad drift or a wrong count of fields is a mistake in the sheet" with scenarios {
-  bad_drift =
-    "the drift has to be empty, MM or X Y Z in whole millimetres, each from 0 to a billion"
-  (rows, line, problem) = each(
-    ("wait,300,0,0,6000,land,0\nhang,750,0,0,6000,land,-5\n", 3, bad_drift),
-    ("wait,300,0,0,6000,land,0 250\nhang,750,0,0,6000,land,\n", 2, bad_drift),
-    (
-      "wait,300,0,0,6000,land,0\n\nhang,750,0,0,6000,land\n",
-      4,
-      "a cue has to have seven fields: cue,duration,x,y,z,end,drift",
-    ),
-  )
-
-  options = "--from 0,0,6000 --speed 40 --accel 3 --drift 125,125,250 --period 150 --seed 7"
-  with_tool(() => {
-    expect run_sheet("{drift_heading}{rows}", "{options} {each("", both_outputs)}")
-      == CommandResult {
-        exit_code: 2,
-        stderr: "cloud-drift: line {line} of the cue sheet: {problem}\n",
-      }
-
-    expect is_nothing_written()
-  })
-}
-
-test "--drift is required even if every cue has its own" with scenarios {
-  with_tool(() => {
-    expect run_sheet("{drift_heading}hang,300,0,0,0,land,40\n", "--from 0,0,0 {roomy}")
-      == CommandResult { exit_code: 2, stderr: "cloud-drift: --drift is needed (see --help)\n" }
-  })
-}
-
 test "an empty column changes nothing, and one drift in the sheet is the same as by --drift" (
   sample: SampleScene,
   other_drift: DriftSize,
@@ -699,19 +535,6 @@ test "an empty column changes nothing, and one drift in the sheet is the same as
   })
 }
 
-test "a cue's drift doesn't change what's refused as too short" with scenarios {
-  rows = "in,{each(168, 169)},0,0,3000,float\nhang,1,0,0,3000,float\nout,{each(169, 170)},0,0,9000,land\n"
-  options = "--from 0,0,9000 --speed 40 --accel 2 --drift 0"
-  (floating, landing) = each(("1000000000", "0"), ("0", "1000000000"))
-  with_tool(() => {
-    plain = run_sheet("{heading}{rows}", options)
-    drift_rows = rows.replace("float", "float,{floating}").replace("land", "land,{landing}")
-    flown = run_sheet("{drift_heading}{drift_rows}", options)
-    expect flown.exit_code == plain.exit_code
-    if plain.exit_code != 0 { expect flown == plain }
-  })
-}
-
 // How far the second cue gets from its straight move, on each axis. The move is the same cue by
 // itself, with no drift and a thousand times as large, so that it isn't rounded.
 fn strays_in(csv: Str, first_frame: Int, large_move: Str) -> List<Int> {
@@ -725,7 +548,7 @@ fn strays_in(csv: Str, first_frame: Int, large_move: Str) -> List<Int> {
   })
 }
 
-const tight = "--speed 40 --accel 1 --drift 125,125,250 --period 150"
+pub const tight = "--speed 40 --accel 1 --drift 125,125,250 --period 150"
 const large_tight = "--speed 40000 --accel 1000"
 
 test "after a float, a slow cue stays within its drift, and still bobs" with scenarios {
@@ -810,52 +633,5 @@ test "a fly-in that floats into a pass with no drift is flown as if it landed" w
     flown = run_sheet("{drift_heading}{fly_in_and_pass},0\n", "--from 0,0,9000 {tight} --seed 0")
     expect codec.hex(sha256.sha256(flown.stdout)[..8]) == "292a063572aeea14"
     expect flown.exit_code == 0 and flown.stderr.starts_with(reported("fly in: {brief_line(100)}"))
-  })
-}
-
-test "a duration of over ten million frames is a mistake" with scenarios {
-  with_tool(() => {
-    refused =
-      run_command("{hang} --duration 10000001 --speed 40 --accel 3 --drift 250 --csv out.csv")
-    expect refused.exit_code == 2 and refused.stdout == "" and read_file("out.csv") is none
-    expect refused.stderr.starts_with("cloud-drift: --duration must be 0 to 10000000 ")
-  })
-}
-
-test "so is a scene that's over ten million frames, in one cue or in all" with scenarios {
-  (rows, message) = each(
-    (
-      "first half,6000000,0,0,6000,float\nsecond half,4000000,0,0,6000,float\nbows,1,0,0,6000,land\n",
-      "line 4 of the cue sheet: the durations total more than ten million frames",
-    ),
-    (
-      "hang,10000001,0,0,6000,land\n",
-      "line 2 of the cue sheet: the duration has to be whole frames, from 0 to ten million",
-    ),
-  )
-
-  with_tool(() => {
-    expect run_sheet("{heading}{rows}", "--from 0,0,6000 {tight} --seed 0 {both_outputs}")
-      == CommandResult { exit_code: 2, stderr: "cloud-drift: {message}\n" }
-    expect is_nothing_written()
-  })
-}
-
-test "a refusal names the true shortest duration, even if that's too long to ask for"
-    with scenarios {
-  options = "--from 0,0,0 --speed 1 --accel 1 --drift 0"
-  refusal = "the cue is too short for these limits: the shortest that would work is"
-  with_tool(() => {
-    expect run_command("{options} --to 0,0,10000001 --duration 10000000")
-      == CommandResult { exit_code: 1, stderr: "cloud-drift: {refusal} --duration 10000001\n" }
-    expect run_sheet("{heading}up,10000000,0,0,1000000000,land\n", options)
-      == CommandResult { exit_code: 1, stderr: "cloud-drift: up: {refusal} 1000000000 frames\n" }
-  })
-}
-
-test "a period can be longer than any cue" with scenarios {
-  with_tool(() => {
-    expect run_command("{hang} {roomy} --duration 5 --drift 9 --period 2000000000 --csv out.csv")
-      == CommandResult { stderr: reported(brief_line(1_333_333_334)) }
   })
 }
