@@ -1,9 +1,8 @@
-// These tests run the real main on a simulated machine.
-import codec
-import sha256
+// Runs the real main on a simulated machine, and reads back what it wrote. The tests that do so are
+// in motion.tests, lost_drift.tests, options.tests, refusals.tests, outputs.tests and
+// clashes.tests.
 import server/scenarios { CommandResult, read_file, run_command, write_file }
-import ./checks { brief_line }
-import ./cues { MixedScene, Sample, SampleScene }
+import ./checks
 import ./reading
 import ./space { Axis }
 
@@ -11,8 +10,12 @@ pub fn with_tool(scene: fn()) {
   scenarios.run(main, autostart: false, files: [("old.csv", "last night's cue\n")], scene)
 }
 
-// A line as standard error shows it.
-pub fn reported(line: Str) -> Text { "cloud-drift: {line}\n" }
+pub const both_outputs = "--csv old.csv --svg new.svg"
+
+// Whether the files that `both_outputs` names are as `with_tool` left them.
+pub fn is_nothing_written() -> Bool {
+  read_file("old.csv") == "last night's cue\n" and read_file("new.svg") is none
+}
 
 // A move that takes at least 5 frames.
 pub const hop = "--from -4,0,100 --to 5,0,91 --speed 3 --accel 1 --drift 0"
@@ -20,11 +23,50 @@ pub const hop_csv = "frame,x,y,z\n0,-4,0,100\n1,-3,0,99\n2,-1,0,97\n3,2,0,94\n4,
 
 pub const hang = "--from 0,0,6000 --to 0,0,6000"
 pub const roomy = "--speed 1000 --accel 1000"
+pub const stage = "--from 0,0,9000 --speed 14 --accel 3 --drift 125,125,250 --period 150"
+pub const tight = "--speed 40 --accel 1 --drift 125,125,250 --period 150"
 
 pub fn command_for(cue: Cue) -> Text {
   "--from {cue.start.x},{cue.start.y},{cue.start.z} --to {cue.end.x},{cue.end.y},{cue.end.z} "
     + "--duration {cue.duration} --speed {cue.limits.speed} --accel {cue.limits.acceleration} "
     + "--drift {cue.drift.x},{cue.drift.y},{cue.drift.z} --period {cue.period} --seed {cue.seed}"
+}
+
+pub const heading = "cue,duration,x,y,z,end\n"
+pub const drift_heading = "cue,duration,x,y,z,end,drift\n"
+
+pub fn run_sheet(sheet: Str, options: Str) -> CommandResult {
+  write_file("scene.csv", sheet)
+  run_command("--scene scene.csv {options}")
+}
+
+// The scene's cue sheet, with or without a column for each cue's drift.
+pub fn sheet_of(scene: Scene, has_drifts: Bool = false) -> Text {
+  var sheet: Text = if has_drifts { drift_heading } else { heading }, frames = 0
+  for cue in scene.cues {
+    sheet.add("{cue.name},{cue.last_frame - frames},{cue.end},{cue.ending.name}")
+    if has_drifts { sheet.add(",{cue.drift.x} {cue.drift.y} {cue.drift.z}") }
+    sheet.add("\n")
+    frames = cue.last_frame
+  }
+
+  sheet
+}
+
+pub fn options_for(scene: Scene) -> Text {
+  "--from {scene.start} --speed {scene.limits.speed} --accel {scene.limits.acceleration} "
+    + "--drift {scene.cues[0].drift} --period {scene.period} --seed {scene.seed}"
+}
+
+// The table of these positions, which have spaces between them.
+pub fn table_of(positions: Str) -> Text {
+  var csv = "frame,x,y,z\n"
+  for frame, position in positions.words() { csv.add("{frame},{position}\n") }
+  csv
+}
+
+pub fn table_of_heights(heights: Str) -> Text {
+  table_of(heights.words().map(z => "0,0,{z}").join(" "))
 }
 
 // Reads a sheet as a console would, and returns the tracks of x, y and z.
@@ -50,322 +92,10 @@ pub fn expect_rules_hold(csv: Str, cue: Cue) {
   }
 }
 
-test "the rows of any cue keep the rules, printed or saved" (sample: Sample) with scenarios {
-  cue = sample.cue()
-  with_tool(() => {
-    printed = run_command(command_for(cue))
-    expect printed.exit_code == 0
-    expect_rules_hold(printed.stdout, cue)
-
-    saved = run_command("{command_for(cue)} --csv old.csv --svg cue.svg")
-    expect saved == CommandResult { stderr: printed.stderr }
-    expect read_file("old.csv") == printed.stdout
-    expect read_file("cue.svg") == picture.draw(flight.plan(cue))
-  })
-}
-
-// Shows have been programmed with these positions, so a change to any of them has to be deliberate.
-test "a cue of two periods or more, or with no drift, keeps its positions" with scenarios {
-  (command, checksum) = each(
-    ("{hang} --duration 300 --speed 40 --accel 3 --drift 250 --seed 7", "39a2bd5bcacfbd15"),
-    (
-      "--from -3000,0,6000 --to 3000,1500,4500 --duration 750 --speed 14 --accel 3 --drift 250 "
-        + "--seed 7",
-      "dc1b70cb0c94afaf",
-    ),
-    (
-      "--from 0,0,6000 --to 90,0,5900 --duration 99 --speed 4 --accel 1 --drift 250 --period 49",
-      "645078d3a32d33e0",
-    ),
-    (
-      "--from 0,0,0 --to 0,0,0 --duration 14 --speed 1000000000 --accel 1000000000 "
-        + "--drift 100000000 --period 7",
-      "1c33f579546df536",
-    ),
-    (
-      "--from 0,0,6000 --to 300,-70,5900 --duration 40 --speed 14 --accel 3 --drift 0",
-      "d315275d26454174",
-    ),
-  )
-
-  with_tool(() => {
-    expect codec.hex(sha256.sha256(run_command(command).stdout)[..8]) == checksum
-  })
-}
-
-test "a four-second hang bobs" with scenarios {
-  with_tool(() => {
-    flown = run_command("{hang} --duration 100 --speed 40 --accel 3 --drift 250 --seed 7")
-    expect flown.exit_code == 0 and flown.stderr == ""
-    expect tracks_in(flown.stdout)[2].max() is some(top) and 6055 <= top <= 6065
-  })
-}
-
-test "a short cue fades over half its duration, within a third of a period and a whole one"
-    with scenarios {
-  (options, heights, stderr) = each(
-    ("--duration 7 --period 5 --seed 7", "6000 6006 6040 6054 5905 5900 5963 6000", ""),
-    ("--duration 6 --period 9 --seed 11", "6000 5989 5963 5929 5939 5976 6000", ""),
-    ("--duration 5 --period 10 --seed 7", "6000 6011 6020 6024 6014 6000", reported(brief_line(7))),
-  )
-
-  stdout = table_of_heights(heights)
-  with_tool(() => {
-    expect run_command("{hang} {roomy} --drift 0,0,250 {options}")
-      == CommandResult { stdout, stderr }
-  })
-}
-
-test "a move of two periods fades over one at each end" with scenarios {
-  move = "--from 0,0,6000 --to 200,0,5900 --duration 8"
-  with_tool(() => {
-    expect run_command("{move} {roomy} --drift 250 --period 4 --seed 7") == CommandResult {
-      stdout: "frame,x,y,z\n0,0,0,6000\n1,6,13,5997\n2,28,12,6021\n3,84,-51,5914\n4,159,-95,5786\n"
-        + "5,207,-33,5763\n6,216,30,5834\n7,199,18,5926\n8,200,0,5900\n",
-    }
-  })
-}
-
-pub const heading = "cue,duration,x,y,z,end\n"
-pub const drift_heading = "cue,duration,x,y,z,end,drift\n"
-
-pub fn run_sheet(sheet: Str, options: Str) -> CommandResult {
-  write_file("scene.csv", sheet)
-  run_command("--scene scene.csv {options}")
-}
-
-// The table of these positions, which have spaces between them.
-fn table_of(positions: Str) -> Text {
-  var csv = "frame,x,y,z\n"
-  for frame, position in positions.words() { csv.add("{frame},{position}\n") }
-  csv
-}
-
-pub fn table_of_heights(heights: Str) -> Text {
-  table_of(heights.words().map(z => "0,0,{z}").join(" "))
-}
-
-test "each later cue of a scene rests for a frame, and then moves" with scenarios {
-  stdout = table_of(
-    "0,0,0 0,0,1 0,0,3 0,0,6 0,0,9 0,0,11 0,0,12 0,0,12 0,0,11 0,0,9 0,0,6 0,0,3 0,0,1 0,0,0 "
-      + "0,0,0 1,0,0 3,0,0 4,0,0"
-  )
-
-  with_tool(() => {
-    expect run_sheet(
-      "{heading}up,6,0,0,12,float\ndown,7,0,0,0,land\nover,4,4,0,0,land\n",
-      "--from 0,0,0 --speed 3 --accel 1 --drift 0,0,0 --period 150 --seed 0",
-    ) == CommandResult { stdout }
-  })
-}
-
-test "the bob carries on through a float, in a sheet from Windows" with scenarios {
-  heights = "6000 6003 6023 6037 5910 5836 5812 5773 5937 6104 6038 5989 6000"
-  with_tool(() => {
-    sheet = "\u{feff}cue,duration,x,y,z,end\r\nverse, 5, 0, 0, 6000, float\r\n\r\n"
-      + " chorus & <bows> ,7,0,0,6000,land"
-    options = "--from 0,0,6000 {roomy} --drift 0,0,250 --period 5 --seed 7 --svg scene.svg"
-    expect run_sheet(sheet, options) == CommandResult { stdout: table_of_heights(heights) }
-  })
-}
-
-test "a landing is held for a frame, and the bob then fades in again" with scenarios {
-  stdout = table_of(
-    "0,0,6000 17,13,5966 48,12,5948 112,-51,5799 196,-95,5630 268,-39,5534 317,61,5524 "
-      + "288,118,5820 193,93,5792 156,19,5638 184,-10,5699 200,0,5700 200,0,5700 192,0,5735 "
-      + "197,21,5890 104,-33,6055 0,-69,5989 -5,-17,5906 0,0,6000"
-  )
-
-  with_tool(() => {
-    expect run_sheet(
-      "{heading}in,6,200,0,5700,float\nhang,5,200,0,5700,land\nout,7,0,0,6000,land\n",
-      "--from 0,0,6000 {roomy} --drift 125,125,250 --period 4 --seed 7",
-    ) == CommandResult { stdout }
-  })
-}
-
-// The scene's cue sheet, with or without a column for each cue's drift.
-fn sheet_of(scene: Scene, has_drifts: Bool = false) -> Text {
-  var sheet: Text = if has_drifts { drift_heading } else { heading }, frames = 0
-  for cue in scene.cues {
-    sheet.add("{cue.name},{cue.last_frame - frames},{cue.end},{cue.ending.name}")
-    if has_drifts { sheet.add(",{cue.drift.x} {cue.drift.y} {cue.drift.z}") }
-    sheet.add("\n")
-    frames = cue.last_frame
-  }
-
-  sheet
-}
-
-fn options_for(scene: Scene) -> Text {
-  "--from {scene.start} --speed {scene.limits.speed} --accel {scene.limits.acceleration} "
-    + "--drift {scene.cues[0].drift} --period {scene.period} --seed {scene.seed}"
-}
+// A line as standard error shows it.
+pub fn reported(line: Str) -> Text { "cloud-drift: {line}\n" }
 
 pub fn lost_drift_in(svg: Str) -> Text {
   shown = reading.labels(svg).filter(label => label.is_about_lost_drift())
   shown.sorted_by(label => label.y).map(label => reported(label.words)).join("")
-}
-
-test "the rows of any scene keep the rules, and its picture says what standard error does" (
-  sample: MixedScene,
-) with scenarios {
-  scene = sample.each_scene()
-  sheet = sheet_of(scene, has_drifts: scene != sample.usual.scene())
-  with_tool(() => {
-    flown = run_sheet(sheet, "{options_for(scene)} --svg scene.svg")
-    expect flown.exit_code == 0
-    for index, track in tracks_in(flown.stdout) {
-      checks.expect_scene_is_kept(scene, Axis.all[index], track)
-    }
-
-    expect lost_drift_in(read_file("scene.svg") else "") == flown.stderr
-  })
-}
-
-test "a sheet of one cue gives that cue's rows, and its lines with its name" (sample: Sample)
-    with scenarios {
-  cue = sample.cue()
-  with_tool(() => {
-    alone = run_command(command_for(cue))
-    expect run_sheet("{heading}solo,{cue.duration},{cue.end},land", options_for(Scene.of(cue)))
-      == CommandResult {
-        ..alone,
-        stderr: alone.stderr.replace("cloud-drift: ", "cloud-drift: solo: "),
-      }
-  })
-}
-
-pub const stage = "--from 0,0,9000 --speed 14 --accel 3 --drift 125,125,250 --period 150"
-pub const both_outputs = "--csv old.csv --svg new.svg"
-
-pub fn is_nothing_written() -> Bool {
-  read_file("old.csv") == "last night's cue\n" and read_file("new.svg") is none
-}
-
-test "each cue bobs by its own drift, and the picture says so" with scenarios {
-  stdout = table_of(
-    "0,0,6000 -9,13,5959 -15,12,5912 12,-51,5734 59,-95,5536 79,-33,5442 59,30,5443 "
-      + "14,18,5465 0,0,5400 0,0,5400 0,0,5400 0,0,5400 0,0,5400 0,0,5400 0,0,5400 0,0,5451 "
-      + "0,0,5540 0,0,5587 0,0,5681 0,0,5764 0,0,5859 0,0,5951 0,0,6000"
-  )
-
-  with_tool(() => {
-    expect run_sheet(
-      drift_heading
-        + "come down,8,0,0,5400,land,\nboard,5,0,0,5400,land,0\nlift,9,0,0,6000,land,0 0 40\n",
-      "--from 0,0,6000 {roomy} --drift 125,125,250 --period 4 --seed 7 --svg scene.svg",
-    ) == CommandResult { stdout }
-    expect (read_file("scene.svg") else "").contains(" 22 frames · drift by cue · period 4 · ")
-  })
-}
-
-test "a cue's drift can be more than --drift, as one number or as three" with scenarios {
-  stdout = table_of(
-    "0,0,6000 17,13,5966 48,12,5948 112,-51,5799 196,-95,5629 268,-39,5533 317,61,5524 "
-      + "288,118,5820 193,93,5792 156,19,5637 184,-10,5699 200,0,5700 200,0,5700 174,0,5739 "
-      + "137,0,5794 100,0,5850 63,0,5906 26,0,5961 0,0,6000"
-  )
-
-  with_tool(() => {
-    expect run_sheet(
-      drift_heading
-        + "in,6,200,0,5700,float,251\nhang,5,200,0,5700,land, 125  125 251 \nout,7,0,0,6000,land,\n",
-      "--from 0,0,6000 {roomy} --drift 0,0,0 --period 4 --seed 7",
-    ) == CommandResult { stdout }
-  })
-}
-
-test "an empty drift means --drift, in a sheet from Windows" with scenarios {
-  heights = "6000 6003 6023 6037 5910 5836 5812 5773 5937 6104 6038 5989 6000"
-  with_tool(() => {
-    expect run_sheet(
-      "cue,duration,x,y,z,end,drift\r\nverse,5,0,0,6000,float,\r\nchorus,7,0,0,6000,land,\r\n",
-      "--from 0,0,6000 {roomy} --drift 0,0,250 --period 5 --seed 7",
-    ) == CommandResult { stdout: table_of_heights(heights) }
-  })
-}
-
-test "an empty column changes nothing, and one drift in the sheet is the same as by --drift" (
-  sample: SampleScene,
-  other_drift: DriftSize,
-) with scenarios {
-  scene = sample.scene()
-  options = "{options_for(scene)} --svg scene.svg"
-  with_tool(() => {
-    plain = run_sheet(sheet_of(scene), options)
-    svg = read_file("scene.svg") else panic("the picture was saved")
-    rows = sheet_of(scene).trim_prefix(heading).replace("\n", ",\n")
-    expect run_sheet("{drift_heading}{rows}", options) == plain
-    expect read_file("scene.svg") == svg
-    expect run_sheet(sheet_of(scene, has_drifts: true), "{options} --drift {other_drift}") == plain
-    expect read_file("scene.svg") == svg
-  })
-}
-
-// How far the second cue gets from its straight move, on each axis. The move is the same cue by
-// itself, with no drift and a thousand times as large, so that it isn't rounded.
-fn strays_in(csv: Str, first_frame: Int, large_move: Str) -> List<Int> {
-  (flown, move) = (tracks_in(csv), tracks_in(run_command("{large_move} --drift 0").stdout))
-  List.filled_by(3, axis => {
-    gaps = List.filled_by(
-      move[axis].size,
-      frame => (1000 * flown[axis][first_frame + frame] - move[axis][frame]).abs().ceil_div(1000),
-    )
-    gaps.max() else panic("a move has frames")
-  })
-}
-
-pub const tight = "--speed 40 --accel 1 --drift 125,125,250 --period 150"
-const large_tight = "--speed 40000 --accel 1000"
-
-test "after a float, a slow cue stays within its drift, and still bobs" with scenarios {
-  with_tool(() => {
-    flown = run_sheet(
-      "{drift_heading}fly in,205,0,0,6000,float,300\ncross,750,6000,0,7000,land,\n",
-      "--from 0,0,10500 {tight} --seed 1248 --csv out.csv",
-    )
-    expect flown == CommandResult {
-      stderr: "cloud-drift: fly in: the limits leave room for 83% of the drift on z\n",
-    }
-
-    cross = "--from 0,0,6000000 --to 6000000,0,7000000 --duration 749 {large_tight}"
-    strays = strays_in(read_file("out.csv") else "", 206, cross)
-    expect strays[0] <= 166 and strays[1] <= 166 and 150 <= strays[2] <= 291
-  })
-}
-
-// The cue's shortest duration is 190 frames, and 2.5 times its bound on lag is 102.5 mm.
-test "after a float, a quicker cue stays within its drift and the lag of a chain" with scenarios {
-  duration = each(191, 379)
-  with_tool(() => {
-    flown = run_sheet(
-      "{drift_heading}fly in,205,0,0,6000,float,300\ncross,{duration},6000,0,7000,land,\n",
-      "--from 0,0,10500 {tight} --seed 1248",
-    )
-
-    cross = "--from 0,0,6000000 --to 6000000,0,7000000 --duration {duration - 1} {large_tight}"
-    expect strays_in(flown.stdout, 206, cross)[2] <= 352
-  })
-}
-
-const fly_in_and_pass = "fly in,82,1700,0,7300,float,\npass,324,2400,2700,6800,land"
-
-test "after a float, a slow cue keeps to its line on each axis that has no drift" with scenarios {
-  (drift, z_bound) = each(("0", 2), ("0 0 40", 81))
-  with_tool(() => {
-    flown =
-      run_sheet("{drift_heading}{fly_in_and_pass},{drift}\n", "--from 0,0,9000 {tight} --seed 0")
-    pass = "--from 1700000,0,7300000 --to 2400000,2700000,6800000 --duration 323 {large_tight}"
-    strays = strays_in(flown.stdout, 83, pass)
-    expect strays[0] <= 2 and strays[1] <= 2 and strays[2] <= z_bound
-  })
-}
-
-test "a fly-in that floats into a pass with no drift is flown as if it landed" with scenarios {
-  with_tool(() => {
-    flown = run_sheet("{drift_heading}{fly_in_and_pass},0\n", "--from 0,0,9000 {tight} --seed 0")
-    expect codec.hex(sha256.sha256(flown.stdout)[..8]) == "292a063572aeea14"
-    expect flown.exit_code == 0 and flown.stderr.starts_with(reported("fly in: {brief_line(100)}"))
-  })
 }
