@@ -19,6 +19,13 @@ test "the designer is told when a cue is too brief for its drift" with scenarios
   })
 }
 
+test "a hang of no frames has one row, and is too brief" with scenarios {
+  with_tool(() => {
+    expect run_command("{hang} --speed 40 --accel 3 --drift 250 --duration 0")
+      == CommandResult { stdout: table_of_heights("6000"), stderr: reported(brief_line(100)) }
+  })
+}
+
 test "any cue of under two thirds of a period is told the least duration that isn't" (
   period: SamplePeriod,
 ) with scenarios {

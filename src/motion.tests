@@ -192,6 +192,18 @@ test "a cue's drift can be more than --drift, as one number or as three" with sc
   })
 }
 
+test "the bob eases between drifts at two floats" with scenarios {
+  heights = "6000 6001 6007 5992 5974 5967 5972 6019 6032 5928 5992 5856 5788 5985 6112 6119 6033 "
+    + "5966 5981 5976 5978 5982 5985 6000 6000"
+  with_tool(() => {
+    expect run_sheet(
+      drift_heading
+        + "calm,6,0,0,6000,float,0 0 40\ngust,11,0,0,6000,float,\nsettle,7,0,0,6000,land,0 0 40\n",
+      "--from 0,0,6000 {roomy} --drift 0,0,250 --period 4 --seed 7",
+    ) == CommandResult { stdout: table_of_heights(heights) }
+  })
+}
+
 test "an empty drift means --drift, in a sheet from Windows" with scenarios {
   heights = "6000 6003 6023 6037 5910 5836 5812 5773 5937 6104 6038 5989 6000"
   with_tool(() => {
@@ -273,6 +285,27 @@ test "after a float, a slow cue keeps to its line on each axis that has no drift
     pass = "--from 1700000,0,7300000 --to 2400000,2700000,6800000 --duration 323 {large_tight}"
     strays = strays_in(flown.stdout, 83, pass)
     expect strays[0] <= 2 and strays[1] <= 2 and strays[2] <= z_bound
+  })
+}
+
+test "one axis can land at a float while another carries on" with scenarios {
+  // The join is frame 15, where x is on its position and z isn't.
+  stdout = table_of(
+    "0,0,6000 1,0,5999 3,0,5997 6,0,5994 10,0,5991 14,0,5987 19,1,5982 25,2,5976 32,4,5969 "
+      + "39,5,5961 45,5,5954 50,4,5948 54,2,5943 57,1,5939 59,0,5936 60,0,5934 60,0,5933 60,0,5933 "
+      + "61,0,5934 61,0,5935 62,0,5935 63,0,5935 64,0,5936 66,0,5938 67,0,5939 68,0,5940 69,0,5940 "
+      + "69,0,5940 70,0,5940 70,0,5940"
+  )
+
+  stderr = reported("fly in: the limits leave room for 7% of the drift on x")
+    + reported("fly in: the limits leave room for 61% of the drift on y")
+    + reported("fly in: the limits leave room for 0% of the drift on z")
+    + reported("pass: the limits leave room for 19% of the drift on z")
+  with_tool(() => {
+    expect run_sheet(
+      "{drift_heading}fly in,15,60,0,5940,float,20\npass,14,70,0,5940,land,0 0 10\n",
+      "--from 0,0,6000 --speed 14 --accel 1 --drift 0,0,0 --period 9 --seed 5",
+    ) == CommandResult { stdout, stderr }
   })
 }
 

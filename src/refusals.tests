@@ -57,6 +57,20 @@ test "each cue that's too short gets a line, and nothing is written" with scenar
   })
 }
 
+test "only the first cue of a scene can take no frames" with scenarios {
+  with_tool(() => {
+    expect run_sheet(
+      "{heading}wait,0,0,0,6000,float\nhold,0,0,0,6000,land\n",
+      "--from 0,0,6000 --speed 40 --accel 3 --drift 250",
+    )
+      == CommandResult {
+        exit_code: 1,
+        stderr: "cloud-drift: hold: the cue is too short for these limits: "
+          + "the shortest that would work is 1 frames\n",
+      }
+  })
+}
+
 test "a refusal names the true shortest duration, even if that's too long to ask for"
     with scenarios {
   options = "--from 0,0,0 --speed 1 --accel 1 --drift 0"
@@ -143,6 +157,20 @@ test "a bad drift or a wrong count of fields is a mistake in the sheet" with sce
       }
 
     expect is_nothing_written()
+  })
+}
+
+test "a drift with no heading, or under a wrong one, is told what the sheet needs" with scenarios {
+  (above, problem) = each(
+    (heading, "a cue has to have six fields: cue,duration,x,y,z,end"),
+    ("\ncue,duration,x,y,z,end,Drift\n", "the heading has to be cue,duration,x,y,z,end,drift"),
+  )
+
+  with_tool(() => {
+    expect run_sheet(
+      "{above}hang,750,0,0,6000,land,40\n",
+      "--from 0,0,6000 --speed 40 --accel 3 --drift 250",
+    ) == CommandResult { exit_code: 2, stderr: "cloud-drift: line 2 of the cue sheet: {problem}\n" }
   })
 }
 

@@ -90,6 +90,8 @@ for read in scene.csv soft.csv /dev/stdin; do
     hop --scene $read $output < scene.csv >> scene.csv 2> refusal || code=$?
     [ "$code" = 2 ] || { echo "--scene $read $output exited with $code"; exit 1; }
     cmp scene.csv kept.csv
+    named=${output%% *}
+    grep -qxF "cloud-drift: ${named:-standard output} is the cue sheet (see --help)" refusal
   done
 done
 
