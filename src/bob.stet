@@ -35,7 +35,7 @@ pub fn fade_frames(length: Int, period: Period) -> F64 {
 // If the stretch is too brief for its drift to fade in fully, returns the least duration of its
 // last cue with which it isn't.
 pub fn duration_needed(scene: Scene, stretch: Run) -> Int? {
-  proved require scene.drifts_alike(stretch)
+  proved require scene.is_single_or_all_drifting(stretch)
   spec length = scene.cues[stretch.last].last_frame - scene.first_frame(stretch.first)
   spec others = length - scene.duration_of(stretch.last)
   spec drifts = any index in stretch.first..=stretch.last {

@@ -1,13 +1,13 @@
-import ./cue { Cue, DriftSize }
+import ./cue { LoneCue, DriftSize }
 import ./cues { SamplePeriod, SampleScene, crossing }
 import ./winch { Frames }
 
-fn drifting(duration: Frames, period: Period, seed: u64) -> Cue {
-  Cue { ..crossing(duration), drift: DriftSize { x: 300, y: 500, z: 1000 }, period, seed }
+fn drifting(duration: Frames, period: Period, seed: u64) -> LoneCue {
+  LoneCue { ..crossing(duration), drift: DriftSize { x: 300, y: 500, z: 1000 }, period, seed }
 }
 
 // The bob as it would be with no fade.
-fn unfaded(cue: Cue, frame: Int) -> Vec3 {
+fn unfaded(cue: LoneCue, frame: Int) -> Vec3 {
   noise_at(cue.seed, F64(frame) / F64(cue.period)) * cue.drift.vector()
 }
 
@@ -26,7 +26,7 @@ test "a cue of two thirds of a period or more has all of its drift in the middle
 }
 
 // How much of the bob there is, `frames` from one end of the cue.
-fn share_from_end(cue: Cue, frames: Int) -> F64 {
+fn share_from_end(cue: LoneCue, frames: Int) -> F64 {
   var length = F64(cue.duration) / 2.0
   if cue.duration > 2 * cue.period { length = F64(cue.period) }
   if 3 * cue.duration < 2 * cue.period { length = F64(cue.period) / 3.0 }
@@ -57,13 +57,13 @@ test "a stretch fades as one cue of its length, over the noise of the scene's fr
   expect bob.size == scene.last_frame() + 1
 
   var first = 0
-  for entry in scene.cues.filter(entry => entry.ending == :land) {
-    whole = Cue { ..sample.first.cue(), duration: entry.last_frame - first }
-    for frame in first..=entry.last_frame {
-      share = share_from_end(whole, frame - first) * share_from_end(whole, entry.last_frame - frame)
+  for cue in scene.cues.filter(cue => cue.drawn_ending == :land) {
+    whole = LoneCue { ..sample.first.cue(), duration: cue.last_frame - first }
+    for frame in first..=cue.last_frame {
+      share = share_from_end(whole, frame - first) * share_from_end(whole, cue.last_frame - frame)
       expect is_close(bob[frame], unfaded(whole, frame) * share)
     }
 
-    first = entry.last_frame + 1
+    first = cue.last_frame + 1
   }
 }

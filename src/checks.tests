@@ -1,5 +1,5 @@
 // The spec's rules, written out plainly for the tests of several modules.
-import ./cue { Cue }
+import ./cue { LoneCue }
 import ./scene { Scene }
 import ./space { Axis }
 import ./straight
@@ -40,7 +40,7 @@ pub fn expect_scene_is_kept(scene: Scene, axis: Axis, track: [Int]) {
     }
 
     expect (track[cue.last_frame] - end).abs() <= drift
-    if cue.ending == :land {
+    if cue.drawn_ending == :land {
       expect track[cue.last_frame..].first_items(2).all(at => at == end)
     }
 
@@ -51,7 +51,7 @@ pub fn expect_scene_is_kept(scene: Scene, axis: Axis, track: [Int]) {
 }
 
 // How many frames the hardest-working winch would take to reach the most speed that it could use.
-pub fn run_up_frames(cue: Cue) -> F64 {
+pub fn run_up_frames(cue: LoneCue) -> F64 {
   distance = F64(max(cue.distance(:x), max(cue.distance(:y), cue.distance(:z))))
   acceleration = F64(cue.limits.acceleration)
   min(F64(cue.limits.speed) / acceleration, (distance / acceleration).sqrt())

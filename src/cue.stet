@@ -41,7 +41,7 @@ pub type Length = Int where 0 <= it <= 10_000_000
 pub type Period = Int where 1 <= it <= max_frames
 
 // Each axis has a winch of its own, and they all have the same limits.
-pub data Cue {
+pub data LoneCue {
   start: Point,
   end: Point,
   duration: Length,
@@ -51,12 +51,14 @@ pub data Cue {
   seed: u64,
 }
 
-pub fn Cue.distance(self, axis: Axis) -> Int { (@end.on(axis) - @start.on(axis)).abs() }
+pub fn LoneCue.distance(self, axis: Axis) -> Int { (@end.on(axis) - @start.on(axis)).abs() }
 
-pub fn Cue.longest_distance(self) -> Int { max(@distance(:x), max(@distance(:y), @distance(:z))) }
+pub fn LoneCue.longest_distance(self) -> Int {
+  max(@distance(:x), max(@distance(:y), @distance(:z)))
+}
 
 // The duration that the axis with furthest to go needs.
-pub fn Cue.shortest_duration(self) -> Frames {
+pub fn LoneCue.shortest_duration(self) -> Frames {
   x = @limits.shortest_duration(@start.x, @end.x)
   y = @limits.shortest_duration(@start.y, @end.y)
   z = @limits.shortest_duration(@start.z, @end.z)

@@ -1,6 +1,6 @@
 // Reads the designer's list of cues.
 import ./cue { DriftSize, Length }
-import ./scene { Ending, Entries, Entry }
+import ./scene { Ending, Cues, Cue }
 import ./space { Point }
 
 const heading = "cue,duration,x,y,z,end"
@@ -46,13 +46,13 @@ fn read_drift(field: Str, usual_drift: DriftSize) -> DriftSize {
   DriftSize.read(field.words().list().join(",")) else fail Problem.bad_drift
 }
 
-fn read_entry(
+fn read_cue(
   line: [u8],
   has_drift_column: Bool,
   frames_before: Length,
   names: Set<Text>,
   usual_drift: DriftSize,
-) -> Entry {
+) -> Cue {
   var fields = fields_in(line)
   if not has_drift_column { fields.push("") }
   [name, frames, x, y, z, word, drift] = fields else {
@@ -67,7 +67,7 @@ fn read_entry(
   last_frame = Length.of(frames_before + duration) else fail Problem.too_long
   end = Point.of_fields(x, y, z) else fail Problem.bad_position
   ending = Ending.from_name(word) else fail Problem.bad_ending
-  Entry { name, last_frame, end, ending, drift: read_drift(drift, usual_drift) }
+  Cue { name, last_frame, end, drawn_ending: ending, drift: read_drift(drift, usual_drift) }
 }
 
 // Returns whether the sheet has the drift column.
@@ -83,8 +83,8 @@ fn read_heading(line: [u8]) -> Bool {
 }
 
 // A cue with no drift of its own gets `usual_drift`. Fails with the first mistake.
-pub fn read(sheet: [u8], usual_drift: DriftSize) -> Entries {
-  var cues = List<Entry>(), names = Set<Text>(), last_line = 0
+pub fn read(sheet: [u8], usual_drift: DriftSize) -> Cues {
+  var cues = List<Cue>(), names = Set<Text>(), last_line = 0
   var has_heading = false, has_drift_column = false
   for index, line in (sheet.strip_prefix(byte_order_mark) else sheet).split('\n').list() {
     if line.trim().is_empty() { continue }
@@ -92,10 +92,9 @@ pub fn read(sheet: [u8], usual_drift: DriftSize) -> Entries {
     last_line = index + 1
     {
       if has_heading {
-        entry =
-          read_entry(line, has_drift_column, cues.last()?.last_frame else 0, names, usual_drift)
-        names.add(entry.name)
-        cues.push(entry)
+        cue = read_cue(line, has_drift_column, cues.last()?.last_frame else 0, names, usual_drift)
+        names.add(cue.name)
+        cues.push(cue)
       } else {
         has_drift_column = read_heading(line)
         has_heading = true
@@ -106,6 +105,6 @@ pub fn read(sheet: [u8], usual_drift: DriftSize) -> Entries {
   }
 
   last = cues.last() else fail Mistake.no_cues
-  if last.ending == :float { fail Mistake.on_line(last_line, :last_floats) }
+  if last.drawn_ending == :float { fail Mistake.on_line(last_line, :last_floats) }
   cues
 }

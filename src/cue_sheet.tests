@@ -2,19 +2,19 @@ import ./winch { Position }
 
 const usual = DriftSize { x: 11, y: 22, z: 33 }
 
-fn read_sheet(sheet: [u8]) -> Entries { read(sheet, usual) }
+fn read_sheet(sheet: [u8]) -> Cues { read(sheet, usual) }
 
-fn entry(name: Str, last_frame: Length, z: Position, ending: Ending) -> Entry {
-  Entry { name, last_frame, end: Point { x: 0, y: 0, z }, ending, drift: usual }
+fn cue_to(name: Str, last_frame: Length, z: Position, ending: Ending) -> Cue {
+  Cue { name, last_frame, end: Point { x: 0, y: 0, z }, drawn_ending: ending, drift: usual }
 }
 
 test "a sheet's cues are read in order, each up to the total of the durations so far" {
   sheet =
     "{heading}\nfly in,300,0,0,6000,float\nhang,750,0,0,6000,float\nfly out,300,0,0,9000,land\n"
   expect read_sheet(sheet) == [
-    entry("fly in", 300, 6000, :float),
-    entry("hang", 1050, 6000, :float),
-    entry("fly out", 1350, 9000, :land),
+    cue_to("fly in", 300, 6000, :float),
+    cue_to("hang", 1050, 6000, :float),
+    cue_to("fly out", 1350, 9000, :land),
   ]
 }
 
@@ -22,23 +22,25 @@ test "spaces, blank lines, Windows line ends and a byte-order mark are ignored" 
   sheet = "\u{feff}\r\n cue , duration,x,y,z,\tend \r\nverse, 5, 0, 0, 6000, float\r\n \t\r\n\n"
     + " \"chorus\"  & <bows> ,7,0,0,6000,land{each("", "\r\n", "\n\n ")}"
   expect read_sheet(sheet)
-    == [entry("verse", 5, 6000, :float), entry("\"chorus\"  & <bows>", 12, 6000, :land)]
+    == [cue_to("verse", 5, 6000, :float), cue_to("\"chorus\"  & <bows>", 12, 6000, :land)]
 }
 
 test "any cues that are written down are read back" (rows: List<(u16, Point, Ending)>) {
-  var sheet = "{heading}\n", expected = List<Entry>(), last_frame = 0
+  var sheet = "{heading}\n", expected = List<Cue>(), last_frame = 0
   for index, (duration, end, ending) in rows + [(0, Point { x: 1, y: 2, z: 3 }, :land)] {
     sheet.add("nº {index},{duration},{end.x},{end.y},{end.z},{ending.name}\n")
     last_frame += duration
-    expected.push(Entry { name: "nº {index}", last_frame, end, ending, drift: usual })
+    expected.push(Cue { name: "nº {index}", last_frame, end, drawn_ending: ending, drift: usual })
   }
 
   expect read_sheet(sheet) == expected
 }
 
 test "the largest numbers are accepted" {
-  expect read_sheet("{heading}\na,9999999,0,0,1000000000,float\nA,1,0,0,-1000000000,land")
-    == [entry("a", 9_999_999, 1_000_000_000, :float), entry("A", 10_000_000, -1_000_000_000, :land)]
+  expect read_sheet("{heading}\na,9999999,0,0,1000000000,float\nA,1,0,0,-1000000000,land") == [
+    cue_to("a", 9_999_999, 1_000_000_000, :float),
+    cue_to("A", 10_000_000, -1_000_000_000, :land),
+  ]
 }
 
 test "the first mistake is named by its line, counting blank ones" {
@@ -110,8 +112,8 @@ test "a cue's drift is one number, three, or empty for the usual one" {
 
   sheet = " cue,duration,x,y,z,end , drift\r\na,5,0,0,0,float,{field}\r\nb,5,0,0,0,land,"
   expect read_sheet(sheet) == [
-    Entry { ..entry("a", 5, 0, :float), drift: DriftSize { x, y, z } },
-    entry("b", 10, 0, :land),
+    Cue { ..cue_to("a", 5, 0, :float), drift: DriftSize { x, y, z } },
+    cue_to("b", 10, 0, :land),
   ]
 }
 

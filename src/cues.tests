@@ -1,13 +1,13 @@
 // Cues for the tests of several modules.
 import random
-import ./cue { Cue, DriftSize }
-import ./scene { Ending, Entry, Scene }
+import ./cue { LoneCue, DriftSize }
+import ./scene { Ending, Cue, Scene }
 import ./space { Point }
 import ./winch { Frames, Limits }
 
 // A move with no drift, which takes at least 169 frames.
-pub fn crossing(duration: Frames) -> Cue {
-  Cue {
+pub fn crossing(duration: Frames) -> LoneCue {
+  LoneCue {
     start: Point { x: -3000, y: 0, z: 6000 },
     end: Point { x: 3000, y: 1500, z: 4000 },
     duration,
@@ -36,8 +36,8 @@ pub data Sample {
   seed: u64,
 }
 
-pub fn Sample.cue(self) -> Cue {
-  untimed = Cue {
+pub fn Sample.cue(self) -> LoneCue {
+  untimed = LoneCue {
     start: Point { x: @start[0], y: @start[1], z: @start[2] },
     end: Point { x: @end[0], y: @end[1], z: @end[2] },
     duration: 0,
@@ -47,7 +47,7 @@ pub fn Sample.cue(self) -> Cue {
     seed: @seed,
   }
 
-  Cue { ..untimed, duration: untimed.shortest_duration() + @spare_frames }
+  LoneCue { ..untimed, duration: untimed.shortest_duration() + @spare_frames }
 }
 
 // A later cue of a sample scene. It hangs if it has no `end`, and a quarter of the moves are as
@@ -59,20 +59,20 @@ pub data SampleScene { first: Sample, floats: Bool, later: List<SampleCue> } whe
 pub fn SampleScene.scene(self) -> Scene {
   var cue = @first.cue(), last_frame = cue.duration
   ending: Ending = if @floats and not @later.is_empty() { :float } else { :land }
-  var cues: List<Entry> = [
-    Entry { name: "cue 0", last_frame, end: cue.end, ending, drift: cue.drift },
+  var cues: List<Cue> = [
+    Cue { name: "cue 0", last_frame, end: cue.end, drawn_ending: ending, drift: cue.drift },
   ]
   for index, next in @later {
     end = next.end.map(([x, y, z]) => Point { x, y, z }) else cue.end
-    cue = Cue { ..cue, start: cue.end, end }
+    cue = LoneCue { ..cue, start: cue.end, end }
     last_frame += 1 + cue.shortest_duration()
     if next.spare_frames % 4 != 0 { last_frame += next.spare_frames }
     lands = next.lands % 4 == 3 or index == @later.size - 1
-    cues.push(Entry {
+    cues.push(Cue {
       name: "cue {index + 1}",
       last_frame,
       end,
-      ending: if lands { :land } else { :float },
+      drawn_ending: if lands { :land } else { :float },
       drift: cue.drift,
     })
   }
@@ -83,7 +83,7 @@ pub fn SampleScene.scene(self) -> Scene {
 // The same scene, with each cue's drift chosen by its index.
 pub fn with_drifts(scene: Scene, drift_of: fn(Int) -> DriftSize) -> Scene {
   cues =
-    List.filled_by(scene.cues.size, index => Entry { ..scene.cues[index], drift: drift_of(index) })
+    List.filled_by(scene.cues.size, index => Cue { ..scene.cues[index], drift: drift_of(index) })
   Scene { ..scene, cues }
 }
 
@@ -109,14 +109,14 @@ pub fn with_heights(scene: Scene, drifts: [Int]) -> Scene {
 
 // Straight up and down. Each row is a cue's duration, height and ending.
 pub fn vertical(limits: Limits, drift: SampleDrift, rows: [(Int, Int, Ending)]) -> Scene {
-  var cues = List<Entry>(), last_frame = 0
+  var cues = List<Cue>(), last_frame = 0
   for index, (duration, z, ending) in rows {
     last_frame += duration
-    cues.push(Entry {
+    cues.push(Cue {
       name: "cue {index}",
       last_frame,
       end: Point { x: 0, y: 0, z },
-      ending,
+      drawn_ending: ending,
       drift: DriftSize { x: 0, y: 0, z: drift },
     })
   }
@@ -129,20 +129,20 @@ pub fn vertical(limits: Limits, drift: SampleDrift, rows: [(Int, Int, Ending)]) 
 pub fn tight_scene(seed: u64) -> Scene {
   var rng = random.new(seed)
   limits = Limits { speed: 5 + rng.below(100), acceleration: 1 + rng.below(3) }
-  var cue = Cue { ..crossing(0), limits, period: 20 + rng.below(200), seed }
-  first = Cue { ..cue, start: cue.end }
-  var cues = List<Entry>(), last_frame = 0
+  var cue = LoneCue { ..crossing(0), limits, period: 20 + rng.below(200), seed }
+  first = LoneCue { ..cue, start: cue.end }
+  var cues = List<Cue>(), last_frame = 0
   for index in 0..8 {
     end = List.filled_by(3, _ => rng.below(6001) - 3000)
-    cue = Cue { ..cue, start: cue.end, end: Point { x: end[0], y: end[1], z: end[2] } }
+    cue = LoneCue { ..cue, start: cue.end, end: Point { x: end[0], y: end[1], z: end[2] } }
     shortest = cue.shortest_duration() + min(index, 1)
     last_frame += shortest * (1 + rng.below(2)) + rng.below(3)
     sizes = List.filled_by(3, _ => if rng.below(3) == 0 { 0 } else { rng.below(501) })
-    cues.push(Entry {
+    cues.push(Cue {
       name: "cue {index}",
       last_frame,
       end: cue.end,
-      ending: if index < 7 { :float } else { :land },
+      drawn_ending: if index < 7 { :float } else { :land },
       drift: DriftSize { x: sizes[0], y: sizes[1], z: sizes[2] },
     })
   }

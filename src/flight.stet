@@ -1,8 +1,8 @@
 // Plans a whole cue or scene, on all three axes.
 import ./bob
-import ./cue { Cue, Length }
+import ./cue { LoneCue, Length }
 import ./pilot
-import ./scene { Entry, Scene }
+import ./scene { Cue, Scene }
 import ./shares
 import ./space { Axis, Vec3 }
 import ./straight
@@ -36,10 +36,10 @@ pub fn Flight.lost_drift(self) -> List<Text> {
   var lines = List<Text>()
   for stretch in @scene.stretches() {
     for index in stretch.first..=stretch.last {
-      entry = @scene.cues[index]
+      cue = @scene.cues[index]
       if index == stretch.last and bob.duration_needed(@scene, stretch) is some(frames) {
         lines.push(
-          entry.message(
+          cue.message(
             "the cue is too brief for all of the drift: give it {frames} frames, or a shorter --period"
           )
         )
@@ -50,7 +50,7 @@ pub fn Flight.lost_drift(self) -> List<Text> {
         if share < 1.0 {
           percent = shares.percent(share).to_fixed(0)
           lines.push(
-            entry.message("the limits leave room for {percent}% of the drift on {axis.name}")
+            cue.message("the limits leave room for {percent}% of the drift on {axis.name}")
           )
         }
       }
@@ -69,18 +69,18 @@ pub TooShort is Shown {
 }
 
 // A cue of a scene that's too short.
-pub data ShortCue { entry: Entry, shortest: Int }
+pub data ShortCue { cue: Cue, shortest: Int }
 pub data ShortCues { cues: List<ShortCue> }
 
 pub fn ShortCue.message(self) -> Text {
-  @entry.message(
+  @cue.message(
     "the cue is too short for these limits: the shortest that would work is {@shortest} frames"
   )
 }
 
 // Whether these tracks take the prop from the cue's start to its end, on time and within its
 // limits.
-pub spec fn meets_cue(cue: Cue, x: [Int], y: [Int], z: [Int]) -> Bool {
+pub spec fn meets_cue(cue: LoneCue, x: [Int], y: [Int], z: [Int]) -> Bool {
   frames = cue.duration + 1
   x.size == frames
     and y.size == frames
@@ -123,7 +123,7 @@ fn fly(scene: Scene) -> Flight {
   }
 }
 
-pub fn plan(cue: Cue) -> Flight {
+pub fn plan(cue: LoneCue) -> Flight {
   claim if cue.duration >= cue.shortest_duration() {
     succeeds and result.scene == Scene.of(cue)
   } else {
@@ -141,7 +141,7 @@ pub spec fn short_cues(scene: Scene, count: Int) -> [ShortCue] {
   shortest = scene.shortest_duration(count - 1)
   earlier = short_cues(scene, count - 1)
   if scene.duration_of(count - 1) >= shortest { return earlier }
-  earlier + [ShortCue { entry: scene.cues[count - 1], shortest }]
+  earlier + [ShortCue { cue: scene.cues[count - 1], shortest }]
 }
 
 pub fn plan_scene(scene: Scene) -> Flight {
@@ -152,9 +152,9 @@ pub fn plan_scene(scene: Scene) -> Flight {
   }
 
   var too_short = List<ShortCue>()
-  for index, entry in scene.cues {
+  for index, cue in scene.cues {
     shortest = scene.shortest_duration(index)
-    if scene.duration_of(index) < shortest { too_short.push(ShortCue { entry, shortest }) }
+    if scene.duration_of(index) < shortest { too_short.push(ShortCue { cue, shortest }) }
   }
 
   if not too_short.is_empty() { fail ShortCues { cues: too_short } }
@@ -162,7 +162,7 @@ pub fn plan_scene(scene: Scene) -> Flight {
 }
 
 // For a cue by itself, the rules of a scene come to the rules of a cue.
-pub proof fn a_lone_cue_is_met(cue: Cue, flown: Flight) {
+pub proof fn a_lone_cue_is_met(cue: LoneCue, flown: Flight) {
   require flown.scene == Scene.of(cue)
   claim meets_cue(cue, flown.x, flown.y, flown.z)
   claim stays_near(flown.x, cue.start.x, cue.end.x, cue.drift.x)
@@ -171,7 +171,7 @@ pub proof fn a_lone_cue_is_met(cue: Cue, flown: Flight) {
 }
 
 // A cue that any tracks at all could meet is never refused.
-pub proof fn only_impossible_cues_are_refused(cue: Cue, x: [Int], y: [Int], z: [Int]) {
+pub proof fn only_impossible_cues_are_refused(cue: LoneCue, x: [Int], y: [Int], z: [Int]) {
   require meets_cue(cue, x, y, z)
   claim cue.duration >= cue.shortest_duration()
 
@@ -182,8 +182,8 @@ pub proof fn only_impossible_cues_are_refused(cue: Cue, x: [Int], y: [Int], z: [
 }
 
 // So the duration that a refusal names is accepted, up to the limit, and one frame less isn't.
-pub proof fn shortest_is_the_same_when_asked_again(cue: Cue, duration: Length) {
-  claim Cue { ..cue, duration }.shortest_duration() == cue.shortest_duration()
+pub proof fn shortest_is_the_same_when_asked_again(cue: LoneCue, duration: Length) {
+  claim LoneCue { ..cue, duration }.shortest_duration() == cue.shortest_duration()
 }
 
 // Nobody who steps onto the prop is heaved about, whatever the cues on either side ask for.
@@ -200,7 +200,7 @@ pub proof fn drift_never_changes_a_refusal(scene: Scene, other: Scene) {
   require other.start == scene.start and other.limits == scene.limits
   require other.cues.size == scene.cues.size
   require every index in 0..scene.cues.size {
-    other.cues[index] == Entry { ..scene.cues[index], drift: other.cues[index].drift }
+    other.cues[index] == Cue { ..scene.cues[index], drift: other.cues[index].drift }
   }
 
   claim other.has_time() == scene.has_time()

@@ -50,18 +50,18 @@ test "a cue with time to spare eases in and out" {
 }
 
 test "a long cue that cruises near its speed limit doesn't lurch off" {
-  x = plan(Cue { ..crossing(750), limits: Limits { speed: 12, acceleration: 3 } }).x
+  x = plan(LoneCue { ..crossing(750), limits: Limits { speed: 12, acceleration: 3 } }).x
   expect checks.steps_of(x).first_items(11).all(step => step <= 2)
 }
 
 test "a cue that goes nowhere can take no time" {
   cue = crossing(0)
-  expect plan(Cue { ..cue, end: cue.start }).z == [6000]
+  expect plan(LoneCue { ..cue, end: cue.start }).z == [6000]
 }
 
-fn hover(duration: Frames, seed: u64) -> Cue {
+fn hover(duration: Frames, seed: u64) -> LoneCue {
   cue = crossing(duration)
-  Cue { ..cue, end: cue.start, drift: DriftSize { x: 100, y: 100, z: 200 }, seed }
+  LoneCue { ..cue, end: cue.start, drift: DriftSize { x: 100, y: 100, z: 200 }, seed }
 }
 
 fn widest_gap(a: [Int], b: [Int]) -> Int {
@@ -71,7 +71,7 @@ fn widest_gap(a: [Int], b: [Int]) -> Int {
 test "the drift is about as big as asked for, and no bigger, all along the move" {
   still = crossing(3000)
   drift = DriftSize { x: 80, y: 0, z: 200 }
-  lively = plan(Cue { ..still, drift, seed: each(u64(0), 1, 2) })
+  lively = plan(LoneCue { ..still, drift, seed: each(u64(0), 1, 2) })
   for axis in Axis.all {
     gap = widest_gap(lively.track(axis), plan(still).track(axis))
     expect drift.on(axis) * 3 / 4 <= gap <= drift.on(axis)
@@ -100,7 +100,7 @@ test "each axis's drift depends on the seed" (seed: u64) {
 
 test "a bob takes roughly one period" (seed: u64) {
   period = each(40, 150)
-  cue = Cue { ..hover(100 * period, seed), period }
+  cue = LoneCue { ..hover(100 * period, seed), period }
   rises_and_falls = checks.steps_of(plan(cue).z).filter(step => step != 0).map(step => step.sign())
   expect 90 <= rises_and_falls.chunks_by(sign => sign).size / 2 <= 150
 }
@@ -115,7 +115,7 @@ test "no half minute of the bob comes round again in an hour" {
 test "a drift that's too lively shrinks on just that axis, and keeps its shape" {
   cue = hover(3000, 0)
   free = plan(cue)
-  calmed = plan(Cue { ..cue, limits: Limits { speed: 4, acceleration: 2 } })
+  calmed = plan(LoneCue { ..cue, limits: Limits { speed: 4, acceleration: 2 } })
   share = calmed.drift_shares[0].z
   expect 0.3 < share < 0.6 and calmed.drift_shares[0].x == 1.0
   for frame, height in calmed.z {
@@ -140,11 +140,11 @@ test "with no drift, each later cue rests for a frame and then moves as it would
 ) {
   drift = DriftSize { x: 0, y: 0, z: 0 }
   scene = with_drifts(sample.scene(), _ => drift)
-  var cue = Cue { ..sample.first.cue(), drift }
+  var cue = LoneCue { ..sample.first.cue(), drift }
   var stitched: List<Flight> = [plan(cue)]
   for index in 1..scene.cues.size {
     duration = scene.cues[index].last_frame - scene.cues[index - 1].last_frame
-    cue = Cue { ..cue, start: cue.end, end: scene.cues[index].end, duration: duration - 1 }
+    cue = LoneCue { ..cue, start: cue.end, end: scene.cues[index].end, duration: duration - 1 }
     stitched.push(plan(cue))
   }
 
@@ -184,7 +184,7 @@ test "a later cue needs one frame more than it would alone, whatever floats or l
     ([0, 0, 0], "cue 0: 169, cue 1: 1, cue 2: 170"),
   )
   expect plan_scene(out_and_back(durations, ending)) fails ShortCues { cues }
-    and cues.map(cue => "{cue.entry.name}: {cue.shortest}").join(", ") == expected
+    and cues.map(short => "{short.cue.name}: {short.shortest}").join(", ") == expected
 }
 
 test "a brief stretch is reported under its last cue, with the least duration that cures it" {
@@ -246,14 +246,18 @@ test "a float beside a cue with no drift gives the positions and the lines of a 
   }
 
   cues = List.filled_by(scene.cues.size, index => {
-    is_beside_still = scene.cues[index..].first_items(2).any(entry => entry.drift == no_drift)
-    if is_beside_still { Entry { ..scene.cues[index], ending: :land } } else { scene.cues[index] }
+    is_beside_still = scene.cues[index..].first_items(2).any(cue => cue.drift == no_drift)
+    if is_beside_still {
+      Cue { ..scene.cues[index], drawn_ending: :land }
+    } else {
+      scene.cues[index]
+    }
   })
 
   (flown, landed) = (plan_scene(scene), plan_scene(Scene { ..scene, cues }))
   expect (flown.x, flown.y, flown.z) == (landed.x, landed.y, landed.z)
   expect flown.lost_drift() == landed.lost_drift()
-  for entry in scene.cues.filter(entry => entry.drift == no_drift) {
-    expect not flown.lost_drift().any(line => line.starts_with("{entry.name}:"))
+  for cue in scene.cues.filter(cue => cue.drift == no_drift) {
+    expect not flown.lost_drift().any(line => line.starts_with("{cue.name}:"))
   }
 }

@@ -36,15 +36,15 @@ fn position_mark(ending: Ending, x: F64, y: F64) -> Html {
 // A line down the chart at each join, and each name that fits between its cue's two.
 pub fn on_chart(panel: Plot, scene: Scene) -> List<Html> {
   var parts = List<Html>(), drawn = Set<(Text, Ending)>(), left = panel.area.left
-  for index, entry in scene.cues {
+  for index, cue in scene.cues {
     is_last = index == scene.cues.size - 1
     right = if is_last {
       panel.area.left + panel.area.width
     } else {
-      panel.across.pixel(entry.last_frame)
+      panel.across.pixel(cue.last_frame)
     }
 
-    name = entry.shown_name()
+    name = cue.shown_name()
     if column_width * F64(columns(name)) + 4.0 <= right - left {
       parts.push("""
         <text class="name" x="{px((left + right) / 2.0)}" y="{px(panel.area.top + 11.0)}" text-anchor="middle">{name}</text>
@@ -52,8 +52,8 @@ pub fn on_chart(panel: Plot, scene: Scene) -> List<Html> {
         """)
     }
 
-    if not is_last and drawn.add((px(right), entry.ending)) {
-      parts.push(join_line(entry.ending, px(right), panel.area.top, panel.area.height))
+    if not is_last and drawn.add((px(right), cue.drawn_ending)) {
+      parts.push(join_line(cue.drawn_ending, px(right), panel.area.top, panel.area.height))
     }
 
     left = right

@@ -2,7 +2,7 @@
 import server/scenarios { CommandResult, read_file, run_command }
 import ./bob
 import ./checks { brief_line }
-import ./cue { Cue }
+import ./cue { LoneCue }
 import ./cues { Sample, SamplePeriod }
 import ./main {
   both_outputs, command_for, drift_heading, hang, heading, hop, hop_csv, lost_drift_in, reported,
@@ -265,7 +265,7 @@ test "the picture of any cue says the same about lost drift as standard error" (
   // The second period makes the cue too brief.
   period = each(cue.period, 2 * cue.duration + 1)
   with_tool(() => {
-    flown = run_command("{command_for(Cue { ..cue, period })} --svg cue.svg")
+    flown = run_command("{command_for(LoneCue { ..cue, period })} --svg cue.svg")
     svg = read_file("cue.svg") else panic("the picture was saved")
     expect lost_drift_in(svg) == flown.stderr
   })

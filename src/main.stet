@@ -1,10 +1,10 @@
 import cli
 import io
-import ./cue { Cue, DriftSize, Length, Period }
+import ./cue { LoneCue, DriftSize, Length, Period }
 import ./cue_sheet { Mistake }
 import ./flight { Flight, ShortCues, TooShort }
 import ./picture
-import ./scene { Entries, Scene }
+import ./scene { Cues, Scene }
 import ./sheet
 import ./space { Point }
 import ./winch { Limit, Limits }
@@ -38,9 +38,9 @@ Options is cli.Cli {
   period as "--period FRAMES"
 }
 
-fn Options.cue(self) -> Cue {
+fn Options.cue(self) -> LoneCue {
   limits = Limits { speed: @speed, acceleration: @acceleration }
-  Cue {
+  LoneCue {
     start: @start,
     end: @end else panic("without --scene, there's a --to"),
     duration: @duration else panic("without --scene, there's a --duration"),
@@ -51,7 +51,7 @@ fn Options.cue(self) -> Cue {
   }
 }
 
-fn Options.scene_of(self, cues: Entries) -> Scene {
+fn Options.scene_of(self, cues: Cues) -> Scene {
   limits = Limits { speed: @speed, acceleration: @acceleration }
   Scene { start: @start, cues, limits, period: @period, seed: @seed }
 }
@@ -141,7 +141,7 @@ fn check_sheet_is_kept(sheet_path: Path, csv: Path?, svg: Path?) {
   }
 }
 
-fn read_cues(sheet_path: Path, usual_drift: DriftSize, csv: Path?, svg: Path?) -> Entries {
+fn read_cues(sheet_path: Path, usual_drift: DriftSize, csv: Path?, svg: Path?) -> Cues {
   claim never uses files except [files.read]
 
   contents = io.read(sheet_path) catch reason { fail Unreadable { reason } }

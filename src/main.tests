@@ -26,7 +26,7 @@ pub const roomy = "--speed 1000 --accel 1000"
 pub const stage = "--from 0,0,9000 --speed 14 --accel 3 --drift 125,125,250 --period 150"
 pub const tight = "--speed 40 --accel 1 --drift 125,125,250 --period 150"
 
-pub fn command_for(cue: Cue) -> Text {
+pub fn command_for(cue: LoneCue) -> Text {
   "--from {cue.start.x},{cue.start.y},{cue.start.z} --to {cue.end.x},{cue.end.y},{cue.end.z} "
     + "--duration {cue.duration} --speed {cue.limits.speed} --accel {cue.limits.acceleration} "
     + "--drift {cue.drift.x},{cue.drift.y},{cue.drift.z} --period {cue.period} --seed {cue.seed}"
@@ -44,7 +44,7 @@ pub fn run_sheet(sheet: Str, options: Str) -> CommandResult {
 pub fn sheet_of(scene: Scene, has_drifts: Bool = false) -> Text {
   var sheet: Text = if has_drifts { drift_heading } else { heading }, frames = 0
   for cue in scene.cues {
-    sheet.add("{cue.name},{cue.last_frame - frames},{cue.end},{cue.ending.name}")
+    sheet.add("{cue.name},{cue.last_frame - frames},{cue.end},{cue.drawn_ending.name}")
     if has_drifts { sheet.add(",{cue.drift.x} {cue.drift.y} {cue.drift.z}") }
     sheet.add("\n")
     frames = cue.last_frame
@@ -82,7 +82,7 @@ pub fn tracks_in(csv: Str) -> List<List<Int>> {
   tracks
 }
 
-pub fn expect_rules_hold(csv: Str, cue: Cue) {
+pub fn expect_rules_hold(csv: Str, cue: LoneCue) {
   for index, track in tracks_in(csv) {
     axis = Axis.all[index]
     (start, end, drift) = (cue.start.on(axis), cue.end.on(axis), cue.drift.on(axis))

@@ -1,12 +1,12 @@
 import ./checks
-import ./cue { Cue, DriftSize }
+import ./cue { LoneCue, DriftSize }
 import ./cues { Sample, SampleScene, crossing, vertical, with_drifts }
 import ./reading { Panel, Pixel, between }
-import ./scene { Ending, Entry, Scene }
+import ./scene { Ending, Cue, Scene }
 import ./space { Axis }
 import ./winch
 
-fn picture_of(cue: Cue) -> Text { draw(flight.plan(cue)) }
+fn picture_of(cue: LoneCue) -> Text { draw(flight.plan(cue)) }
 
 test "both views show the path from start to end, with up at the top" {
   [front, plan] = between(picture_of(crossing(300)), `"line flown" points="`, `"`)
@@ -26,13 +26,13 @@ test "each frame near a limit has a dot on the path" {
 }
 
 test "a cue that stays clear of its limits has no dots" {
-  cue = Cue { ..crossing(1000), limits: winch.Limits { speed: 40, acceleration: 4 } }
+  cue = LoneCue { ..crossing(1000), limits: winch.Limits { speed: 40, acceleration: 4 } }
   expect not picture_of(cue).contains(`class="dots`)
 }
 
 test "a prop that stays still can be drawn" {
   cue = crossing(each(0, 1, 50))
-  svg = picture_of(Cue { ..cue, end: cue.start })
+  svg = picture_of(LoneCue { ..cue, end: cue.start })
   expect not svg.contains("NaN") and not svg.contains("inf")
 }
 
@@ -64,7 +64,7 @@ test "the lines about lost drift are on the page, by the heading and clear of al
     (DriftSize { x: 900, y: 900, z: 900 }, winch.max_frames, 4),
   )
 
-  svg = picture_of(Cue { ..crossing(169), end, drift, period })
+  svg = picture_of(LoneCue { ..crossing(169), end, drift, period })
   (width, height) = reading.page_size(svg)
   (labels, shapes) = (reading.labels(svg), reading.shape_heights(svg))
   expect svg.contains("width=\"{width}\" height=\"{height}\"")
@@ -180,7 +180,7 @@ fn expect_marks(flown: Flight) {
 
 // A bob that's too lively for the winch, so it comes near a limit now and then, for a frame or two.
 fn restless(duration: winch.Frames, limits: winch.Limits) -> Flight {
-  flight.plan(Cue {
+  flight.plan(LoneCue {
     ..crossing(duration),
     limits,
     drift: DriftSize { x: 0, y: 300, z: 900 },
@@ -265,7 +265,7 @@ test "a cue with more frames than the charts have pixels loses no peak" {
 
 test "the speed limit is drawn unless it's over four times the peak" {
   (speed, lines) = each((32, 2), (33, 0))
-  cue = Cue { ..crossing(1000), limits: winch.Limits { speed, acceleration: 3 } }
+  cue = LoneCue { ..crossing(1000), limits: winch.Limits { speed, acceleration: 3 } }
   svg = picture_of(cue)
   expect svg.contains("(peak 8, limit {speed})") and svg.count(`class="limit speed"`) == lines
 }
@@ -310,7 +310,7 @@ test "any scene shows each join and each position, as a float or a landing" (sam
   for title in ["Height", "Speed"] {
     chart = Panel(svg, title)
     for ending in Ending.all {
-      joins = scene.cues[..scene.cues.size - 1].filter(cue => cue.ending == ending)
+      joins = scene.cues[..scene.cues.size - 1].filter(cue => cue.drawn_ending == ending)
       expect are_same_places(
         chart.starts("join {ending.name}").map(((x, _)) => (x, 0.0)),
         joins.map(cue => (chart.place(cue.last_frame, 0).0, 0.0)),
@@ -327,7 +327,7 @@ test "any scene shows each join and each position, as a float or a landing" (sam
     )
     for ending in Ending.all {
       drawn = view.starts("position {ending.name}")
-      cues = scene.cues.filter(cue => cue.ending == ending)
+      cues = scene.cues.filter(cue => cue.drawn_ending == ending)
       expect view.shows(drawn)
       expect are_same_places(drawn, cues.map(cue => view.place(cue.end.x, cue.end.on(upward))))
     }
@@ -338,8 +338,8 @@ test "any scene shows each join and each position, as a float or a landing" (sam
 fn hangs(rows: [(Str, Int)]) -> Scene {
   limits = winch.Limits { speed: 40, acceleration: 3 }
   scene = vertical(limits, 250, rows.map(((_, duration)) => (duration, 0, Ending.land)))
-  var cues = List<Entry>()
-  for index, cue in scene.cues { cues.push(Entry { ..cue, name: rows[index].0 }) }
+  var cues = List<Cue>()
+  for index, cue in scene.cues { cues.push(Cue { ..cue, name: rows[index].0 }) }
   Scene { ..scene, cues }
 }
 

@@ -24,8 +24,8 @@ pub spec fn keeps_cue(scene: Scene, axis: Axis, track: [Int], index: Int) -> Boo
       min(start, end) - drift <= track[frame] <= max(start, end) + drift
     })
     and (track[last] - end).abs() <= drift
-    and (scene.ending_of(index) == :float or track[last] == end)
-    and (index == 0 or scene.ending_of(index - 1) == :float or track[first] == start)
+    and (scene.flown_ending(index) == :float or track[last] == end)
+    and (index == 0 or scene.flown_ending(index - 1) == :float or track[first] == start)
 }
 
 // All that one axis's track has to satisfy.
@@ -63,7 +63,7 @@ fn rewind(scene: Scene, axis: Axis, edit track: List<Int>, index: Int) {
 
   track.truncate(if index == 0 { 1 } else { scene.first_frame(index) })
   proof cues_stay_flown(scene, axis, old track, track, index)
-  if index > 0 and scene.ending_of(index - 1) == :land { rest(scene, axis, edit track, index) }
+  if index > 0 and scene.flown_ending(index - 1) == :land { rest(scene, axis, edit track, index) }
 }
 
 // Flies a cue to its last frame, and returns whether it ends within the drift of its position.
@@ -76,7 +76,7 @@ fn fly_cue(
   ending: Ending,
 ) -> Bool {
   proved require scene.has_time() and is_ready(scene, axis, track, index)
-  proved require ending == :land or scene.ending_of(index) == :float
+  proved require ending == :land or scene.flown_ending(index) == :float
   proved require move_for(scene, axis, index, ending).takes_in(track)
     and move_for(scene, axis, index, ending).can_take_over(track)
   claim has_flown(scene, axis, track, index) and track.size == size_after(scene, index + 1)
@@ -100,7 +100,7 @@ fn attempt(scene: Scene, axis: Axis, route: [F64], edit track: List<Int>, index:
     has_flown(scene, axis, track, index + 1) and track.size == size_after(scene, index + 1)
   }
 
-  ending = scene.ending_of(index)
+  ending = scene.flown_ending(index)
   rewind(scene, axis, edit track, index)
   move_for(scene, axis, index, ending).can_take_over(track)
     and fly_cue(scene, axis, route, edit track, index, ending)

@@ -38,7 +38,7 @@ test "however the winch comes to a float, the cue after it keeps its clearance" 
     checks.expect_scene_is_kept(scene, axis, track)
     for index in 1..scene.cues.size {
       // Beside a cue with no drift the float is a landing, where a real route is never wild.
-      if scene.cues[index - 1..=index].all(entry => entry.has_drift()) {
+      if scene.cues[index - 1..=index].all(cue => cue.has_drift()) {
         checks.expect_cue_is_clear(scene, axis, track, index)
       }
     }

@@ -1,6 +1,6 @@
 // Runs that write nothing, because a cue is too short or the sheet is bad.
 import server/scenarios { CommandResult, read_file, run_command }
-import ./cue { Cue }
+import ./cue { LoneCue }
 import ./cues { Sample }
 import ./main {
   both_outputs, command_for, drift_heading, expect_rules_hold, heading, hop, is_nothing_written,
@@ -29,14 +29,14 @@ test "the duration that a refusal names works, and one frame less doesn't" (samp
   if cue.start == cue.end { return }
 
   with_tool(() => {
-    refused = run_command(command_for(Cue { ..cue, duration: 0 }))
+    refused = run_command(command_for(LoneCue { ..cue, duration: 0 }))
     shortest = refused.stderr.trim().cut_last(' ').1?.to_int() else panic("it names a duration")
-    hurried = command_for(Cue { ..cue, duration: shortest - 1 })
+    hurried = command_for(LoneCue { ..cue, duration: shortest - 1 })
     expect run_command("{hurried} --csv old.csv --svg new.svg")
       == CommandResult { exit_code: 1, stderr: refused.stderr }
     expect read_file("old.csv") == "last night's cue\n" and read_file("new.svg") is none
 
-    quickest = Cue { ..cue, duration: shortest }
+    quickest = LoneCue { ..cue, duration: shortest }
     expect_rules_hold(run_command(command_for(quickest)).stdout, quickest)
   })
 }

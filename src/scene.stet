@@ -1,18 +1,18 @@
 // Cues that are flown one after another.
-import ./cue { Cue, DriftSize, Length, Period }
+import ./cue { LoneCue, DriftSize, Length, Period }
 import ./space { Point }
 import ./winch { Limits }
 
 pub type Ending = float | land
 
 // One cue of a scene. Its name is empty only if it came from the options, and not from a sheet.
-pub data Entry { name: Text, last_frame: Length, end: Point, ending: Ending, drift: DriftSize }
+pub data Cue { name: Text, last_frame: Length, end: Point, drawn_ending: Ending, drift: DriftSize }
 
-pub fn Entry.has_drift(self) -> Bool { @drift.x > 0 or @drift.y > 0 or @drift.z > 0 }
+pub fn Cue.has_drift(self) -> Bool { @drift.x > 0 or @drift.y > 0 or @drift.z > 0 }
 
 // The name with U+FFFD for whatever a terminal would act on or an SVG can't hold, so that it reads
 // the same in both.
-pub fn Entry.shown_name(self) -> Text {
+pub fn Cue.shown_name(self) -> Text {
   var shown = ""
   for letter in @name.chars {
     is_unfit = (letter.is_unsafe_to_print() and letter != '\t') or letter is '\u{fffe}' | '\u{ffff}'
@@ -23,21 +23,27 @@ pub fn Entry.shown_name(self) -> Text {
 }
 
 // Puts the cue's name, if it has one, in front of a line about it.
-pub fn Entry.message(self, line: Str) -> Text {
+pub fn Cue.message(self, line: Str) -> Text {
   if @name.is_empty() { line } else { "{@shown_name()}: {line}" }
 }
 
-pub type Entries = List<Entry>
-  where it.size > 0 and it[it.size - 1].ending == :land,
+pub type Cues = List<Cue>
+  where it.size > 0 and it[it.size - 1].drawn_ending == :land,
     every later in 1..it.size { it[later - 1].last_frame <= it[later].last_frame }
 
-pub data Scene { start: Point, cues: Entries, limits: Limits, period: Period, seed: u64 }
+pub data Scene { start: Point, cues: Cues, limits: Limits, period: Period, seed: u64 }
 
-pub fn Scene.of(cue: Cue) -> Scene {
+pub fn Scene.of(cue: LoneCue) -> Scene {
   Scene {
     start: cue.start,
     cues: [
-      Entry { name: "", last_frame: cue.duration, end: cue.end, ending: :land, drift: cue.drift },
+      Cue {
+        name: "",
+        last_frame: cue.duration,
+        end: cue.end,
+        drawn_ending: :land,
+        drift: cue.drift,
+      },
     ],
     limits: cue.limits,
     period: cue.period,
@@ -50,13 +56,13 @@ pub fn Scene.is_from_sheet(self) -> Bool { not @cues[0].name.is_empty() }
 // The drift that all of the cues have, unless they differ.
 pub fn Scene.common_drift(self) -> DriftSize? {
   claim if result is some(drift) {
-    every entry in @cues { entry.drift == drift }
+    every cue in @cues { cue.drift == drift }
   } else {
-    any entry in @cues { entry.drift != @cues[0].drift }
+    any cue in @cues { cue.drift != @cues[0].drift }
   }
 
   first = @cues[0].drift
-  if @cues.all(entry => entry.drift == first) { first } else { none }
+  if @cues.all(cue => cue.drift == first) { first } else { none }
 }
 
 pub fn Scene.last_frame(self) -> Length { @cues[@cues.size - 1].last_frame }
@@ -70,21 +76,21 @@ pub fn Scene.start_of(self, index: Int) -> Point {
   if index == 0 { @start } else { @cues[index - 1].end }
 }
 
-// How a cue's end is flown, which isn't always how it's drawn. No bob can carry on into or out of a
-// cue that has no drift, so a float beside one is a landing.
-pub fn Scene.ending_of(self, index: Int) -> Ending {
-  claim if @cues[index].ending == :land { result == :land }
+// No bob can carry on into or out of a cue that has no drift, so a float beside one is flown as a
+// landing, though it's still drawn as a float.
+pub fn Scene.flown_ending(self, index: Int) -> Ending {
+  claim if @cues[index].drawn_ending == :land { result == :land }
   claim every other in index..min(index + 2, @cues.size) {
     if @cues[other].drift == (DriftSize { x: 0, y: 0, z: 0 }) { result == :land }
   }
 
-  entry = @cues[index]
-  floats = entry.ending == :float and entry.has_drift() and @cues[index + 1].has_drift()
+  cue = @cues[index]
+  floats = cue.drawn_ending == :float and cue.has_drift() and @cues[index + 1].has_drift()
   if floats { :float } else { :land }
 }
 
 pub fn Scene.follows_float(self, index: Int) -> Bool {
-  index > 0 and @ending_of(index - 1) == :float
+  index > 0 and @flown_ending(index - 1) == :float
 }
 
 pub fn Scene.duration_of(self, index: Int) -> Int {
@@ -97,12 +103,12 @@ pub fn Scene.shortest_duration(self, index: Int) -> Int {
 }
 
 // A cue's straight move, as a cue by itself.
-pub fn Scene.move(self, index: Int) -> Cue {
+pub fn Scene.move(self, index: Int) -> LoneCue {
   @move_in(index, @cues[index].last_frame - @first_frame(index))
 }
 
-fn Scene.move_in(self, index: Int, duration: Length) -> Cue {
-  Cue {
+fn Scene.move_in(self, index: Int, duration: Length) -> LoneCue {
+  LoneCue {
     start: @start_of(index),
     end: @cues[index].end,
     duration,
@@ -137,18 +143,18 @@ pub fn Scene.largest_drift(self, run: Run) -> DriftSize {
 }
 
 // Whether the run is one cue, or else has drift in all of its cues.
-pub spec fn Scene.drifts_alike(self, run: Run) -> Bool {
+pub spec fn Scene.is_single_or_all_drifting(self, run: Run) -> Bool {
   0 <= run.first <= run.last < @cues.size
     and (run.first == run.last or every index in run.first..=run.last { @cues[index].has_drift() })
 }
 
 // The runs of cues from one landing to the next.
 pub fn Scene.stretches(self) -> List<Run> {
-  claim every stretch in result { @drifts_alike(stretch) }
+  claim every stretch in result { @is_single_or_all_drifting(stretch) }
 
   var stretches = List<Run>(), first = 0
   for last in 0..@cues.size {
-    if @ending_of(last) == :land {
+    if @flown_ending(last) == :land {
       stretches.push(Run { first, last })
       first = last + 1
     }

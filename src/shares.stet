@@ -35,7 +35,7 @@ fn Layer.new(scene: Scene, axis: Axis, run: Run, below: F64, depth: Int) -> Laye
     first_frame,
     last_frame,
     eases_in: scene.follows_float(run.first),
-    eases_out: scene.ending_of(run.last) == :float,
+    eases_out: scene.flown_ending(run.last) == :float,
     ease_frames: bob.fade_frames(last_frame - first_frame, scene.period),
   }
 }
@@ -99,9 +99,7 @@ fn part_of(part: F64, whole: F64) -> F64 {
 fn levels_asked(scene: Scene, axis: Axis) -> List<F64> {
   scene.stretches().flat_map(stretch => {
     largest = F64(scene.largest_drift(stretch).on(axis))
-    scene.cues[stretch.first..=stretch.last].map(
-      entry => part_of(F64(entry.drift.on(axis)), largest)
-    )
+    scene.cues[stretch.first..=stretch.last].map(cue => part_of(F64(cue.drift.on(axis)), largest))
   })
 }
 

@@ -12,8 +12,8 @@ import ./winch { Frames, Limit, Limits }
 fn dot(a: Vec3, b: Vec3) -> F64 { a.x * b.x + a.y * b.y + a.z * b.z }
 
 // The furthest that the prop gets, through the air, from the line between the start and the end.
-fn off_the_line(cue: Cue) -> F64 {
-  flown = flight.plan(Cue { ..cue, drift: DriftSize { x: 0, y: 0, z: 0 } })
+fn off_the_line(cue: LoneCue) -> F64 {
+  flown = flight.plan(LoneCue { ..cue, drift: DriftSize { x: 0, y: 0, z: 0 } })
   line = cue.end.vector() - cue.start.vector()
   var furthest = 0.0
   for frame, x in flown.x {
@@ -25,20 +25,20 @@ fn off_the_line(cue: Cue) -> F64 {
   furthest
 }
 
-fn quickest(end: Point, speed: Limit, acceleration: Limit, spare_frames: Frames) -> Cue {
-  untimed = Cue {
+fn quickest(end: Point, speed: Limit, acceleration: Limit, spare_frames: Frames) -> LoneCue {
+  untimed = LoneCue {
     ..crossing(0),
     start: Point { x: 0, y: 0, z: 0 },
     end,
     limits: Limits { speed, acceleration },
   }
 
-  Cue { ..untimed, duration: untimed.shortest_duration() + spare_frames }
+  LoneCue { ..untimed, duration: untimed.shortest_duration() + spare_frames }
 }
 
 test "a move with twice the time that it needs is straight to 2 mm" (sample: Sample) {
   cue = sample.cue()
-  expect off_the_line(Cue { ..cue, duration: cue.duration + cue.shortest_duration() }) <= 2.0
+  expect off_the_line(LoneCue { ..cue, duration: cue.duration + cue.shortest_duration() }) <= 2.0
 }
 
 test "any move is straight to a millimetre for each frame of its run-up" (sample: Sample) {
@@ -47,7 +47,7 @@ test "any move is straight to a millimetre for each frame of its run-up" (sample
 }
 
 test "with acceleration to spare, each axis is on the route's nearest millimetre" (sample: Sample) {
-  cue = Cue { ..sample.cue(), drift: DriftSize { x: 0, y: 0, z: 0 } }
+  cue = LoneCue { ..sample.cue(), drift: DriftSize { x: 0, y: 0, z: 0 } }
   planned = route(cue)
 
   // The first step of a ramp is the rate at which it gains speed.

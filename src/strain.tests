@@ -1,4 +1,4 @@
-import ./cue { Cue }
+import ./cue { LoneCue }
 import ./cues { crossing }
 import ./space { Point }
 
@@ -11,7 +11,7 @@ test "the quickest move is near one limit or the other all the way" {
     Point { x: -3000, y: 6000, z: 6000 },
     Point { x: -3000, y: 0, z: 0 },
   )
-  cue = Cue { ..crossing(169), end }
+  cue = LoneCue { ..crossing(169), end }
   flown = flight.plan(cue)
   expect Kind.speed.near_frames(flown) == frames(18, 152)
   expect Kind.acceleration.near_frames(flown) == frames(0, 19) + frames(150, 169)
@@ -19,7 +19,7 @@ test "the quickest move is near one limit or the other all the way" {
 }
 
 test "a slow move is near neither" {
-  cue = Cue { ..crossing(1000), limits: Limits { speed: 40, acceleration: 3 } }
+  cue = LoneCue { ..crossing(1000), limits: Limits { speed: 40, acceleration: 3 } }
   flown = flight.plan(cue)
   expect Kind.all.all(kind => kind.near_frames(flown).is_empty())
   expect Kind.speed.peak(flown) == 8

@@ -12,7 +12,7 @@ const least_span = 20.0
 // The least and the most of the track and of the cues' positions, which a float may never reach.
 fn reach(flown: Flight, axis: Axis) -> (F64, F64) {
   (least, most) = plot.extent(flown.track(axis))
-  (least_cue, most_cue) = plot.extent(flown.scene.cues.map(entry => Int(entry.end.on(axis))))
+  (least_cue, most_cue) = plot.extent(flown.scene.cues.map(cue => Int(cue.end.on(axis))))
   (min(least, least_cue), max(most, most_cue))
 }
 
@@ -56,7 +56,7 @@ pub fn draw(area: Area, title: Str, flown: Flight, upward: Axis, marks: [Marks])
   marked = marks.map(each_kind => dots(each_kind, frame => panel.place(across[frame], up[frame])))
   path = plot.line("flown", across.size, frame => panel.place(across[frame], up[frame]))
 
-  stops = flown.scene.cues.map(entry => (Int(entry.end.x), Int(entry.end.on(upward)), entry.ending))
+  stops = flown.scene.cues.map(cue => (Int(cue.end.x), Int(cue.end.on(upward)), cue.drawn_ending))
   var straight = "M{px(start_x)} {px(start_y)}"
   for (x, y, _) in stops {
     straight.add("L{px(panel.across.pixel(x))} {px(panel.up.pixel(y))}")

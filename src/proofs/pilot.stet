@@ -12,7 +12,8 @@ spec fn can_stop(scene: Scene, track: [Int], frame: Int) -> Bool {
 
 spec fn has_flown_cue(scene: Scene, axis: Axis, track: [Int], index: Int) -> Bool {
   keeps_cue(scene, axis, track, index)
-    and (scene.ending_of(index) == :float or can_stop(scene, track, scene.cues[index].last_frame))
+    and (scene.flown_ending(index) == :float
+      or can_stop(scene, track, scene.cues[index].last_frame))
 }
 
 // Whether the track begins with the first `count` cues, whatever comes after them.
@@ -47,7 +48,7 @@ spec fn is_ready(scene: Scene, axis: Axis, track: [Int], index: Int) -> Bool {
     and has_flown(scene, axis, track, index)
     and (is_at_rest(scene, axis, track, index)
       or (index > 0
-        and scene.ending_of(index - 1) == :float
+        and scene.flown_ending(index - 1) == :float
         and track.size == scene.first_frame(index)))
 }
 
