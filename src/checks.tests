@@ -1,8 +1,7 @@
 // The spec's rules, written out plainly for the tests of several modules.
-import ./cue { LoneCue }
 import ./scene { Scene }
 import ./space { Axis }
-import ./straight
+import ./straight { StraightMove }
 
 // The differences between neighbors, with a rest before the first and after the last.
 pub fn steps_of(track: [Int]) -> List<Int> {
@@ -51,16 +50,16 @@ pub fn expect_scene_is_kept(scene: Scene, axis: Axis, track: [Int]) {
 }
 
 // How many frames the hardest-working winch would take to reach the most speed that it could use.
-pub fn run_up_frames(cue: LoneCue) -> F64 {
-  distance = F64(max(cue.distance(:x), max(cue.distance(:y), cue.distance(:z))))
-  acceleration = F64(cue.limits.acceleration)
-  min(F64(cue.limits.speed) / acceleration, (distance / acceleration).sqrt())
+pub fn run_up_frames(move: StraightMove) -> F64 {
+  distance = F64(max(move.distance(:x), max(move.distance(:y), move.distance(:z))))
+  acceleration = F64(move.limits.acceleration)
+  min(F64(move.limits.speed) / acceleration, (distance / acceleration).sqrt())
 }
 
 // The bounds that riggers set their clearances by.
 pub fn expect_cue_is_clear(scene: Scene, axis: Axis, track: [Int], index: Int) {
-  move = scene.move(index)
-  drift = F64(move.drift.on(axis))
+  move = scene.straight_move(index)
+  drift = F64(scene.cues[index].drift.on(axis))
   allowed = if scene.duration_of(index) < 2 * scene.shortest_duration(index) {
     drift + 2.5 * (1.0 + F64(scene.limits.speed) / F64(scene.limits.acceleration))
   } else if drift == 0.0 {
@@ -69,7 +68,7 @@ pub fn expect_cue_is_clear(scene: Scene, axis: Axis, track: [Int], index: Int) {
     drift + 1.0 + run_up_frames(move)
   }
 
-  for frame, planned in straight.route(move) {
+  for frame, planned in move.route() {
     expect (F64(track[scene.first_frame(index) + frame]) - planned.on(axis)).abs() <= allowed
   }
 }

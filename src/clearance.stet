@@ -6,15 +6,14 @@
 import ./bob
 import ./scene { Scene }
 import ./space { Axis }
-import ./straight
 
 // The owner has accepted this many times one cue's bound on lag, in a chain of quicker moves.
 const chain_factor = 2.5
 
 // How far the axis may be from the cue's straight move.
 fn allowed(scene: Scene, axis: Axis, index: Int) -> F64 {
-  move = scene.move(index)
-  drift = F64(move.drift.on(axis))
+  move = scene.straight_move(index)
+  drift = F64(scene.cues[index].drift.on(axis))
 
   // The winch may lag by 1 mm, and by 1 mm more for each frame that it needs to get up to speed.
   to_top_speed = F64(move.limits.speed) / F64(move.limits.acceleration)
@@ -32,12 +31,12 @@ fn allowed(scene: Scene, axis: Axis, index: Int) -> F64 {
 // Whether the cue follows a float, and is too far from its straight move in `track`.
 pub fn is_broken(scene: Scene, axis: Axis, track: [Int], index: Int) -> Bool {
   // On an axis that has nowhere to go, keeping between the ends is all that it takes.
-  move = scene.move(index)
+  move = scene.straight_move(index)
   if not scene.follows_float(index) or move.distance(axis) == 0 { return false }
 
   bound = allowed(scene, axis, index)
   first = scene.first_frame(index)
-  for frame, planned in straight.route_on(move, axis) {
+  for frame, planned in move.route_on(axis) {
     if (F64(track[first + frame]) - planned).abs() > bound { return true }
   }
 
@@ -50,11 +49,11 @@ pub const kept_shares: [F64; 4] = [1.0, 0.9, 0.5, 0.0]
 
 // Has the route land just before this cue, and then fades in this share of the cue's bob.
 pub fn calm(scene: Scene, axis: Axis, edit route: List<F64>, index: Int, share: F64) {
-  move = scene.move(index)
+  move = scene.straight_move(index)
   first = scene.first_frame(index)
   fade_length = F64(min(move.duration, scene.period))
   route[first - 1] = F64(move.start.on(axis))
-  for frame, planned in straight.route_on(move, axis) {
+  for frame, planned in move.route_on(axis) {
     offset = route[first + frame] - planned
     route[first + frame] = planned + offset * share * bob.fade_in(F64(frame) / fade_length)
   }

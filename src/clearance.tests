@@ -14,7 +14,7 @@ fn fly_in_and_rise(duration: Int) -> Scene {
 
 test "after a float that had to land, the bob fades in over a period and then is whole" {
   scene = fly_in_and_rise(750)
-  (plain, planned) = (straight.route_on(scene.move(1), :z), Plan(scene, :z).route)
+  (plain, planned) = (scene.straight_move(1).route_on(:z), Plan(scene, :z).route)
   z = flight.plan_scene(scene).z
   expect planned[205] < 5760.0 and z[205..=206] == [6000, 6000]
   for frame, height in plain {

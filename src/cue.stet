@@ -1,6 +1,7 @@
 // What the designer asks for.
 import ./governor { Drift }
 import ./space { Axis, Point, Vec3 }
+import ./straight { StraightMove }
 import ./winch { Frames, Limits, max_frames }
 
 // How far the prop may drift from the straight move, on each axis.
@@ -51,16 +52,8 @@ pub data LoneCue {
   seed: u64,
 }
 
-pub fn LoneCue.distance(self, axis: Axis) -> Int { (@end.on(axis) - @start.on(axis)).abs() }
-
-pub fn LoneCue.longest_distance(self) -> Int {
-  max(@distance(:x), max(@distance(:y), @distance(:z)))
+pub fn LoneCue.straight_move(self) -> StraightMove {
+  StraightMove { start: @start, end: @end, duration: @duration, limits: @limits }
 }
 
-// The duration that the axis with furthest to go needs.
-pub fn LoneCue.shortest_duration(self) -> Frames {
-  x = @limits.shortest_duration(@start.x, @end.x)
-  y = @limits.shortest_duration(@start.y, @end.y)
-  z = @limits.shortest_duration(@start.z, @end.z)
-  max(x, max(y, z))
-}
+pub fn LoneCue.shortest_duration(self) -> Frames { @straight_move().shortest_duration() }

@@ -16,7 +16,7 @@ test "every axis lands on time, within the limits" (sample: Sample) {
 }
 
 test "the straight route asks no more than the limits give" (sample: Sample) {
-  route = straight.route(sample.cue())
+  route = sample.cue().straight_move().route()
   for axis in Axis.all {
     var previous = 0.0
     for frame in 1..=route.size {

@@ -1,6 +1,7 @@
 // Cues that are flown one after another.
 import ./cue { LoneCue, DriftSize, Length, Period }
 import ./space { Point }
+import ./straight { StraightMove }
 import ./winch { Limits }
 
 pub type Ending = float | land
@@ -99,24 +100,16 @@ pub fn Scene.duration_of(self, index: Int) -> Int {
 
 // Each cue after the first needs one frame more than it would alone, to rest in.
 pub fn Scene.shortest_duration(self, index: Int) -> Int {
-  @move_in(index, 0).shortest_duration() + if index == 0 { 0 } else { 1 }
+  @straight_move_in(index, 0).shortest_duration() + if index == 0 { 0 } else { 1 }
 }
 
-// A cue's straight move, as a cue by itself.
-pub fn Scene.move(self, index: Int) -> LoneCue {
-  @move_in(index, @cues[index].last_frame - @first_frame(index))
+// What the cue would be by itself, and with no drift.
+pub fn Scene.straight_move(self, index: Int) -> StraightMove {
+  @straight_move_in(index, @cues[index].last_frame - @first_frame(index))
 }
 
-fn Scene.move_in(self, index: Int, duration: Length) -> LoneCue {
-  LoneCue {
-    start: @start_of(index),
-    end: @cues[index].end,
-    duration,
-    limits: @limits,
-    drift: @cues[index].drift,
-    period: @period,
-    seed: @seed,
-  }
+fn Scene.straight_move_in(self, index: Int, duration: Length) -> StraightMove {
+  StraightMove { start: @start_of(index), end: @cues[index].end, duration, limits: @limits }
 }
 
 pub spec fn Scene.has_time(self) -> Bool {

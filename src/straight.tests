@@ -1,13 +1,12 @@
 // How straight the move is once it's flown, in whole millimetres.
 import random
 import ./checks { run_up_frames }
-import ./cue { DriftSize }
+import ./cue { DriftSize, LoneCue }
 import ./cues { MixedScene, Sample, crossing, tight_scene, vertical }
 import ./flight
 import ./plans { Plan }
 import ./scene { Ending }
-import ./space { Point }
-import ./winch { Frames, Limit, Limits }
+import ./winch { Limit }
 
 fn dot(a: Vec3, b: Vec3) -> F64 { a.x * b.x + a.y * b.y + a.z * b.z }
 
@@ -43,12 +42,12 @@ test "a move with twice the time that it needs is straight to 2 mm" (sample: Sam
 
 test "any move is straight to a millimetre for each frame of its run-up" (sample: Sample) {
   cue = sample.cue()
-  expect off_the_line(cue) <= 1.0 + run_up_frames(cue)
+  expect off_the_line(cue) <= 1.0 + run_up_frames(cue.straight_move())
 }
 
 test "with acceleration to spare, each axis is on the route's nearest millimetre" (sample: Sample) {
   cue = LoneCue { ..sample.cue(), drift: DriftSize { x: 0, y: 0, z: 0 } }
-  planned = route(cue)
+  planned = cue.straight_move().route()
 
   // The first step of a ramp is the rate at which it gains speed.
   if cue.duration == 0 { return }
@@ -70,7 +69,7 @@ test "a tight move of up to 20 m on each axis is straight to 7 cm" (seed: u64) {
   longest = 1000 + rng.below(19_001)
   end = Point { x: longest - rng.below(longest / 20), y: -longest, z: rng.below(longest + 1) }
   cue = quickest(end, 20 + rng.below(300), 1 + rng.below(3), rng.below(3))
-  expect off_the_line(cue) <= min(70.0, 1.0 + run_up_frames(cue))
+  expect off_the_line(cue) <= min(70.0, 1.0 + run_up_frames(cue.straight_move()))
 }
 
 test "the least straight cues that are known get no worse" {
@@ -87,10 +86,10 @@ test "the least straight cues that are known get no worse" {
 // Rule 6 only keeps the prop between the ends, which would let it stray by metres in mid-move.
 test "the bob takes no axis further from the move than its drift and its lag" (sample: Sample) {
   cue = sample.cue()
-  planned = route(cue)
+  planned = cue.straight_move().route()
   flown = flight.plan(cue)
   for axis in Axis.all {
-    allowed = F64(cue.drift.on(axis)) + 1.0 + run_up_frames(cue)
+    allowed = F64(cue.drift.on(axis)) + 1.0 + run_up_frames(cue.straight_move())
     for frame, position in flown.track(axis) {
       expect (F64(position) - planned[frame].on(axis)).abs() <= allowed
     }
@@ -113,7 +112,7 @@ test "through floats, an axis lags its route by no more than twice what it can i
       )
       height += cue.end.z
       rows.push((cue.duration + 1, height, if index < 11 { :float } else { :land }))
-      run_up = max(run_up, run_up_frames(cue))
+      run_up = max(run_up, run_up_frames(cue.straight_move()))
     }
 
     scene = Scene { ..vertical(limits, rng.below(1001), rows), seed: u64(seed) }
