@@ -41,6 +41,40 @@ pub type Length = Int where 0 <= it <= 10_000_000
 // Roughly how many frames one bob takes, up and down.
 pub type Period = Int where 1 <= it <= max_frames
 
+pub type Ending = float | land
+
+// Where a cue was asked for. Only a cue sheet gives its cues names.
+pub type Origin = options | sheet(name: Text)
+
+// One cue of a scene. It starts where the one before it ends.
+pub data Cue {
+  origin: Origin,
+  last_frame: Length,
+  end: Point,
+  drawn_ending: Ending,
+  drift: DriftSize,
+}
+
+pub fn Cue.has_drift(self) -> Bool { @drift.x > 0 or @drift.y > 0 or @drift.z > 0 }
+
+// The name with U+FFFD for whatever a terminal would act on or an SVG can't hold, so that it reads
+// the same in both.
+pub fn Cue.shown_name(self) -> Text? {
+  :sheet(name) = @origin else return none
+  var shown = ""
+  for letter in name.chars {
+    is_unfit = (letter.is_unsafe_to_print() and letter != '\t') or letter is '\u{fffe}' | '\u{ffff}'
+    shown.push_char(if is_unfit { '\u{fffd}' } else { letter })
+  }
+
+  shown
+}
+
+// Puts the cue's name, if it has one, in front of a line about it.
+pub fn Cue.message(self, line: Str) -> Text {
+  if @shown_name() is some(name) { "{name}: {line}" } else { line }
+}
+
 // Each axis has a winch of its own, and they all have the same limits.
 pub data LoneCue {
   start: Point,

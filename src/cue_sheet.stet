@@ -1,6 +1,6 @@
 // Reads the designer's list of cues.
-import ./cue { DriftSize, Length }
-import ./scene { Ending, Cues, Cue }
+import ./cue { Cue, DriftSize, Ending, Length }
+import ./scene { Cues }
 import ./space { Point }
 
 const heading = "cue,duration,x,y,z,end"
@@ -50,7 +50,7 @@ fn read_cue(
   line: [u8],
   has_drift_column: Bool,
   frames_before: Length,
-  names: Set<Text>,
+  edit names: Set<Text>,
   usual_drift: DriftSize,
 ) -> Cue {
   var fields = fields_in(line)
@@ -60,14 +60,20 @@ fn read_cue(
   }
 
   if name.is_empty() { fail Problem.no_name }
-  if names.has(name) { fail Problem.repeated_name }
+  if not names.add(name) { fail Problem.repeated_name }
 
   number = frames.to_int() else fail Problem.bad_duration
   duration = Length.of(number) else fail Problem.bad_duration
   last_frame = Length.of(frames_before + duration) else fail Problem.too_long
   end = Point.of_fields(x, y, z) else fail Problem.bad_position
   ending = Ending.from_name(word) else fail Problem.bad_ending
-  Cue { name, last_frame, end, drawn_ending: ending, drift: read_drift(drift, usual_drift) }
+  Cue {
+    origin: :sheet(name),
+    last_frame,
+    end,
+    drawn_ending: ending,
+    drift: read_drift(drift, usual_drift),
+  }
 }
 
 // Returns whether the sheet has the drift column.
@@ -92,8 +98,13 @@ pub fn read(sheet: [u8], usual_drift: DriftSize) -> Cues {
     last_line = index + 1
     {
       if has_heading {
-        cue = read_cue(line, has_drift_column, cues.last()?.last_frame else 0, names, usual_drift)
-        names.add(cue.name)
+        cue = read_cue(
+          line,
+          has_drift_column,
+          cues.last()?.last_frame else 0,
+          edit names,
+          usual_drift,
+        )
         cues.push(cue)
       } else {
         has_drift_column = read_heading(line)

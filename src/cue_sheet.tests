@@ -5,7 +5,13 @@ const usual = DriftSize { x: 11, y: 22, z: 33 }
 fn read_sheet(sheet: [u8]) -> Cues { read(sheet, usual) }
 
 fn cue_to(name: Str, last_frame: Length, z: Position, ending: Ending) -> Cue {
-  Cue { name, last_frame, end: Point { x: 0, y: 0, z }, drawn_ending: ending, drift: usual }
+  Cue {
+    origin: :sheet(name),
+    last_frame,
+    end: Point { x: 0, y: 0, z },
+    drawn_ending: ending,
+    drift: usual,
+  }
 }
 
 test "a sheet's cues are read in order, each up to the total of the durations so far" {
@@ -30,7 +36,13 @@ test "any cues that are written down are read back" (rows: List<(u16, Point, End
   for index, (duration, end, ending) in rows + [(0, Point { x: 1, y: 2, z: 3 }, :land)] {
     sheet.add("nº {index},{duration},{end.x},{end.y},{end.z},{ending.name}\n")
     last_frame += duration
-    expected.push(Cue { name: "nº {index}", last_frame, end, drawn_ending: ending, drift: usual })
+    expected.push(Cue {
+      origin: :sheet("nº {index}"),
+      last_frame,
+      end,
+      drawn_ending: ending,
+      drift: usual,
+    })
   }
 
   expect read_sheet(sheet) == expected

@@ -1,7 +1,7 @@
 // Cues for the tests of several modules.
 import random
-import ./cue { LoneCue, DriftSize }
-import ./scene { Ending, Cue, Scene }
+import ./cue { Cue, DriftSize, Ending, LoneCue }
+import ./scene { Scene }
 import ./space { Point }
 import ./winch { Frames, Limits }
 
@@ -60,7 +60,13 @@ pub fn SampleScene.scene(self) -> Scene {
   var cue = @first.cue(), last_frame = cue.duration
   ending: Ending = if @floats and not @later.is_empty() { :float } else { :land }
   var cues: List<Cue> = [
-    Cue { name: "cue 0", last_frame, end: cue.end, drawn_ending: ending, drift: cue.drift },
+    Cue {
+      origin: :sheet("cue 0"),
+      last_frame,
+      end: cue.end,
+      drawn_ending: ending,
+      drift: cue.drift,
+    },
   ]
   for index, next in @later {
     end = next.end.map(([x, y, z]) => Point { x, y, z }) else cue.end
@@ -69,7 +75,7 @@ pub fn SampleScene.scene(self) -> Scene {
     if next.spare_frames % 4 != 0 { last_frame += next.spare_frames }
     lands = next.lands % 4 == 3 or index == @later.size - 1
     cues.push(Cue {
-      name: "cue {index + 1}",
+      origin: :sheet("cue {index + 1}"),
       last_frame,
       end,
       drawn_ending: if lands { :land } else { :float },
@@ -113,7 +119,7 @@ pub fn vertical(limits: Limits, drift: SampleDrift, rows: [(Int, Int, Ending)]) 
   for index, (duration, z, ending) in rows {
     last_frame += duration
     cues.push(Cue {
-      name: "cue {index}",
+      origin: :sheet("cue {index}"),
       last_frame,
       end: Point { x: 0, y: 0, z },
       drawn_ending: ending,
@@ -139,7 +145,7 @@ pub fn tight_scene(seed: u64) -> Scene {
     last_frame += shortest * (1 + rng.below(2)) + rng.below(3)
     sizes = List.filled_by(3, _ => if rng.below(3) == 0 { 0 } else { rng.below(501) })
     cues.push(Cue {
-      name: "cue {index}",
+      origin: :sheet("cue {index}"),
       last_frame,
       end: cue.end,
       drawn_ending: if index < 7 { :float } else { :land },
@@ -148,4 +154,9 @@ pub fn tight_scene(seed: u64) -> Scene {
   }
 
   Scene { ..Scene.of(first), cues }
+}
+
+pub fn name_of(cue: Cue) -> Text {
+  :sheet(name) = cue.origin else panic("the cue is from a sheet")
+  name
 }

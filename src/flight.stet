@@ -1,8 +1,8 @@
 // Plans a whole cue or scene, on all three axes.
 import ./bob
-import ./cue { LoneCue, Length }
+import ./cue { Cue, Length, LoneCue }
 import ./pilot
-import ./scene { Cue, Scene }
+import ./scene { Scene }
 import ./shares
 import ./space { Axis, Vec3 }
 import ./straight

@@ -1,7 +1,8 @@
 import ./checks { brief_line }
-import ./cue { DriftSize }
-import ./cues { MixedScene, Sample, SampleScene, crossing, vertical, with_drifts, with_heights }
-import ./scene { Ending }
+import ./cue { DriftSize, Ending }
+import ./cues {
+  MixedScene, Sample, SampleScene, crossing, name_of, vertical, with_drifts, with_heights,
+}
 import ./winch { Limits }
 
 test "every axis lands on time, within the limits" (sample: Sample) {
@@ -184,7 +185,7 @@ test "a later cue needs one frame more than it would alone, whatever floats or l
     ([0, 0, 0], "cue 0: 169, cue 1: 1, cue 2: 170"),
   )
   expect plan_scene(out_and_back(durations, ending)) fails ShortCues { cues }
-    and cues.map(short => "{short.cue.name}: {short.shortest}").join(", ") == expected
+    and cues.map(short => "{name_of(short.cue)}: {short.shortest}").join(", ") == expected
 }
 
 test "a brief stretch is reported under its last cue, with the least duration that cures it" {
@@ -258,6 +259,6 @@ test "a float beside a cue with no drift gives the positions and the lines of a 
   expect (flown.x, flown.y, flown.z) == (landed.x, landed.y, landed.z)
   expect flown.lost_drift() == landed.lost_drift()
   for cue in scene.cues.filter(cue => cue.drift == no_drift) {
-    expect not flown.lost_drift().any(line => line.starts_with("{cue.name}:"))
+    expect not flown.lost_drift().any(line => line.starts_with("{name_of(cue)}:"))
   }
 }

@@ -1,8 +1,9 @@
 // What the picture adds for the cues of a sheet: their joins, their names and their positions.
 import markup
 import unicode
+import ./cue { Ending }
 import ./plot { Plot, px }
-import ./scene { Ending, Scene }
+import ./scene { Scene }
 
 pub const style: Html = embed "scene_style.html"
 
@@ -44,8 +45,7 @@ pub fn on_chart(panel: Plot, scene: Scene) -> List<Html> {
       panel.across.pixel(cue.last_frame)
     }
 
-    name = cue.shown_name()
-    if column_width * F64(columns(name)) + 4.0 <= right - left {
+    if cue.shown_name() is some(name) and column_width * F64(columns(name)) + 4.0 <= right - left {
       parts.push("""
         <text class="name" x="{px((left + right) / 2.0)}" y="{px(panel.area.top + 11.0)}" text-anchor="middle">{name}</text>
 

@@ -3,6 +3,7 @@
 // clashes.tests.
 import server/scenarios { CommandResult, read_file, run_command, write_file }
 import ./checks
+import ./cues { name_of }
 import ./reading
 import ./space { Axis }
 
@@ -44,7 +45,7 @@ pub fn run_sheet(sheet: Str, options: Str) -> CommandResult {
 pub fn sheet_of(scene: Scene, has_drifts: Bool = false) -> Text {
   var sheet: Text = if has_drifts { drift_heading } else { heading }, frames = 0
   for cue in scene.cues {
-    sheet.add("{cue.name},{cue.last_frame - frames},{cue.end},{cue.drawn_ending.name}")
+    sheet.add("{name_of(cue)},{cue.last_frame - frames},{cue.end},{cue.drawn_ending.name}")
     if has_drifts { sheet.add(",{cue.drift.x} {cue.drift.y} {cue.drift.z}") }
     sheet.add("\n")
     frames = cue.last_frame

@@ -1,8 +1,8 @@
 import ./checks
-import ./cue { LoneCue, DriftSize }
+import ./cue { Cue, DriftSize, Ending, LoneCue }
 import ./cues { Sample, SampleScene, crossing, vertical, with_drifts }
 import ./reading { Panel, Pixel, between }
-import ./scene { Ending, Cue, Scene }
+import ./scene { Scene }
 import ./space { Axis }
 import ./winch
 
@@ -339,7 +339,7 @@ fn hangs(rows: [(Str, Int)]) -> Scene {
   limits = winch.Limits { speed: 40, acceleration: 3 }
   scene = vertical(limits, 250, rows.map(((_, duration)) => (duration, 0, Ending.land)))
   var cues = List<Cue>()
-  for index, cue in scene.cues { cues.push(Cue { ..cue, name: rows[index].0 }) }
+  for index, cue in scene.cues { cues.push(Cue { ..cue, origin: :sheet(rows[index].0) }) }
   Scene { ..scene, cues }
 }
 

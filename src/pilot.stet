@@ -7,8 +7,9 @@
 part proofs/pilot
 
 import ./clearance
+import ./cue { Ending }
 import ./governor { Move }
-import ./scene { Ending, Run, Scene }
+import ./scene { Run, Scene }
 import ./space { Axis }
 import ./winch { max_frames }
 

@@ -1,32 +1,8 @@
 // Cues that are flown one after another.
-import ./cue { LoneCue, DriftSize, Length, Period }
+import ./cue { Cue, DriftSize, Ending, Length, LoneCue, Period }
 import ./space { Point }
 import ./straight { StraightMove }
 import ./winch { Limits }
-
-pub type Ending = float | land
-
-// One cue of a scene. Its name is empty only if it came from the options, and not from a sheet.
-pub data Cue { name: Text, last_frame: Length, end: Point, drawn_ending: Ending, drift: DriftSize }
-
-pub fn Cue.has_drift(self) -> Bool { @drift.x > 0 or @drift.y > 0 or @drift.z > 0 }
-
-// The name with U+FFFD for whatever a terminal would act on or an SVG can't hold, so that it reads
-// the same in both.
-pub fn Cue.shown_name(self) -> Text {
-  var shown = ""
-  for letter in @name.chars {
-    is_unfit = (letter.is_unsafe_to_print() and letter != '\t') or letter is '\u{fffe}' | '\u{ffff}'
-    shown.push_char(if is_unfit { '\u{fffd}' } else { letter })
-  }
-
-  shown
-}
-
-// Puts the cue's name, if it has one, in front of a line about it.
-pub fn Cue.message(self, line: Str) -> Text {
-  if @name.is_empty() { line } else { "{@shown_name()}: {line}" }
-}
 
 pub type Cues = List<Cue>
   where it.size > 0 and it[it.size - 1].drawn_ending == :land,
@@ -39,7 +15,7 @@ pub fn Scene.of(cue: LoneCue) -> Scene {
     start: cue.start,
     cues: [
       Cue {
-        name: "",
+        origin: :options,
         last_frame: cue.duration,
         end: cue.end,
         drawn_ending: :land,
@@ -52,7 +28,7 @@ pub fn Scene.of(cue: LoneCue) -> Scene {
   }
 }
 
-pub fn Scene.is_from_sheet(self) -> Bool { not @cues[0].name.is_empty() }
+pub fn Scene.is_from_sheet(self) -> Bool { @cues[0].origin is :sheet(_) }
 
 // The drift that all of the cues have, unless they differ.
 pub fn Scene.common_drift(self) -> DriftSize? {

@@ -1,7 +1,6 @@
-import ./cue { DriftSize }
+import ./cue { DriftSize, Ending }
 import ./cues { MixedScene, vertical, with_drifts, with_heights }
 import ./plans { Plan }
-import ./scene { Ending }
 
 test "the route of any scene fits the limits, easing and all" (sample: MixedScene) {
   scene = sample.each_scene()

@@ -1,11 +1,10 @@
 // How straight the move is once it's flown, in whole millimetres.
 import random
 import ./checks { run_up_frames }
-import ./cue { DriftSize, LoneCue }
+import ./cue { DriftSize, Ending, LoneCue }
 import ./cues { MixedScene, Sample, crossing, tight_scene, vertical }
 import ./flight
 import ./plans { Plan }
-import ./scene { Ending }
 import ./winch { Limit }
 
 fn dot(a: Vec3, b: Vec3) -> F64 { a.x * b.x + a.y * b.y + a.z * b.z }
