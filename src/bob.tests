@@ -1,5 +1,5 @@
-import ./cue { LoneCue, DriftSize }
-import ./cues { SamplePeriod, SampleScene, crossing }
+import ./cue { DriftSize }
+import ./cues { LoneCue, SamplePeriod, SampleScene, crossing }
 import ./winch { Frames }
 
 fn drifting(duration: Frames, period: Period, seed: u64) -> LoneCue {
@@ -21,7 +21,7 @@ test "a cue of two thirds of a period or more has all of its drift in the middle
 ) {
   for middle in period.ceil_div(3)..=period + 1 {
     cue = drifting(2 * middle, period, seed)
-    expect is_close(offsets(Scene.of(cue))[middle], unfaded(cue, middle))
+    expect is_close(offsets(cue.scene())[middle], unfaded(cue, middle))
   }
 }
 
@@ -42,7 +42,7 @@ test "each fade takes half of the cue, within a third of a period and a whole on
   set_time_limit(120s)
   for duration in 0..=2 * period + 2 {
     cue = drifting(duration, period, seed)
-    for frame, offset in offsets(Scene.of(cue)) {
+    for frame, offset in offsets(cue.scene()) {
       share = share_from_end(cue, frame) * share_from_end(cue, duration - frame)
       expect is_close(offset, unfaded(cue, frame) * share)
     }

@@ -15,7 +15,7 @@ fn fly_in_and_rise(duration: Int) -> Scene {
 test "after a float that had to land, the bob fades in over a period and then is whole" {
   scene = fly_in_and_rise(750)
   (plain, planned) = (scene.straight_move(1).route_on(:z), Plan(scene, :z).route)
-  z = flight.plan_scene(scene).z
+  z = flight.plan(scene).z
   expect planned[205] < 5760.0 and z[205..=206] == [6000, 6000]
   for frame, height in plain {
     done = min(F64(frame) / 150.0, 1.0)
@@ -31,7 +31,7 @@ test "a winch that can keep up with its route gives up no bob at a float" (seed:
     limits,
   }
 
-  flown = flight.plan_scene(scene)
+  flown = flight.plan(scene)
   for axis in Axis.all {
     for frame, position in Plan(scene, axis).route {
       expect (F64(flown.track(axis)[frame]) - position).abs() <= 0.501

@@ -1,8 +1,7 @@
 // What the designer asks for.
 import ./governor { Drift }
 import ./space { Axis, Point, Vec3 }
-import ./straight { StraightMove }
-import ./winch { Frames, Limits, max_frames }
+import ./winch { max_frames }
 
 // How far the prop may drift from the straight move, on each axis.
 pub data DriftSize { x: Drift, y: Drift, z: Drift }
@@ -55,6 +54,11 @@ pub data Cue {
   drift: DriftSize,
 }
 
+// The cue that the options ask for, which is all of its scene.
+pub fn Cue.alone(end: Point, duration: Length, drift: DriftSize) -> Cue {
+  Cue { origin: :options, last_frame: duration, end, drawn_ending: :land, drift }
+}
+
 pub fn Cue.has_drift(self) -> Bool { @drift.x > 0 or @drift.y > 0 or @drift.z > 0 }
 
 // The name with U+FFFD for whatever a terminal would act on or an SVG can't hold, so that it reads
@@ -74,20 +78,3 @@ pub fn Cue.shown_name(self) -> Text? {
 pub fn Cue.message(self, line: Str) -> Text {
   if @shown_name() is some(name) { "{name}: {line}" } else { line }
 }
-
-// Each axis has a winch of its own, and they all have the same limits.
-pub data LoneCue {
-  start: Point,
-  end: Point,
-  duration: Length,
-  limits: Limits,
-  drift: DriftSize,
-  period: Period,
-  seed: u64,
-}
-
-pub fn LoneCue.straight_move(self) -> StraightMove {
-  StraightMove { start: @start, end: @end, duration: @duration, limits: @limits }
-}
-
-pub fn LoneCue.shortest_duration(self) -> Frames { @straight_move().shortest_duration() }

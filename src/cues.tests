@@ -1,9 +1,31 @@
 // Cues for the tests of several modules.
 import random
-import ./cue { Cue, DriftSize, Ending, LoneCue }
+import ./cue { Cue, DriftSize, Ending, Length, Period }
+import ./flight { Flight }
 import ./scene { Scene }
 import ./space { Point }
+import ./straight { StraightMove }
 import ./winch { Frames, Limits }
+
+// What a command line asks for when it has no sheet. It's flat, so that a test can vary one part.
+pub data LoneCue {
+  start: Point,
+  end: Point,
+  duration: Length,
+  limits: Limits,
+  drift: DriftSize,
+  period: Period,
+  seed: u64,
+}
+
+pub fn LoneCue.scene(self) -> Scene {
+  cues: List<Cue> = [Cue.alone(@end, @duration, @drift)]
+  Scene { start: @start, cues, limits: @limits, period: @period, seed: @seed }
+}
+
+pub fn LoneCue.straight_move(self) -> StraightMove { @scene().straight_move(0) }
+pub fn LoneCue.shortest_duration(self) -> Int { @scene().shortest_duration(0) }
+pub fn LoneCue.flown(self) -> Flight { flight.plan(@scene()) }
 
 // A move with no drift, which takes at least 169 frames.
 pub fn crossing(duration: Frames) -> LoneCue {
@@ -83,7 +105,7 @@ pub fn SampleScene.scene(self) -> Scene {
     })
   }
 
-  Scene { ..Scene.of(@first.cue()), cues }
+  Scene { ..@first.cue().scene(), cues }
 }
 
 // The same scene, with each cue's drift chosen by its index.
@@ -153,7 +175,7 @@ pub fn tight_scene(seed: u64) -> Scene {
     })
   }
 
-  Scene { ..Scene.of(first), cues }
+  Scene { ..first.scene(), cues }
 }
 
 pub fn name_of(cue: Cue) -> Text {

@@ -1,12 +1,12 @@
 // Plans a whole cue or scene, on all three axes.
 import ./bob
-import ./cue { Cue, Length, LoneCue }
+import ./cue { Cue, Length }
 import ./pilot
 import ./scene { Scene }
 import ./shares
 import ./space { Axis, Vec3 }
 import ./straight
-import ./winch { Frames }
+import ./winch
 
 // Each axis's position at every frame of a scene, and the share of its own drift that each cue had
 // room for.
@@ -60,40 +60,37 @@ pub fn Flight.lost_drift(self) -> List<Text> {
   lines
 }
 
-pub data TooShort { shortest: Frames }
-
-pub TooShort is Shown {
-  fn text(self) -> LogLine {
-    "the cue is too short for these limits: the shortest that would work is --duration {@shortest}"
-  }
-}
-
-// A cue of a scene that's too short.
+// A cue that's too short for the limits.
 pub data ShortCue { cue: Cue, shortest: Int }
 pub data ShortCues { cues: List<ShortCue> }
 
 pub fn ShortCue.message(self) -> Text {
-  @cue.message(
-    "the cue is too short for these limits: the shortest that would work is {@shortest} frames"
-  )
+  shortest = match @cue.origin {
+    :options => "--duration {@shortest}"
+    :sheet(_) => "{@shortest} frames"
+  }
+
+  @cue.message("the cue is too short for these limits: the shortest that would work is {shortest}")
 }
 
-// Whether these tracks take the prop from the cue's start to its end, on time and within its
-// limits.
-pub spec fn meets_cue(cue: LoneCue, x: [Int], y: [Int], z: [Int]) -> Bool {
-  frames = cue.duration + 1
-  x.size == frames
+// Whether the scene has just one cue, and these tracks take the prop from its start to its end, on
+// time and within the limits.
+pub spec fn meets_lone_cue(scene: Scene, x: [Int], y: [Int], z: [Int]) -> Bool {
+  cue = scene.cues[0]
+  frames = cue.last_frame + 1
+  scene.cues.size == 1
+    and x.size == frames
     and y.size == frames
     and z.size == frames
-    and x[0] == cue.start.x
-    and y[0] == cue.start.y
-    and z[0] == cue.start.z
+    and x[0] == scene.start.x
+    and y[0] == scene.start.y
+    and z[0] == scene.start.z
     and x[frames - 1] == cue.end.x
     and y[frames - 1] == cue.end.y
     and z[frames - 1] == cue.end.z
-    and cue.limits.allow(x)
-    and cue.limits.allow(y)
-    and cue.limits.allow(z)
+    and scene.limits.allow(x)
+    and scene.limits.allow(y)
+    and scene.limits.allow(z)
 }
 
 spec fn stays_near(track: [Int], start: Int, end: Int, drift: Int) -> Bool {
@@ -123,18 +120,6 @@ fn fly(scene: Scene) -> Flight {
   }
 }
 
-pub fn plan(cue: LoneCue) -> Flight {
-  claim if cue.duration >= cue.shortest_duration() {
-    succeeds and result.scene == Scene.of(cue)
-  } else {
-    fails TooShort { shortest } and shortest == cue.shortest_duration()
-  }
-
-  shortest = cue.shortest_duration()
-  if cue.duration < shortest { fail TooShort { shortest } }
-  fly(Scene.of(cue))
-}
-
 // Each cue that has less than its shortest duration, in order.
 pub spec fn short_cues(scene: Scene, count: Int) -> [ShortCue] {
   if count <= 0 or count > scene.cues.size { return [] }
@@ -144,7 +129,7 @@ pub spec fn short_cues(scene: Scene, count: Int) -> [ShortCue] {
   earlier + [ShortCue { cue: scene.cues[count - 1], shortest }]
 }
 
-pub fn plan_scene(scene: Scene) -> Flight {
+pub fn plan(scene: Scene) -> Flight {
   claim if scene.has_time() {
     succeeds and result.scene == scene
   } else {
@@ -162,28 +147,32 @@ pub fn plan_scene(scene: Scene) -> Flight {
 }
 
 // For a cue by itself, the rules of a scene come to the rules of a cue.
-pub proof fn a_lone_cue_is_met(cue: LoneCue, flown: Flight) {
-  require flown.scene == Scene.of(cue)
-  claim meets_cue(cue, flown.x, flown.y, flown.z)
-  claim stays_near(flown.x, cue.start.x, cue.end.x, cue.drift.x)
-  claim stays_near(flown.y, cue.start.y, cue.end.y, cue.drift.y)
-  claim stays_near(flown.z, cue.start.z, cue.end.z, cue.drift.z)
+pub proof fn a_lone_cue_is_met(cue: Cue, flown: Flight) {
+  require flown.scene.cues.size == 1 and flown.scene.cues[0] == cue
+  claim meets_lone_cue(flown.scene, flown.x, flown.y, flown.z)
+  claim stays_near(flown.x, flown.scene.start.x, cue.end.x, cue.drift.x)
+  claim stays_near(flown.y, flown.scene.start.y, cue.end.y, cue.drift.y)
+  claim stays_near(flown.z, flown.scene.start.z, cue.end.z, cue.drift.z)
 }
 
-// A cue that any tracks at all could meet is never refused.
-pub proof fn only_impossible_cues_are_refused(cue: LoneCue, x: [Int], y: [Int], z: [Int]) {
-  require meets_cue(cue, x, y, z)
-  claim cue.duration >= cue.shortest_duration()
+// A cue by itself that any tracks at all could meet is never refused.
+pub proof fn only_impossible_cues_are_refused(scene: Scene, x: [Int], y: [Int], z: [Int]) {
+  require meets_lone_cue(scene, x, y, z)
+  claim scene.has_time()
 
   // No axis can beat its own shortest duration, and the cue's is the longest of the three.
-  winch.nothing_is_quicker(cue.limits, cue.start.x, cue.end.x, x)
-  winch.nothing_is_quicker(cue.limits, cue.start.y, cue.end.y, y)
-  winch.nothing_is_quicker(cue.limits, cue.start.z, cue.end.z, z)
+  winch.nothing_is_quicker(scene.limits, scene.start.x, scene.cues[0].end.x, x)
+  winch.nothing_is_quicker(scene.limits, scene.start.y, scene.cues[0].end.y, y)
+  winch.nothing_is_quicker(scene.limits, scene.start.z, scene.cues[0].end.z, z)
 }
 
 // So the duration that a refusal names is accepted, up to the limit, and one frame less isn't.
-pub proof fn shortest_is_the_same_when_asked_again(cue: LoneCue, duration: Length) {
-  claim LoneCue { ..cue, duration }.shortest_duration() == cue.shortest_duration()
+pub proof fn shortest_is_the_same_when_asked_again(scene: Scene, duration: Length) {
+  require scene.cues.size == 1
+
+  spec again = Scene { ..scene, cues: [Cue { ..scene.cues[0], last_frame: duration }] }
+  claim again.shortest_duration(0) == scene.shortest_duration(0)
+  claim again.has_time() == (duration >= scene.shortest_duration(0))
 }
 
 // Nobody who steps onto the prop is heaved about, whatever the cues on either side ask for.

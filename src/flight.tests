@@ -1,13 +1,13 @@
 import ./checks { brief_line }
 import ./cue { DriftSize, Ending }
 import ./cues {
-  MixedScene, Sample, SampleScene, crossing, name_of, vertical, with_drifts, with_heights,
+  LoneCue, MixedScene, Sample, SampleScene, crossing, name_of, vertical, with_drifts, with_heights,
 }
-import ./winch { Limits }
+import ./winch { Frames, Limits }
 
 test "every axis lands on time, within the limits" (sample: Sample) {
   cue = sample.cue()
-  flight = plan(cue)
+  flight = cue.flown()
   for axis in Axis.all {
     track = flight.track(axis)
     expect track.size == cue.duration + 1
@@ -31,12 +31,13 @@ test "the straight route asks no more than the limits give" (sample: Sample) {
 
 test "a cue that's too short is refused with the shortest duration" {
   // 19 frames to reach full speed and 19 to stop cover 760 mm. The other 5,240 mm take 131.
-  expect plan(crossing(each(0, 1, 168))) fails TooShort { shortest: 169 }
-  expect plan(crossing(169)).x.last() == 3000
+  expect crossing(each(0, 1, 168)).flown() fails ShortCues { cues }
+    and cues.map(short => short.shortest) == [169]
+  expect crossing(169).flown().x.last() == 3000
 }
 
 test "the move is a straight line, to the millimetre" {
-  flight = plan(crossing(each(169, 200, 300, 1000)))
+  flight = crossing(each(169, 200, 300, 1000)).flown()
   for frame, x in flight.x {
     along = F64(x + 3000) / 6000.0
     expect (F64(flight.y[frame]) - 1500.0 * along).abs() <= 1.0
@@ -46,18 +47,18 @@ test "the move is a straight line, to the millimetre" {
 
 test "a cue with time to spare eases in and out" {
   // Ramps of 212.5 frames lead to a cruise of 7.61 mm a frame.
-  x = plan(crossing(1000)).x
+  x = crossing(1000).flown().x
   expect [x[10], x[250], x[500], x[990]] == [-2998, -1902, 0, 2998]
 }
 
 test "a long cue that cruises near its speed limit doesn't lurch off" {
-  x = plan(LoneCue { ..crossing(750), limits: Limits { speed: 12, acceleration: 3 } }).x
+  x = LoneCue { ..crossing(750), limits: Limits { speed: 12, acceleration: 3 } }.flown().x
   expect checks.steps_of(x).first_items(11).all(step => step <= 2)
 }
 
 test "a cue that goes nowhere can take no time" {
   cue = crossing(0)
-  expect plan(LoneCue { ..cue, end: cue.start }).z == [6000]
+  expect LoneCue { ..cue, end: cue.start }.flown().z == [6000]
 }
 
 fn hover(duration: Frames, seed: u64) -> LoneCue {
@@ -72,27 +73,27 @@ fn widest_gap(a: [Int], b: [Int]) -> Int {
 test "the drift is about as big as asked for, and no bigger, all along the move" {
   still = crossing(3000)
   drift = DriftSize { x: 80, y: 0, z: 200 }
-  lively = plan(LoneCue { ..still, drift, seed: each(u64(0), 1, 2) })
+  lively = LoneCue { ..still, drift, seed: each(u64(0), 1, 2) }.flown()
   for axis in Axis.all {
-    gap = widest_gap(lively.track(axis), plan(still).track(axis))
+    gap = widest_gap(lively.track(axis), still.flown().track(axis))
     expect drift.on(axis) * 3 / 4 <= gap <= drift.on(axis)
   }
 }
 
 test "the drift is gentle, and fades in and out" {
-  z = plan(hover(3000, each(u64(0), 1, 2))).z
+  z = hover(3000, each(u64(0), 1, 2)).flown().z
   expect checks.keeps_to_limits(z, speed: 12, acceleration: 2)
   expect (z.first_items(5) + z.last_items(5)).all(height => height == 6000)
 }
 
 test "a seed always gives the same motion, and another seed gives its own" (seed: u64) {
-  z = plan(hover(1000, seed)).z
-  expect plan(hover(1000, seed)).z == z
-  expect widest_gap(plan(hover(1000, seed +% 1)).z, z) > 100
+  z = hover(1000, seed).flown().z
+  expect hover(1000, seed).flown().z == z
+  expect widest_gap(hover(1000, seed +% 1).flown().z, z) > 100
 }
 
 test "each axis's drift depends on the seed" (seed: u64) {
-  (first, second) = (plan(hover(3000, seed)), plan(hover(3000, seed +% 1)))
+  (first, second) = (hover(3000, seed).flown(), hover(3000, seed +% 1).flown())
   for axis in Axis.all {
     expect widest_gap(first.track(axis), second.track(axis))
       > first.scene.cues[0].drift.on(axis) / 2
@@ -102,12 +103,13 @@ test "each axis's drift depends on the seed" (seed: u64) {
 test "a bob takes roughly one period" (seed: u64) {
   period = each(40, 150)
   cue = LoneCue { ..hover(100 * period, seed), period }
-  rises_and_falls = checks.steps_of(plan(cue).z).filter(step => step != 0).map(step => step.sign())
+  rises_and_falls =
+    checks.steps_of(cue.flown().z).filter(step => step != 0).map(step => step.sign())
   expect 90 <= rises_and_falls.chunks_by(sign => sign).size / 2 <= 150
 }
 
 test "no half minute of the bob comes round again in an hour" {
-  z = plan(hover(90_000, 0)).z
+  z = hover(90_000, 0).flown().z
   for later in 1000..89_000 {
     expect any frame in 0..750 { (z[later + frame] - z[500 + frame]).abs() > 20 }
   }
@@ -115,8 +117,8 @@ test "no half minute of the bob comes round again in an hour" {
 
 test "a drift that's too lively shrinks on just that axis, and keeps its shape" {
   cue = hover(3000, 0)
-  free = plan(cue)
-  calmed = plan(LoneCue { ..cue, limits: Limits { speed: 4, acceleration: 2 } })
+  free = cue.flown()
+  calmed = LoneCue { ..cue, limits: Limits { speed: 4, acceleration: 2 } }.flown()
   share = calmed.drift_shares[0].z
   expect 0.3 < share < 0.6 and calmed.drift_shares[0].x == 1.0
   for frame, height in calmed.z {
@@ -126,13 +128,13 @@ test "a drift that's too lively shrinks on just that axis, and keeps its shape" 
 
 test "every axis of a scene keeps the rules" (sample: MixedScene) {
   scene = sample.each_scene()
-  flown = plan_scene(scene)
+  flown = plan(scene)
   for axis in Axis.all { checks.expect_scene_is_kept(scene, axis, flown.track(axis)) }
 }
 
 test "a scene of one cue has the positions of that cue alone" (sample: Sample) {
-  alone = plan(sample.cue())
-  flown = plan_scene(SampleScene { first: sample, floats: false, later: [] }.scene())
+  alone = sample.cue().flown()
+  flown = plan(SampleScene { first: sample, floats: false, later: [] }.scene())
   expect (flown.x, flown.y, flown.z) == (alone.x, alone.y, alone.z)
 }
 
@@ -142,14 +144,14 @@ test "with no drift, each later cue rests for a frame and then moves as it would
   drift = DriftSize { x: 0, y: 0, z: 0 }
   scene = with_drifts(sample.scene(), _ => drift)
   var cue = LoneCue { ..sample.first.cue(), drift }
-  var stitched: List<Flight> = [plan(cue)]
+  var stitched: List<Flight> = [cue.flown()]
   for index in 1..scene.cues.size {
     duration = scene.cues[index].last_frame - scene.cues[index - 1].last_frame
     cue = LoneCue { ..cue, start: cue.end, end: scene.cues[index].end, duration: duration - 1 }
-    stitched.push(plan(cue))
+    stitched.push(cue.flown())
   }
 
-  flown = plan_scene(scene)
+  flown = plan(scene)
   for axis in Axis.all {
     expect flown.track(axis) == stitched.flat_map(alone => copy alone.track(axis))
   }
@@ -160,7 +162,7 @@ test "cutting a hang into cues that float doesn't change it" (seed: u64) {
   (duration, count) = each((1, 900), (7, 128), (300, 3))
   cut = vertical(limits, 150, List.filled(count, (duration, 0, Ending.float)) + [(1, 0, :land)])
   whole = vertical(limits, 150, [(cut.last_frame(), 0, :land)])
-  (flown, expected) = (plan_scene(Scene { ..cut, seed }), plan_scene(Scene { ..whole, seed }))
+  (flown, expected) = (plan(Scene { ..cut, seed }), plan(Scene { ..whole, seed }))
   expect flown.z == expected.z and flown.lost_drift().is_empty()
 }
 
@@ -176,7 +178,7 @@ fn out_and_back(durations: [Int; 3], ending: Ending) -> Scene {
 
 test "a later cue needs one frame more than it would alone, whatever floats or lands" {
   ending = each(Ending.all)
-  expect plan_scene(out_and_back([169, 1, 170], ending)).z.size == 341
+  expect plan(out_and_back([169, 1, 170], ending)).z.size == 341
 
   (durations, expected) = each(
     ([168, 1, 170], "cue 0: 169"),
@@ -184,7 +186,7 @@ test "a later cue needs one frame more than it would alone, whatever floats or l
     ([169, 1, 169], "cue 2: 170"),
     ([0, 0, 0], "cue 0: 169, cue 1: 1, cue 2: 170"),
   )
-  expect plan_scene(out_and_back(durations, ending)) fails ShortCues { cues }
+  expect plan(out_and_back(durations, ending)) fails ShortCues { cues }
     and cues.map(short => "{name_of(short.cue)}: {short.shortest}").join(", ") == expected
 }
 
@@ -203,8 +205,7 @@ test "a brief stretch is reported under its last cue, with the least duration th
     (30, 0, :float),
     (fourth, 0, Ending.land),
   ]
-  expect plan_scene(vertical(Limits { speed: 40, acceleration: 3 }, 250, rows)).lost_drift()
-    == expected
+  expect plan(vertical(Limits { speed: 40, acceleration: 3 }, 250, rows)).lost_drift() == expected
 }
 
 test "a stretch is only too brief if one of its own cues has some drift" {
@@ -218,13 +219,13 @@ test "a stretch is only too brief if one of its own cues has some drift" {
 
   rows = [(300, 0, Ending.land), (30, 0, Ending.float), (40, 0, Ending.land), (300, 0, Ending.land)]
   scene = with_heights(vertical(Limits { speed: 40, acceleration: 3 }, 0, rows), drifts)
-  expect plan_scene(scene).lost_drift() == expected
+  expect plan(scene).lost_drift() == expected
 }
 
 test "the prop holds still for a cue with no drift, between two that float" (seed: u64) {
   rows = [(400, -1200, Ending.float), (250, -1200, Ending.float), (900, 0, Ending.land)]
   scene = with_heights(vertical(Limits { speed: 40, acceleration: 3 }, 0, rows), [250, 0, 40])
-  flown = plan_scene(Scene { ..scene, seed })
+  flown = plan(Scene { ..scene, seed })
   expect flown.z[398..=653].all(height => height == -1200) and flown.lost_drift().is_empty()
 }
 
@@ -255,7 +256,7 @@ test "a float beside a cue with no drift gives the positions and the lines of a 
     }
   })
 
-  (flown, landed) = (plan_scene(scene), plan_scene(Scene { ..scene, cues }))
+  (flown, landed) = (plan(scene), plan(Scene { ..scene, cues }))
   expect (flown.x, flown.y, flown.z) == (landed.x, landed.y, landed.z)
   expect flown.lost_drift() == landed.lost_drift()
   for cue in scene.cues.filter(cue => cue.drift == no_drift) {

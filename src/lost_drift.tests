@@ -2,14 +2,13 @@
 import server/scenarios { CommandResult, read_file, run_command }
 import ./bob
 import ./checks { brief_line }
-import ./cue { LoneCue }
-import ./cues { Sample, SamplePeriod }
+import ./cues { LoneCue, Sample, SamplePeriod }
 import ./main {
   both_outputs, command_for, drift_heading, hang, heading, hop, hop_csv, lost_drift_in, reported,
   roomy, run_sheet, stage, table_of_heights, tracks_in, with_tool,
 }
 import ./plans { Plan }
-import ./scene { Run, Scene }
+import ./scene { Run }
 import ./space { Axis }
 
 test "the designer is told when a cue is too brief for its drift" with scenarios {
@@ -149,7 +148,7 @@ test "the share of the drift that's reported fits, and one percent more doesn't"
   cue = sample.cue()
   with_tool(() => {
     stderr = run_command(command_for(cue)).stderr
-    brief = if bob.duration_needed(Scene.of(cue), Run { first: 0, last: 0 }) is some(frames) {
+    brief = if bob.duration_needed(cue.scene(), Run { first: 0, last: 0 }) is some(frames) {
       reported(brief_line(frames))
     } else {
       ""
@@ -158,7 +157,7 @@ test "the share of the drift that's reported fits, and one percent more doesn't"
     expect stderr.starts_with(brief)
     for index, percent in percentages_in(stderr.trim_prefix(brief)) {
       axis = Axis.all[index]
-      (plan, one_percent) = (Plan(Scene.of(cue), axis), F64(cue.drift.on(axis)) / 100.0)
+      (plan, one_percent) = (Plan(cue.scene(), axis), F64(cue.drift.on(axis)) / 100.0)
       expect plan.load_with(0, F64(percent) * one_percent) <= 1.0 + 1e-9
       if percent < 100 {
         expect cue.drift.on(axis) > 0

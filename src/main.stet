@@ -1,8 +1,8 @@
 import cli
 import io
-import ./cue { LoneCue, DriftSize, Length, Period }
+import ./cue { Cue, DriftSize, Length, Period }
 import ./cue_sheet { Mistake }
-import ./flight { Flight, ShortCues, TooShort }
+import ./flight { Flight, ShortCues }
 import ./picture
 import ./scene { Cues, Scene }
 import ./sheet
@@ -38,17 +38,10 @@ Options is cli.Cli {
   period as "--period FRAMES"
 }
 
-fn Options.cue(self) -> LoneCue {
-  limits = Limits { speed: @speed, acceleration: @acceleration }
-  LoneCue {
-    start: @start,
-    end: @end else panic("without --scene, there's a --to"),
-    duration: @duration else panic("without --scene, there's a --duration"),
-    limits,
-    drift: @drift,
-    period: @period,
-    seed: @seed,
-  }
+fn Options.cue(self) -> Cue {
+  end = @end else panic("without --scene, there's a --to")
+  duration = @duration else panic("without --scene, there's a --duration")
+  Cue.alone(end, duration, @drift)
 }
 
 fn Options.scene_of(self, cues: Cues) -> Scene {
@@ -60,6 +53,7 @@ spec fn Options.asks_for(self, scene: Scene) -> Bool {
   scene.start == @start
     and (@scene is not none
       or (scene.cues.size == 1
+        and scene.cues[0].origin == :options
         and scene.cues[0].end == @end
         and scene.cues[0].last_frame == @duration
         and scene.cues[0].drift == @drift))
@@ -74,10 +68,9 @@ spec fn Options.asks_for(self, scene: Scene) -> Bool {
 claim before write(flown, _, _) {
   any cli.read<Options>(_, _, _, _, _) returned options {
     options.asks_for(flown.scene)
-      and if options.scene is none {
-        flight.plan returned _
-      } else {
-        flight.plan_scene returned _ and any cue_sheet.read(_, usual_drift) returned cues {
+      and flight.plan returned _
+      and if options.scene is not none {
+        any cue_sheet.read(_, usual_drift) returned cues {
           usual_drift == options.drift and flown.scene.cues == cues
         }
       }
@@ -189,19 +182,22 @@ fn write(flown: Flight, csv: Path?, svg: Path?) {
 
 fn run(options: Options) {
   // Nothing but the planner calls a cue too short, and the duration that it names is passed on.
-  claim if fails TooShort { shortest } {
-    options.duration is some(duration)
-      and duration < shortest
-      and shortest == options.cue().shortest_duration()
+  claim if fails ShortCues { .. } { flight.plan failed }
+  claim if options.scene is none and fails ShortCues { cues } {
+    cues.size == 1
+      and options.duration is some(duration)
+      and duration < cues[0].shortest
+      and cues[0].shortest == options.scene_of([options.cue()]).shortest_duration(0)
   }
 
   (csv, svg) = (options.csv?.path(), options.svg?.path())
-  flown = if options.scene is some(file) {
-    flight.plan_scene(options.scene_of(read_cues(file.path(), options.drift, csv, svg)))
+  asked: Cues = if options.scene is some(file) {
+    read_cues(file.path(), options.drift, csv, svg)
   } else {
-    flight.plan(options.cue())
+    [options.cue()]
   }
 
+  flown = flight.plan(options.scene_of(asked))
   write(flown, csv, svg)
   for line in flown.lost_drift() { io.print_error("cloud-drift: {line}") }
 }
@@ -213,7 +209,6 @@ fn main() -> u8 {
   options = cli.read<Options>("cloud-drift") catch e { return cli.report(e) }
   run(options) catch e {
     return match e {
-      TooShort(refusal) => io.report(1, "cloud-drift: {refusal}")
       ShortCues(refusal) => {
         for short in refusal.cues { io.print_error("cloud-drift: {short.message()}") }
         1

@@ -3,7 +3,7 @@
 // clashes.tests.
 import server/scenarios { CommandResult, read_file, run_command, write_file }
 import ./checks
-import ./cues { name_of }
+import ./cues { LoneCue, name_of }
 import ./reading
 import ./space { Axis }
 

@@ -6,13 +6,11 @@ import server/scenarios { CommandResult, read_file, run_command }
 import ./checks { brief_line }
 import ./cue { DriftSize }
 import ./cues { MixedScene, Sample, SampleScene }
-import ./flight
 import ./main {
   command_for, drift_heading, expect_rules_hold, hang, heading, lost_drift_in, options_for,
   reported, roomy, run_sheet, sheet_of, table_of, table_of_heights, tight, tracks_in, with_tool,
 }
 import ./picture
-import ./scene { Scene }
 import ./space { Axis }
 
 test "the rows of any cue keep the rules, printed or saved" (sample: Sample) with scenarios {
@@ -25,7 +23,7 @@ test "the rows of any cue keep the rules, printed or saved" (sample: Sample) wit
     saved = run_command("{command_for(cue)} --csv old.csv --svg cue.svg")
     expect saved == CommandResult { stderr: printed.stderr }
     expect read_file("old.csv") == printed.stdout
-    expect read_file("cue.svg") == picture.draw(flight.plan(cue))
+    expect read_file("cue.svg") == picture.draw(cue.flown())
   })
 }
 
@@ -112,7 +110,7 @@ test "a sheet of one cue gives that cue's rows, and its lines with its name" (sa
   cue = sample.cue()
   with_tool(() => {
     alone = run_command(command_for(cue))
-    expect run_sheet("{heading}solo,{cue.duration},{cue.end},land", options_for(Scene.of(cue)))
+    expect run_sheet("{heading}solo,{cue.duration},{cue.end},land", options_for(cue.scene()))
       == CommandResult {
         ..alone,
         stderr: alone.stderr.replace("cloud-drift: ", "cloud-drift: solo: "),

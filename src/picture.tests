@@ -1,12 +1,12 @@
 import ./checks
-import ./cue { Cue, DriftSize, Ending, LoneCue }
-import ./cues { Sample, SampleScene, crossing, vertical, with_drifts }
+import ./cue { Cue, DriftSize, Ending }
+import ./cues { LoneCue, Sample, SampleScene, crossing, vertical, with_drifts }
 import ./reading { Panel, Pixel, between }
 import ./scene { Scene }
 import ./space { Axis }
 import ./winch
 
-fn picture_of(cue: LoneCue) -> Text { draw(flight.plan(cue)) }
+fn picture_of(cue: LoneCue) -> Text { draw(cue.flown()) }
 
 test "both views show the path from start to end, with up at the top" {
   [front, plan] = between(picture_of(crossing(300)), `"line flown" points="`, `"`)
@@ -180,19 +180,19 @@ fn expect_marks(flown: Flight) {
 
 // A bob that's too lively for the winch, so it comes near a limit now and then, for a frame or two.
 fn restless(duration: winch.Frames, limits: winch.Limits) -> Flight {
-  flight.plan(LoneCue {
+  LoneCue {
     ..crossing(duration),
     limits,
     drift: DriftSize { x: 0, y: 300, z: 900 },
     period: 20,
-  })
+  }.flown()
 }
 
 const speed_bound = winch.Limits { speed: 40, acceleration: 30 }
 const acceleration_bound = winch.Limits { speed: 400, acceleration: 10 }
 
 test "any cue is marked at the frames near a limit, and nowhere else" (sample: Sample) {
-  expect_marks(flight.plan(sample.cue()))
+  expect_marks(sample.cue().flown())
 }
 
 test "a cue with more frames than the strips have pixels loses no mark" {
@@ -255,7 +255,7 @@ fn expect_charts(flown: Flight) {
 }
 
 test "the charts of any cue show its height and its speeds" (sample: Sample) {
-  expect_charts(flight.plan(sample.cue()))
+  expect_charts(sample.cue().flown())
 }
 
 test "a cue with more frames than the charts have pixels loses no peak" {
@@ -282,14 +282,14 @@ fn expect_path(panel: Panel, across: [Int], up: [Int]) {
 }
 
 test "the views of any cue show its path, its start and its end" (sample: Sample) {
-  flown = flight.plan(sample.cue())
+  flown = sample.cue().flown()
   svg = draw(flown)
   expect_path(Panel(svg, "From the front"), flown.x, flown.z)
   expect_path(Panel(svg, "From above"), flown.x, flown.y)
 }
 
 test "any scene has the marks, curves and paths of a cue" (sample: SampleScene) {
-  flown = flight.plan_scene(sample.scene())
+  flown = flight.plan(sample.scene())
   expect_marks(flown)
   expect_charts(flown)
 
@@ -306,7 +306,7 @@ fn are_same_places(drawn: [Pixel], actual: [Pixel]) -> Bool {
 
 test "any scene shows each join and each position, as a float or a landing" (sample: SampleScene) {
   scene = sample.scene()
-  svg = draw(flight.plan_scene(scene))
+  svg = draw(flight.plan(scene))
   for title in ["Height", "Speed"] {
     chart = Panel(svg, title)
     for ending in Ending.all {
@@ -345,7 +345,7 @@ fn hangs(rows: [(Str, Int)]) -> Scene {
 
 test "a name is shown in the middle of its cue, if it fits between the joins" {
   scene = hangs([("облако", 45), ("fly up", 44), ("雲雲雲", 44), ("a & <b>", 457), ("out", 400)])
-  chart = Panel(draw(flight.plan_scene(scene)), each("Height", "Speed"))
+  chart = Panel(draw(flight.plan(scene)), each("Height", "Speed"))
   expect chart.names().map(name => (name.words, name.x))
     == [("облако", 102.5), ("a &amp; &lt;b&gt;", 441.5), ("out", 870.0)]
   expect chart.shows(chart.names().map(name => (name.x, name.y)))
@@ -357,7 +357,7 @@ test "a scene's heading counts its cues and frames, and a legend tells the endin
     (hangs([("a", 300), ("b", 750), ("c", 300)]), "3 cues and 1,350 frames"),
   )
 
-  svg = draw(flight.plan_scene(scene))
+  svg = draw(flight.plan(scene))
   expect svg.contains(">From 0,0,0 to 0,0,0 in {length} · drift 0,0,250 · ")
 
   legend = svg.cut_text(`<text class="title"`).0
@@ -385,11 +385,11 @@ test "a scene's heading gives the drift only if every cue has the same" {
     usual
   })
 
-  expect draw(flight.plan_scene(scene)).contains(" 900 frames · drift {words} · period 150 · ")
+  expect draw(flight.plan(scene)).contains(" 900 frames · drift {words} · period 150 · ")
 }
 
 test "the style sheet tells floats from landings, and doesn't fill in the dashed line" {
-  expect draw(flight.plan_scene(hangs([("a", 300)]))).contains(
+  expect draw(flight.plan(hangs([("a", 300)]))).contains(
     each(
       ".straight \{ fill: none }",
       ".join \{ stroke: #25364d;",
@@ -407,7 +407,7 @@ test "a cue by itself has none of a scene's extras" {
 
 test "the page grows to hold every line about lost drift, however long its name" {
   name = "a very long name ".repeat(20)
-  svg = draw(flight.plan_scene(hangs(List.filled(30, ("short", 9)) + [(name[..], 9)])))
+  svg = draw(flight.plan(hangs(List.filled(30, ("short", 9)) + [(name[..], 9)])))
   (width, height) = reading.page_size(svg)
   lines = reading.labels(svg).filter(label => label.is_about_lost_drift())
   expect lines.size == 31 and height == 1030.0 + 31.0 * 20.0

@@ -1,7 +1,6 @@
 // Runs that write nothing, because a cue is too short or the sheet is bad.
 import server/scenarios { CommandResult, read_file, run_command }
-import ./cue { LoneCue }
-import ./cues { Sample }
+import ./cues { LoneCue, Sample }
 import ./main {
   both_outputs, command_for, drift_heading, expect_rules_hold, heading, hop, is_nothing_written,
   run_sheet, stage, tight, with_tool,

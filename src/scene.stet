@@ -1,5 +1,5 @@
-// Cues that are flown one after another.
-import ./cue { Cue, DriftSize, Ending, Length, LoneCue, Period }
+// Cues that are flown one after another. A cue by itself is a scene of one.
+import ./cue { Cue, DriftSize, Ending, Length, Period }
 import ./space { Point }
 import ./straight { StraightMove }
 import ./winch { Limits }
@@ -9,24 +9,6 @@ pub type Cues = List<Cue>
     every later in 1..it.size { it[later - 1].last_frame <= it[later].last_frame }
 
 pub data Scene { start: Point, cues: Cues, limits: Limits, period: Period, seed: u64 }
-
-pub fn Scene.of(cue: LoneCue) -> Scene {
-  Scene {
-    start: cue.start,
-    cues: [
-      Cue {
-        origin: :options,
-        last_frame: cue.duration,
-        end: cue.end,
-        drawn_ending: :land,
-        drift: cue.drift,
-      },
-    ],
-    limits: cue.limits,
-    period: cue.period,
-    seed: cue.seed,
-  }
-}
 
 pub fn Scene.is_from_sheet(self) -> Bool { @cues[0].origin is :sheet(_) }
 

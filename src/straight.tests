@@ -1,8 +1,8 @@
 // How straight the move is once it's flown, in whole millimetres.
 import random
 import ./checks { run_up_frames }
-import ./cue { DriftSize, Ending, LoneCue }
-import ./cues { MixedScene, Sample, crossing, tight_scene, vertical }
+import ./cue { DriftSize, Ending }
+import ./cues { LoneCue, MixedScene, Sample, crossing, tight_scene, vertical }
 import ./flight
 import ./plans { Plan }
 import ./winch { Limit }
@@ -11,7 +11,7 @@ fn dot(a: Vec3, b: Vec3) -> F64 { a.x * b.x + a.y * b.y + a.z * b.z }
 
 // The furthest that the prop gets, through the air, from the line between the start and the end.
 fn off_the_line(cue: LoneCue) -> F64 {
-  flown = flight.plan(LoneCue { ..cue, drift: DriftSize { x: 0, y: 0, z: 0 } })
+  flown = LoneCue { ..cue, drift: DriftSize { x: 0, y: 0, z: 0 } }.flown()
   line = cue.end.vector() - cue.start.vector()
   var furthest = 0.0
   for frame, x in flown.x {
@@ -51,7 +51,7 @@ test "with acceleration to spare, each axis is on the route's nearest millimetre
   // The first step of a ramp is the rate at which it gains speed.
   if cue.duration == 0 { return }
   first_step = planned[1] - planned[0]
-  flown = flight.plan(cue)
+  flown = cue.flown()
   for axis in Axis.all {
     if first_step.on(axis).abs() <= F64(cue.limits.acceleration) - 1.001 {
       for frame, position in flown.track(axis) {
@@ -86,7 +86,7 @@ test "the least straight cues that are known get no worse" {
 test "the bob takes no axis further from the move than its drift and its lag" (sample: Sample) {
   cue = sample.cue()
   planned = cue.straight_move().route()
-  flown = flight.plan(cue)
+  flown = cue.flown()
   for axis in Axis.all {
     allowed = F64(cue.drift.on(axis)) + 1.0 + run_up_frames(cue.straight_move())
     for frame, position in flown.track(axis) {
@@ -116,14 +116,14 @@ test "through floats, an axis lags its route by no more than twice what it can i
 
     scene = Scene { ..vertical(limits, rng.below(1001), rows), seed: u64(seed) }
     planned = Plan(scene, :z).route
-    for frame, position in flight.plan_scene(scene).z {
+    for frame, position in flight.plan(scene).z {
       expect (F64(position) - planned[frame]).abs() <= 2.0 * (1.0 + run_up)
     }
   }
 }
 
 fn expect_cues_are_clear(scene: Scene) {
-  flown = flight.plan_scene(scene)
+  flown = flight.plan(scene)
   for axis in Axis.all {
     for index in 0..scene.cues.size {
       checks.expect_cue_is_clear(scene, axis, flown.track(axis), index)

@@ -1,5 +1,4 @@
-import ./cue { LoneCue }
-import ./cues { crossing }
+import ./cues { LoneCue, crossing }
 import ./space { Point }
 
 fn frames(first: Int, last: Int) -> List<Int> { List.filled_by(last - first + 1, at => first + at) }
@@ -12,7 +11,7 @@ test "the quickest move is near one limit or the other all the way" {
     Point { x: -3000, y: 0, z: 0 },
   )
   cue = LoneCue { ..crossing(169), end }
-  flown = flight.plan(cue)
+  flown = cue.flown()
   expect Kind.speed.near_frames(flown) == frames(18, 152)
   expect Kind.acceleration.near_frames(flown) == frames(0, 19) + frames(150, 169)
   expect Kind.speed.peak(flown) == 40 and Kind.acceleration.peak(flown) == 2
@@ -20,7 +19,7 @@ test "the quickest move is near one limit or the other all the way" {
 
 test "a slow move is near neither" {
   cue = LoneCue { ..crossing(1000), limits: Limits { speed: 40, acceleration: 3 } }
-  flown = flight.plan(cue)
+  flown = cue.flown()
   expect Kind.all.all(kind => kind.near_frames(flown).is_empty())
   expect Kind.speed.peak(flown) == 8
 }
