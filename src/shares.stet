@@ -95,77 +95,117 @@ fn part_of(part: F64, whole: F64) -> F64 {
   if part == whole { 1.0 } else { part / whole }
 }
 
-// The level at which each cue would have all of its own drift.
-fn levels_asked(scene: Scene, axis: Axis) -> List<F64> {
-  scene.stretches().flat_map(stretch => {
+// The levels of one axis, by cue.
+data Levels {
+  asked: List<F64>,     // What would give the cue all of its own drift.
+  ceilings: List<F64>,  // The most that it could take, as far as the layers have been measured.
+  given: List<F64>,     // What the layers have brought it up to.
+}
+
+fn Levels.new(scene: Scene, axis: Axis) -> Levels {
+  asked = scene.stretches().flat_map(stretch => {
     largest = F64(scene.largest_drift(stretch).on(axis))
     scene.cues[stretch.first..=stretch.last].map(cue => part_of(F64(cue.drift.on(axis)), largest))
   })
+
+  Levels { asked, ceilings: asked, given: List.filled(asked.size, 0.0) }
+}
+
+// The lowest and the highest of the ceilings in a layer's run. The layer goes up to the lowest.
+data Headroom { lowest: F64, highest: F64 }
+
+// Lowers each cue's ceiling to what the limits leave room for in this layer.
+fn Layer.measure(
+  self,
+  scene: Scene,
+  offsets: [Vec3],
+  route: [Vec3],
+  edit ceilings: List<F64>,
+) -> Headroom {
+  var lowest = 1.0, highest = 0.0
+  for index in @run.first..=@run.last {
+    frames = scene.frames_of(Run { first: index, last: index })
+    ceilings[index] = min(ceilings[index], @below + @room(frames, scene.limits, route, offsets))
+    lowest = min(lowest, ceilings[index])
+    highest = max(highest, ceilings[index])
+  }
+
+  Headroom { lowest, highest }
+}
+
+// Brings the run's bob up to the level `top`.
+fn Layer.add(self, top: F64, offsets: [Vec3], edit route: List<Vec3>, edit given: List<F64>) {
+  thickness = @axis.unit() * (top - @below)
+  for frame in @first_frame..=@last_frame { route[frame] += thickness * @offset_at(offsets, frame) }
+  for index in @run.first..=@run.last { given[index] = top }
+}
+
+// With a layer for each different level, a scene of many cues could take time in proportion to
+// their square. So a cue counts as full once it's in the same whole percent of its own drift as its
+// ceiling is.
+fn Levels.is_full(self, index: Int) -> Bool {
+  asked = @asked[index]
+  percent(part_of(@ceilings[index], asked)) <= percent(part_of(@given[index], asked))
+}
+
+// Whole percents keep the pile to about this many layers if the cues all ask for the same drift.
+// They can't thin out cues that ask for different drifts, since each has to get all of its own. So
+// from this depth, cues that are nearly full are topped up apart, and the rest skip their levels.
+const deep_pile = 100
+
+// A cue is nearly full if what it lacks is within a twentieth of the level that it has. The bob
+// falls back to that level at its joins, so this is the dip of 5% that NOTES.md allows. It also has
+// to be within a twentieth of the run's remaining headroom, so that the cues which are topped up
+// apart have a much narrower range of levels to climb.
+const nearness_divisor = 20.0
+
+fn Levels.is_nearly_full(self, index: Int, headroom: Headroom) -> Bool {
+  // A cue that asks for the stretch's largest drift is only held back by the limits, and whole
+  // percents are enough to thin those out. So a scene with one drift never has the dip.
+  if @asked[index] >= 1.0 { return false }
+
+  given = @given[index]
+  @ceilings[index] - given <= min(given, headroom.highest - given) / nearness_divisor
 }
 
 // How much more a cue can take. Neighbors with the same need share their next layer.
 type Need = nothing | a_little | more
 
-const exact_depth = 100
+fn Layer.need_after(self, levels: Levels, index: Int, headroom: Headroom) -> Need {
+  if levels.is_full(index) { return :nothing }
+  if @depth >= deep_pile and levels.is_nearly_full(index, headroom) { :a_little } else { :more }
+}
 
-// What a cue that can take `level` needs once this layer has brought its run up to `top`. `highest`
-// is the most that any cue of the run can take.
-//
-// With a layer for each different level, a scene of many cues could take time in proportion to
-// their square. So every cue in the same whole percent of its own drift counts as full. That can't
-// thin out cues that ask for different drifts, since they have to get all of them. So in a deep
-// pile, those that need only a little are topped up apart, and the rest skip their levels.
-fn Layer.need_after(self, top: F64, highest: F64, level: F64, asked: F64) -> Need {
-  if percent(part_of(level, asked)) <= percent(part_of(top, asked)) { return :nothing }
+// The runs of cues that get a layer on top of this one.
+fn Layer.runs_above(self, levels: Levels, headroom: Headroom) -> List<Run> {
+  var runs = List<Run>(), previous = Need.nothing
+  for index in @run.first..=@run.last {
+    need = @need_after(levels, index, headroom)
+    match need {
+      :nothing => {}
+      :a_little | :more if need == previous => runs[runs.size - 1].last = index
+      :a_little | :more => runs.push(Run { first: index, last: index })
+    }
 
-  is_near = level - top <= min(top, highest - top) / 20.0
-  if @depth >= exact_depth and asked < 1.0 and is_near { :a_little } else { :more }
+    previous = need
+  }
+
+  runs
 }
 
 // Adds one axis of the bob to `route`, and returns each cue's share.
 fn fill(scene: Scene, axis: Axis, offsets: [Vec3], edit route: List<Vec3>) -> List<F64> {
-  asked = levels_asked(scene, axis)
-  var levels = copy asked
+  var levels = Levels(scene, axis)
   var layers = scene.stretches().map(stretch => Layer(scene, axis, stretch, 0.0, 0))
   while layers.pop() is some(layer) {
-    Run { first, last } = layer.run
-    var top = 1.0, highest = 0.0
-    for index in first..=last {
-      frames = scene.frames_of(Run { first: index, last: index })
-      room = layer.room(frames, scene.limits, route, offsets)
-      levels[index] = min(levels[index], layer.below + room)
-      top = min(top, levels[index])
-      highest = max(highest, levels[index])
-    }
-
-    thickness = axis.unit() * (top - layer.below)
-    for frame in layer.first_frame..=layer.last_frame {
-      route[frame] += thickness * layer.offset_at(offsets, frame)
-    }
-
-    var group_first = first, group = Need.nothing
-    for index in first..=last + 1 {
-      need = if index <= last {
-        layer.need_after(top, highest, levels[index], asked[index])
-      } else {
-        :nothing
-      }
-
-      if need != group {
-        if group != :nothing {
-          run = Run { first: group_first, last: index - 1 }
-          layers.push(Layer(scene, axis, run, top, layer.depth + 1))
-        }
-
-        group_first = index
-        group = need
-      }
-
-      if index <= last and need == :nothing { levels[index] = top }
+    headroom = layer.measure(scene, offsets, route, edit levels.ceilings)
+    layer.add(headroom.lowest, offsets, edit route, edit levels.given)
+    for run in layer.runs_above(levels, headroom) {
+      layers.push(Layer(scene, axis, run, headroom.lowest, layer.depth + 1))
     }
   }
 
-  List.filled_by(levels.size, index => part_of(levels[index], asked[index]))
+  List.filled_by(scene.cues.size, index => part_of(levels.given[index], levels.asked[index]))
 }
 
 // Adds the bob to `route`, and returns the share of its own drift that each cue got, from 0 to 1.
