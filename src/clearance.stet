@@ -1,9 +1,8 @@
-// Holds a cue that follows a float close to its straight move: a slow one, as close as it would be
-// after a landing.
+// How close a cue that follows a float has to stay to its straight move: a slow one, as close as it
+// would be after a landing.
 //
 // The governor only keeps a cue between its ends. A winch that comes to a float behind its route,
 // or that had to land there, stays about as far from the route for a long time afterwards.
-import ./bob
 import ./scene { Scene }
 import ./space { Axis }
 
@@ -41,20 +40,4 @@ pub fn is_broken(scene: Scene, axis: Axis, track: [Int], index: Int) -> Bool {
   }
 
   false
-}
-
-// What's kept of a cue's bob each time that it's calmed. Fading it in is nearly always enough. With
-// none left, the cue is flown as a plain move by itself would be.
-pub const kept_shares: [F64; 4] = [1.0, 0.9, 0.5, 0.0]
-
-// Has the route land just before this cue, and then fades in this share of the cue's bob.
-pub fn calm(scene: Scene, axis: Axis, edit route: List<F64>, index: Int, share: F64) {
-  move = scene.straight_move(index)
-  first = scene.first_frame(index)
-  fade_length = F64(min(move.duration, scene.period))
-  route[first - 1] = F64(move.start.on(axis))
-  for frame, planned in move.route_on(axis) {
-    offset = route[first + frame] - planned
-    route[first + frame] = planned + offset * share * bob.fade_in(F64(frame) / fade_length)
-  }
 }

@@ -1,12 +1,15 @@
 // Takes one axis through a whole scene, by handing the governor a cue at a time.
 //
-// At a float the winch is still moving, and off its position, so the next cue may turn out not to
-// have the time or the room to take over from there. Then the pilot goes back and lands instead,
-// since every cue can be flown from rest. It does the same if the next cue doesn't keep its
-// clearance, and then flies that cue again along a calmer route.
+// At a float the winch is still moving, and off its position. That gives the pilot two separate
+// reasons to turn back:
+// 1. The rules. A float may end too far from its position, or the next cue may not have the time or
+//    the room to take over from it. `fly_or_land` then lands instead, since every cue can be flown
+//    from rest. That always works, and is proved to.
+// 2. The clearance. A cue that kept the rules may still have strayed too far from its straight
+//    move. The course is then calmed, and `fly` goes over that cue and the one before it again.
 part proofs/pilot
 
-import ./clearance
+import ./course { Course }
 import ./cue { Ending }
 import ./governor { Move }
 import ./scene { Run, Scene }
@@ -92,7 +95,7 @@ fn fly_cue(
 }
 
 // Flies a cue with the ending that it asks for, and returns whether that worked.
-fn attempt(scene: Scene, axis: Axis, route: [F64], edit track: List<Int>, index: Int) -> Bool {
+fn try_as_asked(scene: Scene, axis: Axis, route: [F64], edit track: List<Int>, index: Int) -> Bool {
   proved require scene.has_time()
     and index < scene.cues.size
     and has_flown(scene, axis, track, index)
@@ -108,7 +111,7 @@ fn attempt(scene: Scene, axis: Axis, route: [F64], edit track: List<Int>, index:
 }
 
 // Cuts the track back to the latest cue that can land, up to this one, and returns its index.
-fn go_back(scene: Scene, axis: Axis, edit track: List<Int>, index: Int) -> Int {
+fn rewind_to_land(scene: Scene, axis: Axis, edit track: List<Int>, index: Int) -> Int {
   proved require scene.has_time()
     and index < scene.cues.size
     and has_flown(scene, axis, track, index)
@@ -131,14 +134,14 @@ fn go_back(scene: Scene, axis: Axis, edit track: List<Int>, index: Int) -> Int {
 }
 
 // Lands this cue, and as few of those before it as that takes. Returns the earliest's index.
-fn settle(scene: Scene, axis: Axis, route: [F64], edit track: List<Int>, index: Int) -> Int {
+fn force_landing(scene: Scene, axis: Axis, route: [F64], edit track: List<Int>, index: Int) -> Int {
   proved require scene.has_time()
     and index < scene.cues.size
     and has_flown(scene, axis, track, index)
   claim has_flown(scene, axis, track, index + 1) and track.size == size_after(scene, index + 1)
   claim 0 <= result <= index
 
-  earliest = go_back(scene, axis, edit track, index)
+  earliest = rewind_to_land(scene, axis, edit track, index)
   _ = fly_cue(scene, axis, route, edit track, earliest, :land)
   for later in earliest + 1..index + 1 {
     // The cue before has landed, so this one sets off from rest.
@@ -152,16 +155,20 @@ fn settle(scene: Scene, axis: Axis, route: [F64], edit track: List<Int>, index: 
   earliest
 }
 
-// The first of these cues that didn't keep its clearance, and can still be calmed.
-fn first_to_calm(scene: Scene, axis: Axis, track: [Int], times_calmed: [Int], flown: Run) -> Int? {
-  claim if result is some(index) { 0 < index <= flown.last }
+// Flies this cue within the rules. Returns the cues that were flown, which start earlier if any
+// before it had to land.
+fn fly_or_land(scene: Scene, axis: Axis, course: Course, edit track: List<Int>, index: Int) -> Run {
+  proved require scene.has_time()
+    and index < scene.cues.size
+    and has_flown(scene, axis, track, index)
+  claim has_flown(scene, axis, track, index + 1) and track.size == size_after(scene, index + 1)
+  claim 0 <= result.first <= index and result.last == index
 
-  for index in flown.first..flown.last + 1 {
-    can_be_calmed = times_calmed[index] < clearance.kept_shares.size
-    if can_be_calmed and clearance.is_broken(scene, axis, track, index) { return index }
+  if not course.must_land(index) and try_as_asked(scene, axis, course.route, edit track, index) {
+    return Run { first: index, last: index }
   }
 
-  none
+  Run { first: force_landing(scene, axis, course.route, edit track, index), last: index }
 }
 
 // Returns a position for each frame, as near to `route`'s as the rules let it be.
@@ -171,24 +178,15 @@ pub fn fly(scene: Scene, axis: Axis, take route: List<F64>) -> List<Int> {
   claim keeps_scene(scene, axis, result)
 
   var track: List<Int> = [scene.start.on(axis)], index = 0
-
-  // The pilot only turns back to calm a cue, and each can be calmed just a few times.
-  var times_calmed = List.filled(scene.cues.size, 0)
+  var course = Course(scene, route)
   while index < scene.cues.size {
     // Turning back keeps this true, since the cues before `index` are still in the track.
     invariant has_flown(scene, axis, track, index)
     invariant index < scene.cues.size or track.size == size_after(scene, index)
 
-    must_land = index + 1 < scene.cues.size and times_calmed[index + 1] > 0
-    var earliest = index
-    if must_land or not attempt(scene, axis, route, edit track, index) {
-      earliest = settle(scene, axis, route, edit track, index)
-    }
-
-    if first_to_calm(scene, axis, track, times_calmed, Run { first: earliest, last: index })
-        is some(stray) {
-      clearance.calm(scene, axis, edit route, stray, clearance.kept_shares[times_calmed[stray]])
-      times_calmed[stray] += 1
+    flown = fly_or_land(scene, axis, course, edit track, index)
+    if course.calm_first_stray(scene, axis, track, flown) is some(stray) {
+      // The cue before it now has to land. A cue can be calmed just a few times, so this ends.
       index = stray - 1
     } else {
       index += 1
