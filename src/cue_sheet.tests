@@ -1,5 +1,7 @@
 import ./winch { Position }
 
+const heading = "cue,duration,x,y,z,end"
+const drift_heading = "cue,duration,x,y,z,end,drift"
 const usual = DriftSize { x: 11, y: 22, z: 33 }
 
 fn read_sheet(sheet: [u8]) -> Cues { read(sheet, usual) }
@@ -57,9 +59,9 @@ test "the largest numbers are accepted" {
 
 test "the first mistake is named by its line, counting blank ones" {
   (line, problem) = each(
-    ("b,5,0,0,land", Problem.bad_field_count),
-    ("b,5,0,0,0,land,", :bad_field_count),
-    ("\"b,c\",5,0,0,0,land", :bad_field_count),
+    ("b,5,0,0,land", Problem.bad_field_count(:plain)),
+    ("b,5,0,0,0,land,", :bad_field_count(:plain)),
+    ("\"b,c\",5,0,0,0,land", :bad_field_count(:plain)),
     (" ,5,0,0,0,land", :no_name),
     (" a ,5,0,0,0,land", :repeated_name),
     ("b,,0,0,0,land", :bad_duration),
@@ -86,12 +88,15 @@ test "a line that isn't UTF-8 is a mistake, in its turn" {
     2,
     :not_utf8,
   )
-  expect read_sheet(concat(["{heading}\na\n", latin])) fails Mistake.on_line(2, :bad_field_count)
+  expect read_sheet(concat(["{heading}\na\n", latin])) fails Mistake.on_line(
+    2,
+    :bad_field_count(:plain),
+  )
 }
 
 test "the heading is required" {
   first = each("a,5,0,0,0,land", "cue,duration,x,z,y,end", "Cue,duration,x,y,z,end", "{heading},")
-  expect read_sheet("\n{first}\nb,5,0,0,0,land\n") fails Mistake.on_line(2, :bad_heading)
+  expect read_sheet("\n{first}\nb,5,0,0,0,land\n") fails Mistake.on_line(2, :bad_heading(:plain))
 }
 
 test "a last cue that floats is a mistake on its own line" {
@@ -159,10 +164,10 @@ test "a bad drift is named by its line" {
 
 test "each cue has as many fields as the heading" {
   (first, line, problem) = each(
-    (heading, "a,5,0,0,0,land,40", Problem.bad_field_count),
-    (drift_heading, "a,5,0,0,0,land", Problem.not_seven_fields),
-    (drift_heading, "a,5,0,0,0,land,40,", Problem.not_seven_fields),
-    (drift_heading, "a,5,0,0,0,land,0,0,40", Problem.not_seven_fields),
+    (heading, "a,5,0,0,0,land,40", Problem.bad_field_count(:plain)),
+    (drift_heading, "a,5,0,0,0,land", Problem.bad_field_count(:with_drift)),
+    (drift_heading, "a,5,0,0,0,land,40,", Problem.bad_field_count(:with_drift)),
+    (drift_heading, "a,5,0,0,0,land,0,0,40", Problem.bad_field_count(:with_drift)),
   )
 
   expect read_sheet("{first}\n{line}\n") fails Mistake.on_line(2, found) and found == problem
@@ -170,7 +175,10 @@ test "each cue has as many fields as the heading" {
 
 test "a wrong heading that's meant to have the drift column is told the right one" {
   first = each("{heading},Drift", "{drift_heading},", "cue,duration,x,y,z,drift,end")
-  expect read_sheet("{first}\na,5,0,0,0,land,\n") fails Mistake.on_line(1, :bad_drift_heading)
+  expect read_sheet("{first}\na,5,0,0,0,land,\n") fails Mistake.on_line(
+    1,
+    :bad_heading(:with_drift),
+  )
 }
 
 test "no drift crashes the reader" (bytes: List<u8>) {
