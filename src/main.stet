@@ -4,8 +4,8 @@ import ./cue { Cue, DriftSize, Length, Period }
 import ./cue_sheet { Mistake }
 import ./flight { Flight, ShortCues }
 import ./picture
+import ./positions
 import ./scene { Cues, Scene }
-import ./sheet
 import ./space { Point }
 import ./winch { Limit, Limits }
 
@@ -157,13 +157,16 @@ fn check_can_save(path: Path) {
 // The positions go last, so that a run which fails leaves the console's old ones in place. Their
 // file is tried first, so that there's no picture of positions that the console doesn't have.
 fn write(flown: Flight, csv: Path?, svg: Path?) {
-  claim before sheet.write(written, _) { identical(written, flown) }
+  claim before positions.write(written, _) { identical(written, flown) }
   claim before picture.draw(drawn) { identical(drawn, flown) }
   claim before picture.draw(_) {
     if csv is some(csv_path) { check_can_save(csv_path) returned _ }
   }
 
-  claim if succeeds { sheet.write returned _ and sheet.write.calls.size == 1 }
+  claim if succeeds {
+    positions.write returned _ and positions.write.calls.size == 1
+  }
+
   claim never uses files except [files.read, io.save_or_print]
   claim never uses Stdout except [io.save_or_print]
   claim io.save_or_print.calls.size <= if svg is none { 1 } else if csv is none { 2 } else { 3 }
@@ -177,7 +180,7 @@ fn write(flown: Flight, csv: Path?, svg: Path?) {
     check_outputs_are_apart(csv, svg_path)
   }
 
-  sheet.write(flown, csv)
+  positions.write(flown, csv)
 }
 
 fn run(options: Options) {
@@ -204,7 +207,7 @@ fn run(options: Options) {
 
 fn main() -> u8 {
   // A run that reports success has written the positions.
-  claim if result == 0 { sheet.write returned _ }
+  claim if result == 0 { positions.write returned _ }
 
   options = cli.read<Options>("cloud-drift") catch e { return cli.report(e) }
   run(options) catch e {

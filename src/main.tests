@@ -70,7 +70,7 @@ pub fn table_of_heights(heights: Str) -> Text {
   table_of(heights.words().map(z => "0,0,{z}").join(" "))
 }
 
-// Reads a sheet as a console would, and returns the tracks of x, y and z.
+// Reads the positions as a console would, and returns the tracks of x, y and z.
 pub fn tracks_in(csv: Str) -> List<List<Int>> {
   expect csv.starts_with("frame,x,y,z\n") and csv.ends_with("\n")
   var tracks: List<List<Int>> = [[], [], []]

@@ -92,7 +92,7 @@ test "wherever they're sent, both outputs are saved or nothing on the disk chang
   })
 }
 
-// Half a sheet would leave the prop in mid-air, at speed.
+// Half of the positions would leave the prop in mid-air, at speed.
 test "a kill, a power cut or a failing disk leaves the old positions or the new" with scenarios {
   with_tool(() => scenarios.check_all_or_nothing("{hop} --duration 5 --csv old.csv"))
 }

@@ -20,8 +20,8 @@ spec fn row_of(flown: Flight, frame: Int) -> [u8] {
     + "\n"
 }
 
-// Saves the sheet at `path`, or prints it if there's none. A proof can't see what a file is given,
-// so both go through the one closure, and the claim is about what's printed.
+// Saves the positions at `path`, or prints them if there's none. A proof can't see what a file is
+// given, so both go through the one closure, and the claim is about what's printed.
 pub fn write(flown: Flight, path: Path?) {
   claim if succeeds and path is none {
     io.printed()
