@@ -1,5 +1,6 @@
 import cli
 import io
+import ./clashes { Clash }
 import ./cue { DriftSize }
 import ./cue_sheet { Mistake }
 import ./flight { Flight, ShortCues }
@@ -25,66 +26,14 @@ claim before write(flown, _, _) {
 claim never uses files except [write, read_cues]
 claim never uses Stdout except [write, cli.read, cli.report]
 
-type SameOutput { are_positions_printed: Bool }
-
-SameOutput is Shown {
-  fn text(self) -> LogLine {
-    if @are_positions_printed {
-      "--svg is where the positions are printed, so give them a --csv of their own"
-    } else {
-      "--csv and --svg are the same file"
-    }
-  }
-}
-
-fn is_same_place(first: Path, second: Path) -> Bool {
-  // A pipe has no full path to compare, so names are only used when nothing's there yet.
-  if io.exists(first) or io.exists(second) { return io.is_same_file(first, second) }
-  io.is_within(first, second) and io.is_within(second, first)
-}
-
-fn is_standard_output(path: Path) -> Bool {
-  named = io.stat(path) else return false
-
-  // The shell may have opened a file that we can't look up. Then it isn't the one that we just did.
-  printed = io.stat("/dev/stdout") catch io.Error { reason: :denied, .. } { none }
-  printed is some(output) and output.is_same_file(named)
-}
-
-// Fails if one output would replace the other, or be mixed in with it.
-fn check_outputs_are_apart(csv: Path?, svg: Path) {
-  is_shared = if csv is some(path) { is_same_place(path, svg) } else { is_standard_output(svg) }
-  if is_shared and not io.is_same_file(svg, "/dev/null") {
-    fail SameOutput { are_positions_printed: csv is none }
-  }
-}
-
 type Unreadable { reason: io.Error }
-type SheetIsOutput { output: Literal }
-
-// Only a file can be replaced. A terminal can give the sheet and then show the positions.
-fn check_sheet_is_kept(sheet_path: Path, csv: Path?, svg: Path?) {
-  if io.stat(sheet_path)?.kind != :file { return }
-
-  if csv is some(path) and io.is_same_file(path, sheet_path) {
-    fail SheetIsOutput { output: "--csv" }
-  }
-
-  if svg is some(path) and io.is_same_file(path, sheet_path) {
-    fail SheetIsOutput { output: "--svg" }
-  }
-
-  if csv is none and is_standard_output(sheet_path) {
-    fail SheetIsOutput { output: "standard output" }
-  }
-}
 
 fn read_cues(sheet_path: Path, usual_drift: DriftSize, csv: Path?, svg: Path?) -> Cues {
   claim never uses files except [files.read]
 
   contents = io.read(sheet_path) catch reason { fail Unreadable { reason } }
   cues = cue_sheet.read(contents, usual_drift)
-  check_sheet_is_kept(sheet_path, csv, svg)
+  clashes.check_sheet_is_kept(sheet_path, csv, svg)
   cues
 }
 
@@ -117,12 +66,12 @@ fn write(flown: Flight, csv: Path?, svg: Path?) {
   claim io.save_or_print.calls.size <= if svg is none { 1 } else if csv is none { 2 } else { 3 }
 
   if svg is some(svg_path) {
-    check_outputs_are_apart(csv, svg_path)
+    clashes.check_outputs_are_apart(csv, svg_path)
     if csv is some(csv_path) { check_can_save(csv_path) }
     io.save_or_print(svg_path, add => add(picture.draw(flown)))
 
     // Through a link, or on a disk that ignores case, two names may only meet once the file exists.
-    check_outputs_are_apart(csv, svg_path)
+    clashes.check_outputs_are_apart(csv, svg_path)
   }
 
   positions.write(flown, csv)
@@ -162,10 +111,8 @@ fn main() -> u8 {
         1
       }
       Mistake(mistake) => io.report(2, "cloud-drift: {mistake}")
-      SheetIsOutput(clash) =>
-        cli.report(cli.invalid("cloud-drift", "{clash.output} is the cue sheet"))
+      Clash(clash) => cli.report(cli.invalid("cloud-drift", clash.message))
       Unreadable(unread) => io.report(3, "cloud-drift: can't read {unread.reason}")
-      SameOutput(clash) => cli.report(cli.invalid("cloud-drift", "{clash}"))
       io.Error(reason) => io.report(3, "cloud-drift: can't write {reason}")
     }
   }
