@@ -1,4 +1,5 @@
 // Reads the designer's list of cues.
+import io
 import ./cue { Cue, DriftSize, Ending, Length }
 import ./scene { Cues }
 import ./space { Point }
@@ -126,4 +127,11 @@ pub fn read(sheet: [u8], usual_drift: DriftSize) -> Cues {
   last = cues.last() else fail Mistake.no_cues
   if last.drawn_ending == :float { fail Mistake.on_line(line_number, :last_floats) }
   cues
+}
+
+pub data Unreadable { reason: io.Error }
+
+pub fn load(path: Path, usual_drift: DriftSize) -> Cues {
+  sheet = io.read(path) catch reason { fail Unreadable { reason } }
+  read(sheet, usual_drift)
 }
