@@ -5,6 +5,7 @@ import server/scenarios { CommandResult, read_file, run_command, write_file }
 import ./checks
 import ./cues { LoneCue, name_of }
 import ./reading
+import ./scene { Scene }
 import ./space { Axis }
 
 pub fn with_tool(scene: fn()) {
@@ -42,7 +43,7 @@ pub fn run_sheet(sheet: Str, options: Str) -> CommandResult {
 }
 
 // The scene's cue sheet, with or without a column for each cue's drift.
-pub fn sheet_of(scene: scene.Scene, has_drifts: Bool = false) -> Text {
+pub fn sheet_of(scene: Scene, has_drifts: Bool = false) -> Text {
   var sheet: Text = if has_drifts { drift_heading } else { heading }, frames = 0
   for cue in scene.cues {
     sheet.add("{name_of(cue)},{cue.last_frame - frames},{cue.end},{cue.drawn_ending.name}")
@@ -54,7 +55,7 @@ pub fn sheet_of(scene: scene.Scene, has_drifts: Bool = false) -> Text {
   sheet
 }
 
-pub fn options_for(scene: scene.Scene) -> Text {
+pub fn options_for(scene: Scene) -> Text {
   "--from {scene.start} --speed {scene.limits.speed} --accel {scene.limits.acceleration} "
     + "--drift {scene.cues[0].drift} --period {scene.period} --seed {scene.seed}"
 }
