@@ -82,7 +82,7 @@ test "the least straight cues that are known get no worse" {
   expect off_the_line(cue) <= millimetres
 }
 
-// Rule 6 only keeps the prop between the ends, which would let it stray by metres in mid-move.
+// Rule 3 only keeps the prop between the ends, which would let it stray by metres in mid-move.
 test "the bob takes no axis further from the move than its drift and its lag" (sample: Sample) {
   cue = sample.cue()
   planned = cue.straight_move().route()
