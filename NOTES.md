@@ -18,9 +18,9 @@ None.
      its drift plus the lag bound on any other, after a float as after a landing.
    - A quicker cue has the bounds that the owner has accepted from measurements, and isn't refused
      for lagging. From rest, it stays within its drift plus the lag bound. With no drift, a move of
-     up to 20 m on each axis stays within 7 cm of its line. The worst that are known, at `--accel 1`,
-     are 6 cm in 20 m, 12 cm in 90 m and 39 cm in 950 m. A hang whose bob is held back by the limits
-     lags by up to 16 mm.
+     up to 20 m on each axis stays within 7 cm of its line. The worst that are known, at
+     `--accel 1` and about the shortest duration, are 6 cm in 20 m, 12 cm in 90 m and 39 cm in
+     950 m. A hang whose bob is held back by the limits lags by up to 16 mm.
    - After a float, a quicker cue can take over the lag of those before it, which the winch makes up
      at 1 mm a frame. It stays within its drift plus 2.5 times the lag bound of a move that reaches
      the speed limit, which the owner has accepted too.
