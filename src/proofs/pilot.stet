@@ -57,8 +57,6 @@ proof fn cues_stay_flown(scene: Scene, axis: Axis, before: [Int], after: [Int], 
   require has_flown(scene, axis, before, count) and after.size >= size_after(scene, count)
   require every frame in 0..size_after(scene, count) { after[frame] == before[frame] }
   claim has_flown(scene, axis, after, count)
-
-  prove every index in 0..count { has_flown_cue(scene, axis, after, index) }
 }
 
 // This is why going back always ends, and why no scene that has the time is refused.
